@@ -1,0 +1,52 @@
+// Where a cube is, and which way it faces. Its edge is the unit of length. The paper is at z = 0,
+// x runs to the player's right, and y runs away from them.
+import vectors
+import extra/space { Quat }
+import ./die { Side }
+
+pub type Vector = vectors.Vec3<F64>
+
+// The three directions are where the sides of those names now point.
+pub data Pose { center: Vector, right: Vector, far: Vector, top: Vector }
+
+pub fn Pose.new(center: Vector, rotation: Quat<F64>) -> Pose {
+  axes = space.Mat3.from_quat(rotation)
+  Pose { center, right: axes.x, far: axes.y, top: axes.z }
+}
+
+pub fn Pose.normal(self, side: Side) -> Vector {
+  match side {
+    :right => @right
+    :far => @far
+    :top => @top
+    :left => -@right
+    :near => -@far
+    :bottom => -@top
+  }
+}
+
+pub fn Pose.middle(self, side: Side) -> Vector { @center + @normal(side) * 0.5 }
+
+// The four corners of one side, in order around it.
+pub fn Pose.corners_of(self, side: Side) -> [Vector; 4] {
+  (across, along) = match side {
+    :top | :bottom => (@right * 0.5, @far * 0.5)
+    :near | :far => (@right * 0.5, @top * 0.5)
+    :left | :right => (@far * 0.5, @top * 0.5)
+  }
+
+  middle = @middle(side)
+  [
+    middle - across - along,
+    middle + across - along,
+    middle + across + along,
+    middle - across + along,
+  ]
+}
+
+pub fn Pose.corners(self) -> List<Vector> { @corners_of(:bottom)[..] + @corners_of(:top) }
+
+// How far the lowest corner is above the paper.
+pub fn Pose.clearance(self) -> F64 {
+  @center.z - (@right.z.abs() + @far.z.abs() + @top.z.abs()) / 2.0
+}
