@@ -2,6 +2,26 @@
 
 pub type Face = Int where 1 <= it <= 6
 
+// Where a face's pips are. Each is -1, 0 or 1 steps toward the face's heading, and then to the left
+// of that, as seen from outside the die.
+pub table pips(face: Face) -> List<(Int, Int)> {
+  1 => [(0, 0)]
+  2 => [(-1, -1), (1, 1)]
+  3 => [(-1, -1), (0, 0), (1, 1)]
+  4 => [(-1, -1), (-1, 1), (1, -1), (1, 1)]
+  5 => [(-1, -1), (-1, 1), (0, 0), (1, -1), (1, 1)]
+  6 => [(-1, -1), (0, -1), (1, -1), (-1, 1), (0, 1), (1, 1)]
+}
+
+claim every face: Face { pips(face).size == face }
+
+// The neighbor that a face's pips are lined up with, which keeps them in place as the die turns.
+pub fn heading(face: Face) -> Face {
+  claim result != face and result != 7 - face
+
+  if face is 1 | 6 { 2 } else { 1 }
+}
+
 // A side of the cube, named for where it points as the cube leaves the hand.
 pub type Side = top | bottom | near | far | left | right
 

@@ -61,7 +61,7 @@ fn released(throw: Throw) -> Body {
   Body {
     center: vec3(F64(throw.place) / 10.0, hand_y, hand_height),
     rotation,
-    velocity: rotation.rotate(vec3(0.0, 4.0 + 0.5 * F64(throw.speed), upward_toss)),
+    velocity: rotation.rotate(vec3(0.0, 6.0 + 0.6 * F64(throw.speed), upward_toss)),
     spin: rotation.rotate(vec3(-0.55 * F64(throw.tumble), 0.0, -0.38 * F64(throw.twist))),
   }
 }

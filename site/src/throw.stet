@@ -16,7 +16,7 @@ pub data Throw {
   grip: Grip = Grip(),
   place: Int where -50 <= it <= 50 = 0,
   aim: Int where -45 <= it <= 45 = 0,
-  speed: Int where 1 <= it <= 40 = 12,
+  speed: Int where 1 <= it <= 40 = 16,
   tumble: Int where -20 <= it <= 20 = 6,
   twist: Int where -20 <= it <= 20 = 0,
 }

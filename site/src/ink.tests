@@ -1,0 +1,52 @@
+import vectors { vec3 }
+import extra/space { Quat }
+
+fn faces(prints: [Print]) -> List<Int> { prints.map(print => Int(print.face)) }
+
+// A die that's tipped forward by so many degrees, with its lowest edge at this height.
+fn tipped(degrees: F64, height: F64 = 0.0) -> Pose {
+  rotation = Quat.from_rotation_vector(vec3(-degrees.to_radians(), 0.0, 0.0))
+  sunk = Pose(vec3(0.0, 0.0, 0.0), rotation)
+  Pose(vec3(1.255, -0.005, height - sunk.clearance()), rotation)
+}
+
+test "a die that's dropped flat prints its underside, below its center" {
+  expect prints_along([tipped(0.0, height: 1.0), tipped(0.0), tipped(0.0)], Grip())
+    == [Print { face: 6, center: Spot { x: 125, y: -1 }, angle: -90, frame: 1 }]
+}
+
+test "an edge, or a level face in the air, prints nothing" {
+  expect prints_along([tipped(45.0), tipped(5.0), tipped(0.0, height: 0.1)], Grip()).is_empty()
+}
+
+test "rocking prints once, but a face that leaves the paper and comes back prints again" {
+  expect faces(prints_along([tipped(0.0), tipped(30.0), tipped(0.0)], Grip())) == [6]
+  expect faces(prints_along([tipped(0.0), tipped(0.0, height: 0.5), tipped(0.0)], Grip())) == [6, 6]
+  expect faces(prints_along([tipped(0.0), tipped(90.0), tipped(0.0)], Grip())) == [6, 5, 6]
+}
+
+test "a straight roll prints its faces in order, an edge's length apart" {
+  prints = prints_of(Throw {})
+  expect faces(prints) == [5, 1, 2, 6]
+  for i in 1..prints.size {
+    expect (prints[i].center.y - prints[i - 1].center.y - 100).abs() <= 8
+  }
+}
+
+test "every throw ends with a print of the face opposite the one on top" (throw: Throw) {
+  end = physics.path(throw).last() else panic("a path is never empty")
+  upper = Side.all.first_where(side => end.normal(side).z > 0.99) else panic("it isn't level")
+  last = prints_of(throw).last() else panic("it left no print")
+  expect last.face + throw.grip.face(upper) == 7
+}
+
+test "turning the die changes the faces that print, and never their places" (throw: Throw) {
+  turned = Throw { ..throw, grip: throw.grip.turned(:forward).turned(:clockwise) }
+  expect prints_of(turned).map(print => print.center) == prints_of(throw).map(print => print.center)
+}
+
+test "a corner that strikes the paper leaves a speck" {
+  path = physics.path(Throw { tumble: 8, twist: 8 })
+  expect specks_along(path)[0].frame < prints_along(path, Grip())[0].frame
+  expect specks_along(physics.path(Throw { speed: 1, tumble: 0 })).is_empty()
+}
