@@ -1,0 +1,8 @@
+import ./attempt { Attempt }
+import ./puzzle { Puzzle }
+
+pub fn expect_solvable(puzzle: Puzzle) {
+  var attempt = Attempt(puzzle.sheet)
+  for throw in puzzle.solution { expect attempt.release(throw) }
+  expect attempt.stars(puzzle.par()) == 3
+}
