@@ -1,30 +1,15 @@
-import browser
-import ./book
-import ./physics
-import ./picture/camera
-import ./picture/scene { Scene }
-import ./throw { Throw }
-
-fn paint(canvas: HTMLCanvasElement) {
-  pen = canvas.get_context("2d") else return
-  throw = Throw {}
-  scene.draw(pen, Scene {
-    sheet: book.puzzles[0].sheet,
-    pose: physics.in_hand(throw),
-    grip: throw.grip,
-  })
-}
+import ./actions { Actions, Report }
+import ./tabletop { Tabletop }
 
 view Page() {
-  <main>
-    <div class="table">
-      <canvas
-        width={camera.width}
-        height={camera.height}
-        role="img"
-        aria-label="The sheet"
-        on.mount={paint(element)}
-      ></canvas>
+  <main class="dark">
+    <div class="stage">
+      <Tabletop/>
+      <Report/>
     </div>
+    <aside>
+      <h1>"The Inky Die"</h1>
+      <Actions/>
+    </aside>
   </main>
 }

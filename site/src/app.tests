@@ -1,5 +1,47 @@
-import test_tabs { open_tab, role }
+import test_tabs { wait }
+import ./playing { open_game, report, tags, throw_die }
 
-test "the page opens on a sheet" with test_tabs {
-  expect open_tab("/").is_visible(role(:img, "The sheet"))
+with test_tabs
+
+test "a box's total goes up when the face lands, and not before" {
+  tab = open_game()
+  tab.set_frame_rate(60)
+  expect tags(tab) == ["A 0/4"]
+  tab.click("Throw")
+  wait(200ms)
+  expect tags(tab) == ["A 0/4"] and report(tab) == "Rolling…" and tab.is_disabled("Throw")
+  wait(400ms)
+  expect tags(tab) == ["A 5/4"] and report(tab) == "Rolling…"
+}
+
+test "a spoiled box stops play until the throw is taken back" {
+  tab = open_game()
+  expect tab.is_disabled("Take back") and tab.is_disabled("Start over")
+  throw_die(tab)
+  expect report(tab)
+    == "Printed 5, 1, 2, 6. Box A has 5, which is 1 too many. Take it back, and try again."
+  expect tab.is_disabled("Throw")
+  tab.click(each("Take back", "Start over"))
+  expect tags(tab) == ["A 0/4"] and tab.is_enabled("Throw")
+}
+
+test "a throw that's taken back as it rolls leaves nothing behind" {
+  tab = open_game()
+  tab.click("Throw")
+  wait(200ms)
+  tab.click(each("Take back", "Start over"))
+  wait(5s)
+  expect tags(tab) == ["A 0/4"] and tab.is_enabled("Throw")
+}
+
+test "the frame rate and a hidden tab don't change a throw" {
+  tab = open_game()
+  tab.set_frame_rate(each(4, 47))
+  tab.click("Throw")
+  wait(500ms)
+  tab.hide()
+  wait(1m)
+  tab.show()
+  wait(4s)
+  expect report(tab).starts_with("Printed 5, 1, 2, 6. Box A has 5,")
 }

@@ -1,13 +1,21 @@
 // One try at a sheet: the throws so far, and the prints that they left.
-import ./ink { Print }
+import ./ink { Print, Speck }
+import ./physics
 import ./sheet { Sheet, Verdict }
 import ./throw { Throw }
 
 // Only a throw can make a trail, so the same throw always has the same prints.
-pub type Trail { pub readonly throw: Throw, pub readonly prints: List<Print> }
+pub type Trail {
+  pub readonly throw: Throw,
+  pub readonly prints: List<Print>,
+  pub readonly specks: List<Speck>,
+}
   claim @prints == ink.prints_of(@throw)
 
-pub fn Trail.new(throw: Throw) -> Trail { Trail { throw, prints: ink.prints_of(throw) } }
+pub fn Trail.new(throw: Throw) -> Trail {
+  path = physics.path(throw)
+  Trail { throw, prints: ink.prints_along(path, throw.grip), specks: ink.specks_along(path) }
+}
 
 pub proof fn identical_throws_print_alike(one: Trail, other: Trail) {
   claim if one.throw == other.throw { one.prints == other.prints }

@@ -50,3 +50,12 @@ pub fn Pose.corners(self) -> List<Vector> { @corners_of(:bottom)[..] + @corners_
 pub fn Pose.clearance(self) -> F64 {
   @center.z - (@right.z.abs() + @far.z.abs() + @top.z.abs()) / 2.0
 }
+
+// The pose that's this fraction of the way to another, turning the shorter way.
+pub fn Pose.toward(self, other: Pose, fraction: F64) -> Pose {
+  Pose(@center.mix(other.center, fraction), @rotation().slerp(other.rotation(), fraction))
+}
+
+fn Pose.rotation(self) -> Quat<F64> {
+  Quat.from_mat3(space.Mat3 { x: @right, y: @far, z: @top }) else panic("a pose is never skewed")
+}

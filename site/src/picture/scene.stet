@@ -1,19 +1,40 @@
 // Everything that's on the table at one moment, and the order that it's drawn in.
 import browser
+import ../attempt { Attempt }
 import ../die { Grip }
 import ../pose { Pose }
-import ../sheet { Sheet }
 import ./camera { over_table }
 import ./cube
+import ./marks
 import ./paper
 import ./shapes { Pen }
 
-pub data Scene { sheet: Sheet, pose: Pose, grip: Grip }
+pub data Die { pose: Pose, grip: Grip, ink: Text }
+
+// The frame is how far the attempt's last throw has got.
+pub data Scene { attempt: Attempt, frame: Int, die: Die }
 
 pub fn draw(pen: Pen, scene: Scene) {
   pen.clear_rect(0, 0, camera.width, camera.height)
   paper.draw(pen)
-  for box in scene.sheet.boxes { paper.draw_box(pen, box, box.standing([])) }
-  cube.draw_shadow(pen, over_table, scene.pose)
-  cube.draw(pen, over_table, scene.pose, scene.grip, "#2338a8")
+  prints = scene.attempt.prints_until(scene.frame)
+  for box in scene.attempt.sheet.boxes { paper.draw_box(pen, box, box.standing(prints)) }
+  draw_trails(pen, scene.attempt, scene.frame)
+  cube.draw_shadow(pen, over_table, scene.die.pose)
+  cube.draw(pen, over_table, scene.die.pose, scene.die.grip, scene.die.ink)
+}
+
+fn draw_trails(pen: Pen, attempt: Attempt, frame: Int) {
+  for index, trail in attempt.trails {
+    is_over = index < attempt.trails.size - 1
+    ink = marks.ink_color(index)
+    for speck in trail.specks {
+      if is_over or speck.frame <= frame { marks.draw_speck(pen, speck, ink) }
+    }
+
+    for print in trail.prints {
+      is_counted = attempt.sheet.boxes.any(box => box.contains(print.center))
+      if is_over or print.frame <= frame { marks.draw_print(pen, print, ink, is_counted) }
+    }
+  }
 }

@@ -1,0 +1,39 @@
+// The buttons that throw the die and undo it, and the report on how it went.
+import icons { Icon }
+import ./game
+import ./words
+
+pub view Actions() {
+  live is_spoiled = not game.is_rolling and game.attempt.verdict() == :spoiled
+  live is_clean = game.attempt.trails.is_empty()
+
+  <section class="actions" aria-label="Play">
+    <button
+      class="throw"
+      class.primary={not @is_spoiled}
+      disabled={not game.can_throw}
+      on.click={game.release()}
+    >
+      "Throw"
+    </button>
+    <div class="others">
+      <button class.primary={@is_spoiled} disabled={@is_clean} on.click={game.take_back()}>
+        <Icon name={icons.undo_2}/>"Take back"
+      </button>
+      <button disabled={@is_clean} on.click={game.start_over()}>
+        <Icon name={icons.eraser}/>"Start over"
+      </button>
+    </div>
+  </section>
+}
+
+pub view Report() {
+  <p class="report" role="status">
+    if game.is_rolling {
+      "Rolling…"
+    } else {
+      {words.about_last_throw(game.attempt) else game.puzzle.advice}
+      if game.attempt.verdict() == :spoiled { <strong>" Take it back, and try again."</strong> }
+    }
+  </p>
+}

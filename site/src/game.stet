@@ -1,0 +1,83 @@
+// The sheet that's being played, and the die's trip over it. A throw is settled at the moment that
+// it's released. What follows is only a replay, so the frame rate can't change where it lands.
+import ./attempt { Attempt }
+import ./book
+import ./hand
+import ./physics
+import ./picture/marks
+import ./picture/scene { Die, Scene }
+import ./pose { Pose }
+
+const pause_at_rest = 0.35
+const seconds_to_return = 0.45
+
+pub var puzzle = book.puzzles[0]
+pub var attempt = Attempt(book.puzzles[0].sheet)
+
+// The path of the throw that's being shown. It's empty while the die is in the hand.
+var path = List<Pose>()
+var seconds_shown = 0.0
+
+live seconds_to_rest = F64(@path.size) / F64(physics.frames_per_second)
+pub live is_rolling = @seconds_shown < @seconds_to_rest
+
+live frame = if @is_rolling {
+  (@seconds_shown * F64(physics.frames_per_second)).to_int_clamped(0, @path.size - 1)
+} else {
+  Int.max_value()
+}
+
+pub live prints = @attempt.prints_until(@frame)
+pub live can_throw = not @is_rolling and @attempt.verdict() == :unfinished
+pub live scene = Scene { attempt: @attempt, frame: @frame, die: shown_die() }
+
+fn shown_die() -> Die {
+  in_hand = Die {
+    pose: hand.pose,
+    grip: hand.throw.grip,
+    ink: marks.ink_color(@attempt.trails.size),
+  }
+
+  at_rest = @path.last() else return in_hand
+  trail = @attempt.trails.last() else return in_hand
+  back = ((@seconds_shown - @seconds_to_rest - pause_at_rest) / seconds_to_return).clamp(0.0, 1.0)
+  pose = if @is_rolling {
+    @path[@frame]
+  } else {
+    at_rest.toward(hand.pose, back * back * (3.0 - 2.0 * back))
+  }
+
+  Die { pose, grip: trail.throw.grip, ink: marks.ink_color(@attempt.trails.size - 1) }
+}
+
+pub fn release() {
+  if @is_rolling or not @attempt.release(hand.throw) { return }
+  @path = physics.path(hand.throw)
+  @seconds_shown = 0.0
+}
+
+task replay {
+  run while not @path.is_empty()
+
+  var last_frame = await Window.next_frame()
+  while @seconds_shown < @seconds_to_rest + pause_at_rest + seconds_to_return {
+    now = await Window.next_frame()
+
+    // A hidden tab gets no frames, so a long gap counts as a short one.
+    @seconds_shown += min(now - last_frame, 250.0) / 1000.0
+    last_frame = now
+  }
+
+  @path = []
+}
+
+// Taking back a throw that's still rolling stops it too.
+pub fn take_back() {
+  if @attempt.take_back() is none { return }
+  @path = []
+}
+
+pub fn start_over() {
+  @attempt = Attempt(@puzzle.sheet)
+  @path = []
+}

@@ -1,0 +1,19 @@
+// Steps that the page's tests share.
+import test_tabs { BrowserTab, becomes_true, css, open_tab, role }
+
+// A low frame rate makes a throw quick to test.
+pub fn open_game() -> BrowserTab {
+  tab = open_tab("/")
+  tab.set_frame_rate(5)
+  tab
+}
+
+pub fn report(tab: BrowserTab) -> Text { tab.texts(css(".report")).join("") }
+pub fn tags(tab: BrowserTab) -> List<Text> { tab.texts(css(".tag")) }
+
+pub fn wait_for_rest(tab: BrowserTab) { expect becomes_true(8s, () => report(tab) != "Rolling…") }
+
+pub fn throw_die(tab: BrowserTab) {
+  tab.click("Throw")
+  wait_for_rest(tab)
+}

@@ -1,0 +1,54 @@
+// The canvas that the sheet is drawn on, and the tags that show each box's total.
+import browser
+import icons { Icon }
+import ./game
+import ./ink { Spot }
+import ./picture/camera { on_paper, over_table }
+import ./picture/scene
+import ./picture/shapes { Pen }
+import ./sheet { Box }
+import ./words
+
+pub view Tabletop() {
+  var pen: Pen? = none
+
+  task paint {
+    restart on @pen, game.scene
+
+    if @pen is some(pen) { scene.draw(pen, game.scene) }
+  }
+
+  <div class="table">
+    <canvas
+      width={camera.width}
+      height={camera.height}
+      role="img"
+      aria-label="The sheet"
+      on.mount={@pen = element.get_context("2d")}
+    ></canvas>
+    <ul class="tags" aria-label="Boxes">
+      for index, box in game.attempt.sheet.boxes key index { <Tag index={index} box={box}/> }
+    </ul>
+  </div>
+}
+
+view Tag(index: Int, box: Box) {
+  live corner = over_table.project(on_paper(Spot { x: box.left, y: box.far }))
+  live standing = box.standing(game.prints)
+
+  <li
+    class="tag {@standing.name}"
+    class.clean={box.target == 0}
+    style.left="{100.0 * @corner.x / F64(camera.width)}%"
+    style.top="{100.0 * @corner.y / F64(camera.height)}%"
+  >
+    <b>"{words.letter(index)} "</b>
+    if box.target == 0 and @standing == :exact {
+      "keep clean"
+    } else {
+      "{box.total(game.prints)}/{box.target}"
+    }
+    if @standing == :over { <Icon name={icons.x}/> }
+    if @standing == :exact and box.target > 0 { <Icon name={icons.check}/> }
+  </li>
+}

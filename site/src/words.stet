@@ -1,0 +1,37 @@
+// What the page says about boxes and throws.
+import ./attempt { Attempt }
+import ./ink { Print }
+import ./sheet { Box }
+
+pub fn letter(box_index: Int) -> Text { "ABCDEFGHIJKLMNOPQRSTUVWXYZ"[box_index..box_index + 1] }
+
+// Writes out a box's sum, as in "5 + 1 = 6".
+fn sum(box: Box, prints: [Print]) -> Text {
+  faces = box.faces(prints)
+  if faces.size <= 1 { return "{box.total(prints)}" }
+  faces.map(face => "{face}").join(" + ") + " = {box.total(prints)}"
+}
+
+fn about_box(index: Int, box: Box, prints: [Print]) -> Text {
+  gap = box.target - box.total(prints)
+  ending = match box.standing(prints) {
+    :short => "and needs {gap} more"
+    :exact => "just right"
+    :over if box.target == 0 => "but had to stay clean"
+    :over => "which is {-gap} too many"
+  }
+
+  "Box {letter(index)} has {sum(box, prints)}, {ending}."
+}
+
+// Says what the last throw printed, and how the boxes that it reached now stand.
+pub fn about_last_throw(attempt: Attempt) -> Text? {
+  trail = try attempt.trails.last()
+  var sentences: List<Text> = ["Printed {trail.prints.map(print => "{print.face}").join(", ")}."]
+  for index, box in attempt.sheet.boxes {
+    if box.total(trail.prints) > 0 { sentences.push(about_box(index, box, attempt.prints())) }
+  }
+
+  if sentences.size == 1 { sentences.push("Nothing landed in a box.") }
+  sentences.join(" ")
+}
