@@ -24,7 +24,7 @@ main {
   background: radial-gradient(ellipse at 50% 50%, #2d5a54, #14302f 85%);
 }
 
-.stage .table { width: min(100%, max(20rem, (100dvh - 9rem) * 17 / 14)); margin-inline: auto; }
+.stage .table { width: min(100%, max(20rem, (100dvh - 9rem) * 170 / 134)); margin-inline: auto; }
 
 aside {
   display: flex;

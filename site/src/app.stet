@@ -1,5 +1,7 @@
 import ./actions { Actions, Report }
+import ./dials { Dials }
 import ./tabletop { Tabletop }
+import ./turner { Turner }
 
 view Page() {
   <main class="dark">
@@ -9,6 +11,8 @@ view Page() {
     </div>
     <aside>
       <h1>"The Inky Die"</h1>
+      <Turner/>
+      <Dials/>
       <Actions/>
     </aside>
   </main>

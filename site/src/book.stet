@@ -12,7 +12,7 @@ pub const puzzles: List<Puzzle> = [
   Puzzle(
     "First impression",
     "The pencil shows where the die will land, and its first face. Turn the die until that’s a 4.",
-    [Box { left: -130, right: 130, near: 60, far: 270, target: 4 }],
+    [Box { left: -150, right: 150, near: 150, far: 290, target: 4 }],
     [Throw { grip: held(1, 3), place: 0, aim: 0, speed: 16, tumble: 6, twist: 0 }],
   ),
   Puzzle(

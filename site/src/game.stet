@@ -29,7 +29,14 @@ live frame = if @is_rolling {
 
 pub live prints = @attempt.prints_until(@frame)
 pub live can_throw = not @is_rolling and @attempt.verdict() == :unfinished
-pub live scene = Scene { attempt: @attempt, frame: @frame, die: shown_die() }
+pub live is_aiming = @can_throw and @path.is_empty()
+
+pub live scene = Scene {
+  attempt: @attempt,
+  frame: @frame,
+  die: shown_die(),
+  forecast: if @is_aiming { hand.forecast } else { [] },
+}
 
 fn shown_die() -> Die {
   in_hand = Die {

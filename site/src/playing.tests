@@ -17,3 +17,10 @@ pub fn throw_die(tab: BrowserTab) {
   tab.click("Throw")
   wait_for_rest(tab)
 }
+
+pub fn forecast(tab: BrowserTab) -> Text {
+  tab.attribute(css(".table canvas"), "aria-label") else ""
+}
+
+pub fn held(tab: BrowserTab) -> Text { tab.attribute(css(".turner canvas"), "aria-label") else "" }
+pub fn readings(tab: BrowserTab) -> List<Text> { tab.texts(css(".dials .reading")) }

@@ -1,8 +1,8 @@
 // Where a cube is, and which way it faces. Its edge is the unit of length. The paper is at z = 0,
 // x runs to the player's right, and y runs away from them.
-import vectors
+import vectors { vec3 }
 import extra/space { Quat }
-import ./die { Side }
+import ./die { Grip, Side }
 
 pub type Vector = vectors.Vec3<F64>
 
@@ -13,6 +13,8 @@ pub fn Pose.new(center: Vector, rotation: Quat<F64>) -> Pose {
   axes = space.Mat3.from_quat(rotation)
   Pose { center, right: axes.x, far: axes.y, top: axes.z }
 }
+
+pub const upright = Pose(vec3(0.0, 0.0, 0.0), Quat.identity())
 
 pub fn Pose.normal(self, side: Side) -> Vector {
   match side {
@@ -49,6 +51,22 @@ pub fn Pose.corners(self) -> List<Vector> { @corners_of(:bottom)[..] + @corners_
 // How far the lowest corner is above the paper.
 pub fn Pose.clearance(self) -> F64 {
   @center.z - (@right.z.abs() + @far.z.abs() + @top.z.abs()) / 2.0
+}
+
+// The pose in which a die that's held the new way looks just as this one does, held the old way.
+pub fn Pose.regripped(self, from: Grip, to: Grip) -> Pose {
+  Pose {
+    center: @center,
+    right: @normal(from.side_of(to.face(:right))),
+    far: @normal(from.side_of(to.face(:far))),
+    top: @normal(from.side_of(to.face(:top))),
+  }
+}
+
+// Takes this pose as being measured from the holder's center and along its axes.
+pub fn Pose.carried_by(self, holder: Pose) -> Pose {
+  rotation = holder.rotation()
+  Pose(holder.center + rotation.rotate(@center), rotation.times(@rotation()))
 }
 
 // The pose that's this fraction of the way to another, turning the shorter way.

@@ -23,7 +23,7 @@ pub view Tabletop() {
       width={camera.width}
       height={camera.height}
       role="img"
-      aria-label="The sheet"
+      aria-label={words.about_forecast(game.attempt.sheet, game.scene.forecast)}
       on.mount={@pen = element.get_context("2d")}
     ></canvas>
     <ul class="tags" aria-label="Boxes">

@@ -1,7 +1,8 @@
 // What the page says about boxes and throws.
 import ./attempt { Attempt }
 import ./ink { Print }
-import ./sheet { Box }
+import ./sheet { Box, Sheet }
+import ./throw { Dial }
 
 pub fn letter(box_index: Int) -> Text { "ABCDEFGHIJKLMNOPQRSTUVWXYZ"[box_index..box_index + 1] }
 
@@ -34,4 +35,29 @@ pub fn about_last_throw(attempt: Attempt) -> Text? {
 
   if sentences.size == 1 { sentences.push("Nothing landed in a box.") }
   sentences.join(" ")
+}
+
+// Says what the pencil shows, for someone who can't see it.
+pub fn about_forecast(sheet: Sheet, prints: [Print]) -> Text {
+  first = prints.first() else return "The sheet"
+  places = prints.map(print => match sheet.boxes.find_where(box => box.contains(print.center)) {
+    some(index) => "box {letter(index)}"
+    none => "no box"
+  })
+
+  "The sheet. The die will land {first.face} first, and print in: {places.join(", ")}."
+}
+
+pub table reading(dial: Dial, setting: Int) -> Text {
+  :speed  | _   => "{setting}"
+  :tumble | 0   => "none"
+  :tumble | ..0 => "{-setting} back"
+  :tumble | _   => "{setting} forward"
+  :place  | 0   => "middle"
+  :aim    | 0   => "straight"
+  :twist  | 0   => "none"
+  :aim    | ..0 => "{-setting}° left"
+  :aim    | _   => "{setting}° right"
+  _       | ..0 => "{-setting} left"
+  _       | _   => "{setting} right"
 }

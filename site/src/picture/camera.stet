@@ -40,7 +40,10 @@ pub fn on_paper(spot: Spot) -> Vector { vec3(F64(spot.x), F64(spot.y), 0.0) / in
 
 // The canvas has about twice the pixels that it's shown at, which keeps it sharp.
 pub const width = 1700
-pub const height = 1400
+pub const height = 1340
 
 pub const over_table =
-  Camera(vec3(0.0, -14.0, 22.0), vec3(0.0, 4.0, 0.0), 3470.0, vec2(850.0, 690.0))
+  Camera(vec3(0.0, -12.5, 24.0), vec3(0.0, 4.0, 0.0), 3500.0, vec2(850.0, 705.0))
+
+pub const close_up_size = 300
+pub const close_up = Camera(vec3(2.2, -5.0, 4.2), vec3(0.0, 0.0, 0.0), 1180.0, vec2(150.0, 146.0))

@@ -16,7 +16,7 @@ pub table ink_color(throw_index: Int) -> Str {
   else => "#26262e"
 }
 
-fn plane_of(print: Print) -> Plane {
+pub fn plane_of(print: Print) -> Plane {
   angle = F64(print.angle).to_radians()
   Plane(on_paper(print.center), vec3(angle.cos(), angle.sin(), 0.0), vec3(0.0, 0.0, -1.0))
 }
@@ -26,7 +26,7 @@ pub fn draw_print(pen: Pen, print: Print, ink: Str, is_counted: Bool) {
   // The blots are seeded by the print, so identical prints even blot alike.
   var blots = random.stream(print.center.x, print.center.y)
   plane = plane_of(print)
-  strength = if is_counted { 1.0 } else { 0.45 }
+  strength = if is_counted { 1.0 } else { 0.5 }
   pen.global_alpha = 0.1 * strength
   shapes.fill(pen, over_table, plane.rounded_square(0.9, 0.14), ink)
   pen.global_alpha = 0.7 * strength

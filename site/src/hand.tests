@@ -1,0 +1,61 @@
+import test_tabs { css, wait }
+import ./playing { forecast, held, open_game, readings, report, tags, throw_die, wait_for_rest }
+
+with test_tabs
+
+test "each button turns the die its own way" {
+  (button, expected) = each(
+    ("Tip forward", "2 on top, 6 facing you, 3 on the right"),
+    ("Tip back", "5 on top, 1 facing you, 3 on the right"),
+    ("Tip left", "3 on top, 2 facing you, 6 on the right"),
+    ("Tip right", "4 on top, 2 facing you, 1 on the right"),
+    ("Turn clockwise", "1 on top, 3 facing you, 5 on the right"),
+    ("Turn counterclockwise", "1 on top, 4 facing you, 2 on the right"),
+  )
+
+  tab = open_game()
+  tab.click(button)
+  expect held(tab) == expected
+}
+
+test "the rolling order and the pencil follow the die, and the throw bears them out" {
+  tab = open_game()
+  tab.click("Turn clockwise")
+  for i, face in [6, 4, 1, 3] {
+    expect tab.count(css(".order li:nth-child({i + 1}) circle")) == face
+  }
+
+  expect forecast(tab)
+    == "The sheet. The die will land 4 first, and print in: box A, no box, no box, no box."
+  throw_die(tab)
+  expect report(tab) == "Printed 4, 1, 3, 6. Box A has 4, just right."
+  expect tags(tab) == ["A 4/4"]
+}
+
+test "each slider sets its own dial, and reads it out" {
+  tab = open_game()
+  expect readings(tab) == ["middle", "straight", "16", "6 forward", "none"]
+  for (label, setting) in [
+    ("Place", "-12"), ("Aim", "30"), ("Speed", "40"), ("Tumble", "-3"), ("Twist", "7"),
+  ] {
+    tab.type(label, setting)
+  }
+
+  expect readings(tab) == ["12 left", "30° right", "40", "3 back", "7 right"]
+}
+
+test "a throw that misses says so" {
+  tab = open_game()
+  tab.type("Place", "40")
+  throw_die(tab)
+  expect report(tab) == "Printed 5, 1, 2, 6. Nothing landed in a box."
+}
+
+test "setting up the next throw doesn't disturb one that's rolling" {
+  tab = open_game()
+  tab.click("Throw")
+  tab.click("Turn clockwise")
+  tab.type("Place", "40")
+  wait_for_rest(tab)
+  expect report(tab).starts_with("Printed 5, 1, 2, 6. Box A has 5,")
+}

@@ -1,0 +1,70 @@
+// A close-up of the die, with the buttons that turn it.
+import browser
+import icons { Icon }
+import ./die { Face, Turn }
+import ./game
+import ./hand
+import ./picture/camera { close_up, close_up_size }
+import ./picture/cube
+import ./picture/marks
+import ./picture/shapes { Pen }
+
+pub view Turner() {
+  <section class="turner" aria-label="Starting position">
+    <div class="pad">
+      <TurnButton turn={:counterclockwise} label="Turn counterclockwise">
+        <Icon name={icons.rotate_ccw}/>
+      </TurnButton>
+      <TurnButton turn={:forward} label="Tip forward"><Icon name={icons.chevron_up}/></TurnButton>
+      <TurnButton turn={:clockwise} label="Turn clockwise">
+        <Icon name={icons.rotate_cw}/>
+      </TurnButton>
+      <TurnButton turn={:left} label="Tip left"><Icon name={icons.chevron_left}/></TurnButton>
+      <CloseUp/>
+      <TurnButton turn={:right} label="Tip right"><Icon name={icons.chevron_right}/></TurnButton>
+      <TurnButton turn={:back} label="Tip back"><Icon name={icons.chevron_down}/></TurnButton>
+    </div>
+    <div class="order">
+      <h2>"Turn the die"</h2>
+      <p>"Rolling straight, it prints these, round and round."</p>
+      <ol>
+        for i, face in hand.throw.grip.rolling_order() key i { <li><SmallFace face={face}/></li> }
+      </ol>
+    </div>
+  </section>
+}
+
+view TurnButton(turn: Turn, label: Str, children: view()) {
+  <button class="icon {turn.name}" aria-label={label} title={label} on.click={hand.turn(turn)}>
+    children()
+  </button>
+}
+
+view CloseUp() {
+  var pen: Pen? = none
+  live grip = hand.throw.grip
+  live ink = Text(marks.ink_color(game.attempt.trails.size))
+
+  task paint {
+    restart on @pen, @grip, @ink, hand.swing
+
+    if @pen is some(pen) {
+      pen.clear_rect(0, 0, close_up_size, close_up_size)
+      cube.draw(pen, close_up, hand.swing, @grip, @ink)
+    }
+  }
+
+  <canvas
+    width={close_up_size}
+    height={close_up_size}
+    role="img"
+    aria-label="{@grip.face(:top)} on top, {@grip.face(:near)} facing you, {@grip.face(:right)} on the right"
+    on.mount={@pen = element.get_context("2d")}
+  ></canvas>
+}
+
+view SmallFace(face: Face) {
+  <svg viewBox="-2 -2 4 4" role="img" aria-label="{face}">
+    for i, pip in die.pips(face) key i { <circle cx={pip.1} cy={pip.0} r="0.38"/> }
+  </svg>
+}
