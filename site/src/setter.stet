@@ -1,0 +1,82 @@
+// The sheets that follow the book's. Each is made by throwing the die, and then ruling boxes around
+// some of its prints, so there's always a way to solve it.
+import random { Rng }
+import ./book
+import ./die { Grip, Turn }
+import ./ink { Print }
+import ./puzzle { Puzzle }
+import ./sheet { Box }
+import ./throw { Dial, Throw }
+
+pub type SheetNumber = Int where it >= 1
+
+// A number always gives the same sheet.
+pub fn numbered(number: SheetNumber) -> Puzzle {
+  if number <= book.puzzles.size { book.puzzles[number - 1] } else { invent(number) }
+}
+
+const moods: List<Text> = [
+  "Quiet", "Crooked", "Midnight", "Stubborn", "Paper", "Indigo", "Wandering",
+]
+
+const places: List<Text> = [
+  "harbor", "orchard", "arcade", "terraces", "market", "attic", "quarry", "islands",
+]
+
+fn invent(number: Int) -> Puzzle {
+  var rng = random.new(number)
+  solution = List.filled_by(2 + rng.below(2), _ => useful_throw(edit rng))
+  prints = solution.flat_map(ink.prints_of)
+
+  var chosen = List<Box>()
+  for throw in solution {
+    for cell in rng.sample(cells_reached(ink.prints_of(throw)), 2) {
+      if not chosen.has(cell) { chosen.push(cell) }
+    }
+  }
+
+  chosen.extend(rng.sample(cells().filter(cell => cell.total(prints) == 0), 2))
+  chosen.sort_by(cell => (-cell.far, cell.left))
+  Puzzle(
+    "{moods[number % moods.size]} {places[number % places.size]}",
+    "The die set this sheet itself, in {solution.size} throws. Can you match it?",
+    chosen.map(cell => Box { ..cell, target: cell.total(prints) }),
+    solution,
+  )
+}
+
+// The grid that boxes are chosen from.
+fn cells() -> List<Box> {
+  var grid = List<Box>()
+  for near in 200..1000 by 200 {
+    for left in -500..500 by 200 {
+      grid.push(Box { left, right: left + 200, near, far: near + 200, target: 0 })
+    }
+  }
+
+  grid
+}
+
+fn cells_reached(prints: [Print]) -> List<Box> { cells().filter(cell => cell.total(prints) > 0) }
+
+// Most throws are useful, so this takes only a few tries.
+fn useful_throw(edit rng: Rng) -> Throw {
+  loop {
+    throw = any_throw(edit rng)
+    if cells_reached(ink.prints_of(throw)).size >= 2 { return throw }
+  }
+}
+
+fn any_throw(edit rng: Rng) -> Throw {
+  var throw = Throw {}
+  for _ in 0..6 {
+    throw.grip = throw.grip.turned(Turn.all[rng.below(Turn.all.size)])
+  }
+
+  throw.set(:place, rng.between(-45, 45))
+  throw.set(:aim, rng.between(-25, 25))
+  throw.set(:speed, rng.between(8, 36))
+  throw.set(:tumble, rng.between(6, 16))
+  throw.set(:twist, rng.between(-6, 6))
+  throw
+}
