@@ -4,6 +4,9 @@
 
 :root {
   color-scheme: dark;
+  --gold: #e9b949;
+  --soft: #b4c4bd;
+  --font-size: 15px;
   --font-heading: "Iowan Old Style", Palatino, "Palatino Linotype", Georgia, serif;
 }
 
@@ -24,7 +27,7 @@ main {
   background: radial-gradient(ellipse at 50% 50%, #2d5a54, #14302f 85%);
 }
 
-.stage .table { width: min(100%, max(20rem, (100dvh - 9rem) * 170 / 134)); margin-inline: auto; }
+.stage .table { width: min(100%, max(20rem, (100dvh - 8.5rem) * 170 / 134)); margin-inline: auto; }
 
 aside {
   display: flex;
@@ -35,4 +38,13 @@ aside {
   background: #0f2122;
 }
 
-h1 { margin: 0; font-size: 1.7rem; }
+h1 { margin: 0; font-size: 2rem; }
+aside header p { margin: 0.25rem 0 0; color: var(--soft); line-height: 1.4; }
+
+/* The result takes up the same room as the controls, so the buttons below stay where they are. */
+.setup { display: grid; gap: 0.75rem; min-height: 21rem; }
+
+.sheet-bar { display: flex; align-items: center; justify-content: center; gap: 0.5rem; }
+.sheet-bar hgroup { width: min(18rem, 70%); margin: 0; text-align: center; }
+.sheet-bar h2 { margin: 0; font: 700 1.4rem / 1.2 var(--font-heading); }
+.sheet-bar p { margin: 0; color: var(--soft); }

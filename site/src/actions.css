@@ -1,5 +1,5 @@
 .actions { display: grid; gap: 0.5rem; }
-.throw { height: 3rem; font-family: var(--font-heading); font-size: 1.35rem; font-weight: 700; }
+.main { height: 3rem; font-family: var(--font-heading); font-size: 1.35rem; font-weight: 700; }
 .others { display: flex; gap: 0.5rem; }
 .others button { flex: 1 1 auto; padding-inline: 0.5rem; }
 

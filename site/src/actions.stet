@@ -8,14 +8,18 @@ pub view Actions() {
   live is_clean = game.attempt.trails.is_empty()
 
   <section class="actions" aria-label="Play">
-    <button
-      class="throw"
-      class.primary={not @is_spoiled}
-      disabled={not game.can_throw}
-      on.click={game.release()}
-    >
-      "Throw"
-    </button>
+    if game.is_solved {
+      <button class="main primary" on.click={game.open_next()}>"Next sheet"</button>
+    } else {
+      <button
+        class="main"
+        class.primary={not @is_spoiled}
+        disabled={not game.can_throw}
+        on.click={game.release()}
+      >
+        "Throw"
+      </button>
+    }
     <div class="others">
       <button class.primary={@is_spoiled} disabled={@is_clean} on.click={game.take_back()}>
         <Icon name={icons.undo_2}/>"Take back"

@@ -1,19 +1,52 @@
+import icons { Icon }
 import ./actions { Actions, Report }
 import ./dials { Dials }
+import ./game
+import ./outcome { Outcome }
 import ./tabletop { Tabletop }
 import ./turner { Turner }
 
 view Page() {
   <main class="dark">
     <div class="stage">
+      <SheetBar/>
       <Tabletop/>
       <Report/>
     </div>
     <aside>
-      <h1>"The Inky Die"</h1>
-      <Turner/>
-      <Dials/>
+      <header>
+        <h1>"The Inky Die"</h1>
+        <p>"Every face that lands flat prints its pips. Stamp each box’s total exactly."</p>
+      </header>
+      <div class="setup">
+        if game.is_solved {
+          <Outcome/>
+        } else {
+          <Turner/>
+          <Dials/>
+        }
+      </div>
       <Actions/>
     </aside>
   </main>
+}
+
+view SheetBar() {
+  <nav class="sheet-bar" aria-label="Sheet">
+    <button
+      class="icon ghost"
+      aria-label="Go back a sheet"
+      disabled={game.number == 1}
+      on.click={game.open(game.number - 1)}
+    >
+      <Icon name={icons.arrow_left}/>
+    </button>
+    <hgroup>
+      <h2>"{game.number}. {game.puzzle.name}"</h2>
+      <p>"{game.attempt.trails.size.with_noun("throw", "throws")} · par {game.puzzle.par()}"</p>
+    </hgroup>
+    <button class="icon ghost" aria-label="Go on a sheet" on.click={game.open_next()}>
+      <Icon name={icons.arrow_right}/>
+    </button>
+  </nav>
 }

@@ -30,6 +30,13 @@ pub type Attempt {
 
 pub fn Attempt.new(sheet: Sheet) -> Attempt { Attempt { sheet } }
 
+// Picks up a saved attempt by making its throws again.
+pub fn Attempt.resumed(sheet: Sheet, throws: [Throw], is_unaided: Bool) -> Attempt {
+  var attempt = Attempt { sheet, is_unaided }
+  for throw in throws { _ = attempt.release(throw) }
+  attempt
+}
+
 pub fn Attempt.prints(self) -> List<Print> { @trails.flat_map(trail => trail.prints) }
 
 pub fn Attempt.verdict(self) -> Verdict { @sheet.verdict(@prints()) }

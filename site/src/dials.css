@@ -1,4 +1,4 @@
 .dials { display: grid; grid-template-columns: auto minmax(0, 1fr) 4.6rem; align-items: center; gap: 0.2rem 0.7rem; }
 label { font-weight: 600; }
 input { width: 100%; height: 1.75rem; margin: 0; }
-.reading { color: #b4c4bd; font-size: 0.85rem; font-variant-numeric: tabular-nums; text-align: end; white-space: nowrap; }
+.reading { color: var(--soft); font-size: 0.85rem; font-variant-numeric: tabular-nums; text-align: end; white-space: nowrap; }

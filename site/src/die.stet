@@ -1,4 +1,5 @@
 // The numbering of the die, and the 24 ways to hold it.
+import json { Json }
 
 pub type Face = Int where 1 <= it <= 6
 
@@ -56,6 +57,8 @@ pub type Grip { top: Face, near: Face, right: Face }
   claim is_corner(@top, @near, @right)
     or is_corner(@near, @right, @top)
     or is_corner(@right, @top, @near)
+
+pub Grip is Json
 
 pub fn Grip.new() -> Grip { Grip { top: 1, near: 2, right: 3 } }
 

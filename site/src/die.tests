@@ -33,3 +33,9 @@ test "the rolling order is what's underneath after each tip forward" (turns: Lis
     grip = grip.turned(:forward)
   }
 }
+
+test "a saved grip is read back only if a real die could be held that way" {
+  expect json.try_decode<Grip>(`{"top": 1, "near": 2, "right": 3}`) == Grip()
+  expect json.try_decode<Grip>(`{"top": 1, "near": 2, "right": 4}`) is none
+  expect json.try_decode<Grip>(`{"top": 1, "near": 6, "right": 3}`) is none
+}

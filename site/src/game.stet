@@ -1,18 +1,21 @@
 // The sheet that's being played, and the die's trip over it. A throw is settled at the moment that
 // it's released. What follows is only a replay, so the frame rate can't change where it lands.
 import ./attempt { Attempt }
-import ./book
 import ./hand
 import ./physics
 import ./picture/marks
 import ./picture/scene { Die, Scene }
 import ./pose { Pose }
+import ./saved
+import ./setter { SheetNumber }
 
 const pause_at_rest = 0.35
 const seconds_to_return = 0.45
 
-pub var puzzle = book.puzzles[0]
-pub var attempt = Attempt(book.puzzles[0].sheet)
+pub var number: SheetNumber = saved.bookmark.number
+pub live puzzle = setter.numbered(@number)
+pub var attempt = Attempt.resumed(@puzzle.sheet, saved.bookmark.throws, saved.bookmark.is_unaided)
+pub live stars = @attempt.stars(@puzzle.par())
 
 // The path of the throw that's being shown. It's empty while the die is in the hand.
 var path = List<Pose>()
@@ -28,6 +31,7 @@ live frame = if @is_rolling {
 }
 
 pub live prints = @attempt.prints_until(@frame)
+pub live is_solved = not @is_rolling and @attempt.verdict() == :solved
 pub live can_throw = not @is_rolling and @attempt.verdict() == :unfinished
 pub live is_aiming = @can_throw and @path.is_empty()
 
@@ -61,6 +65,7 @@ pub fn release() {
   if @is_rolling or not @attempt.release(hand.throw) { return }
   @path = physics.path(hand.throw)
   @seconds_shown = 0.0
+  save()
 }
 
 task replay {
@@ -82,9 +87,24 @@ task replay {
 pub fn take_back() {
   if @attempt.take_back() is none { return }
   @path = []
+  save()
 }
 
 pub fn start_over() {
   @attempt = Attempt(@puzzle.sheet)
   @path = []
+  save()
 }
+
+// Choosing the sheet that's already out leaves its prints alone.
+pub fn open(wanted: Int) {
+  chosen = SheetNumber.of(wanted) else return
+  if chosen == @number { return }
+  @number = chosen
+  hand.reset()
+  start_over()
+}
+
+pub fn open_next() { open(@number.checked_add(1) else 1) }
+
+fn save() { saved.keep(@number, @attempt, @stars) }

@@ -20,6 +20,11 @@ pub fn set(dial: Dial, setting: Int) { @throw.set(dial, setting) }
 
 pub fn turn(quarter: Turn) { hold(@throw.grip.turned(quarter)) }
 
+pub fn reset() {
+  hold(Grip())
+  @throw = Throw {}
+}
+
 fn hold(grip: Grip) {
   @swing_start = @swing.regripped(@throw.grip, grip)
   @swing_progress = 0.0

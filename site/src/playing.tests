@@ -24,3 +24,23 @@ pub fn forecast(tab: BrowserTab) -> Text {
 
 pub fn held(tab: BrowserTab) -> Text { tab.attribute(css(".turner canvas"), "aria-label") else "" }
 pub fn readings(tab: BrowserTab) -> List<Text> { tab.texts(css(".dials .reading")) }
+
+pub fn heading(tab: BrowserTab) -> List<Text> { tab.texts(css(".sheet-bar hgroup > *")) }
+pub fn awards(tab: BrowserTab) -> List<Text> { tab.texts(css(".earned")) }
+
+pub fn open_sheet(number: Int) -> BrowserTab {
+  tab = open_game()
+  for _ in 1..number { tab.click("Go on a sheet") }
+  tab
+}
+
+pub fn solve_first_sheet(tab: BrowserTab) {
+  tab.click("Turn clockwise")
+  throw_die(tab)
+}
+
+// This is a throw that puts 6 and 5 in the box on sheet 4.
+pub fn aim_at_fourth_sheet(tab: BrowserTab) {
+  tab.type("Place", "-21")
+  tab.type("Tumble", "8")
+}

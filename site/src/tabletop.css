@@ -27,3 +27,26 @@ canvas { display: block; width: 100%; height: auto; }
 .tag.exact { background: #1f7a48; }
 .tag.clean { background: #9a5a1c; font-weight: 400; }
 .tag.over { background: #c22f22; font-weight: 700; }
+
+.stamp {
+  position: absolute;
+  top: 7%;
+  right: 14%;
+  margin: 0;
+  padding: 0 0.35em;
+  rotate: 9deg;
+  border: 0.13em double;
+  border-radius: 0.2em;
+  color: #1f7a48;
+  font: 700 4.6cqw / 1.25 var(--font-heading);
+  letter-spacing: 0.08em;
+  text-transform: uppercase;
+  opacity: 0.88;
+  pointer-events: none;
+}
+
+@media (prefers-reduced-motion: no-preference) {
+  .stamp { animation: stamp 220ms ease-in; }
+}
+
+@keyframes stamp { from { scale: 2.6; opacity: 0; } }

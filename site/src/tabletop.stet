@@ -29,6 +29,7 @@ pub view Tabletop() {
     <ul class="tags" aria-label="Boxes">
       for index, box in game.attempt.sheet.boxes key index { <Tag index={index} box={box}/> }
     </ul>
+    if game.is_solved { <p class="stamp" aria-hidden="true">"Exact"</p> }
   </div>
 }
 

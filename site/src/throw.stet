@@ -1,5 +1,6 @@
 // Everything that the player chooses. The settings are whole numbers, so that a throw can be
 // repeated exactly.
+import json { Json }
 import ./die { Grip }
 
 pub table Dial | label: Str | low: Int | high: Int {
@@ -20,6 +21,8 @@ pub data Throw {
   tumble: Int where -20 <= it <= 20 = 6,
   twist: Int where -20 <= it <= 20 = 0,
 }
+
+pub Throw is Json
 
 pub fn Throw.setting(self, dial: Dial) -> Int {
   match dial {

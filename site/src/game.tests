@@ -1,0 +1,91 @@
+import test_tabs { css, wait }
+import ./playing {
+  aim_at_fourth_sheet, awards, heading, held, open_game, open_sheet, readings, report,
+  solve_first_sheet, tags, throw_die,
+}
+
+with test_tabs
+
+test "solving a sheet first time earns three stars, and leads to the next" {
+  tab = open_game()
+  expect heading(tab) == ["1. First impression", "0 throws · par 1"]
+  expect tab.is_disabled("Go back a sheet")
+  solve_first_sheet(tab)
+  expect tab.is_visible("Solved in 1 throw") and tab.count(css(".stamp")) == 1
+  expect awards(tab) == ["Every total exact", "Within the par of 1", "No hint, nothing taken back"]
+  tab.click("Next sheet")
+  expect heading(tab) == ["2. Two in a row", "0 throws · par 1"] and tags(tab) == ["A 0/9"]
+  expect held(tab) == "1 on top, 2 facing you, 3 on the right"
+}
+
+test "the result isn't given away while the die is rolling" {
+  tab = open_game()
+  tab.click("Turn clockwise")
+  tab.click("Throw")
+  wait(1s)
+  expect awards(tab).is_empty() and tab.count(css(".stamp")) == 0
+}
+
+test "a wasted throw loses the star for par" {
+  tab = open_game()
+  tab.type("Place", "40")
+  throw_die(tab)
+  tab.type("Place", "0")
+  solve_first_sheet(tab)
+  expect tab.is_visible("Solved in 2 throws")
+  expect awards(tab) == ["Every total exact", "No hint, nothing taken back"]
+}
+
+test "taking back loses a star, even after a reload, and starting over doesn't" {
+  tab = open_game()
+  throw_die(tab)
+  (button, expected) = each(("Take back", 2), ("Start over", 3))
+  tab.click(button)
+  tab.reload()
+  solve_first_sheet(tab)
+  expect awards(tab).size == expected
+}
+
+test "a second throw adds to the first, which a reload has kept" {
+  tab = open_sheet(4)
+  aim_at_fourth_sheet(tab)
+  throw_die(tab)
+  expect report(tab).ends_with("Box A has 6 + 5 = 11, and needs 6 more.")
+  tab.reload()
+  expect heading(tab) == ["4. Top it up", "1 throw · par 2"] and tags(tab) == ["A 11/17"]
+  aim_at_fourth_sheet(tab)
+  tab.click("Tip back")
+  throw_die(tab)
+  expect report(tab)
+    .ends_with("Box A has 6 + 5 + 2 + 6 = 19, which is 2 too many. Take it back, and try again.")
+  tab.click("Take back")
+  expect tags(tab) == ["A 11/17"]
+  tab.click("Tip forward")
+  tab.click("Tip forward")
+  throw_die(tab)
+  expect report(tab).ends_with("Box A has 6 + 5 + 5 + 1 = 17, just right.")
+}
+
+test "a print in a hatched box spoils the sheet" {
+  tab = open_sheet(6)
+  expect tags(tab) == ["A keep clean", "B 0/10"]
+  throw_die(tab)
+  expect tags(tab) == ["A 8/0", "B 0/10"]
+  expect report(tab).contains("Box A has 5 + 1 + 2 = 8, but had to stay clean.")
+}
+
+test "changing sheets in the middle of a throw leaves the new one clean" {
+  tab = open_sheet(5)
+  tab.click("Throw")
+  tab.click("Go on a sheet")
+  wait(5s)
+  expect tags(tab) == ["A keep clean", "B 0/10"] and tab.is_enabled("Throw")
+}
+
+test "a damaged bookmark, or one with a loaded die, opens the first sheet" {
+  tab = open_game()
+  loaded_die = `{"number": 4, "throws": [{"grip": {"top": 6, "near": 6, "right": 6}}]}`
+  tab.store(:local, "bookmark", each("junk", `{"number": 0}`, loaded_die))
+  tab.reload()
+  expect heading(tab) == ["1. First impression", "0 throws · par 1"]
+}
