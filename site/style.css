@@ -48,3 +48,12 @@ aside header p { margin: 0.25rem 0 0; color: var(--soft); line-height: 1.4; }
 .sheet-bar hgroup { width: min(18rem, 70%); margin: 0; text-align: center; }
 .sheet-bar h2 { margin: 0; font: 700 1.4rem / 1.2 var(--font-heading); }
 .sheet-bar p { margin: 0; color: var(--soft); }
+
+aside footer { display: flex; justify-content: space-between; }
+
+button:not(.primary, .ghost, .plain) { border-color: transparent; background: #24403f; }
+button:not(.primary, .ghost, .plain, :disabled):hover { background: #315553; }
+
+dialog { background: #152c2d; color: #f1ead8; }
+dialog header { display: flex; align-items: center; justify-content: space-between; gap: 1rem; }
+dialog h2 { margin: 0; font: 700 1.6rem var(--font-heading); }

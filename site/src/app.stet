@@ -3,8 +3,13 @@ import ./actions { Actions, Report }
 import ./dials { Dials }
 import ./game
 import ./outcome { Outcome }
+import ./shelf { Shelf }
 import ./tabletop { Tabletop }
 import ./turner { Turner }
+
+type Overlay = sheets
+
+var overlay: Overlay? = none
 
 view Page() {
   <main class="dark">
@@ -27,7 +32,13 @@ view Page() {
         }
       </div>
       <Actions/>
+      <footer>
+        <button class="ghost" on.click={@overlay = :sheets}>
+          <Icon name={icons.layout_grid}/>"Sheets"
+        </button>
+      </footer>
     </aside>
+    if @overlay == :sheets { <Shelf on.close={@overlay = none}/> }
   </main>
 }
 
