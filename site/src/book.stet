@@ -17,7 +17,7 @@ pub const puzzles: List<Puzzle> = [
   ),
   Puzzle(
     "Two in a row",
-    "Prints in one box add up. Slide the die across, and roll two faces into this one.",
+    "Prints in one box add up. Drag the die across, and roll two faces into this one.",
     [Box { left: 100, right: 400, near: 400, far: 600, target: 9 }],
     [Throw { grip: held(1, 3), place: 24, aim: 0, speed: 20, tumble: 8, twist: 0 }],
   ),
@@ -50,7 +50,7 @@ pub const puzzles: List<Puzzle> = [
   ),
   Puzzle(
     "Wet paint",
-    "A hatched box has to stay clean. A fast throw flies over it.",
+    "A hatched box has to stay clean. Drag on the paper to aim. A longer arrow is a faster throw, and flies over.",
     [
       Box { left: -600, right: 600, near: 150, far: 500, target: 0 },
       Box { left: -150, right: 150, near: 650, far: 900, target: 10 },

@@ -4,6 +4,7 @@ import ./attempt { Attempt }
 import ./hand
 import ./physics
 import ./picture/marks
+import ./picture/pencil { Forecast }
 import ./picture/scene { Die, Scene }
 import ./pose { Pose }
 import ./saved
@@ -39,7 +40,7 @@ pub live scene = Scene {
   attempt: @attempt,
   frame: @frame,
   die: shown_die(),
-  forecast: if @is_aiming { hand.forecast } else { [] },
+  forecast: if @is_aiming { hand.forecast } else { Forecast {} },
 }
 
 fn shown_die() -> Die {
@@ -82,6 +83,9 @@ task replay {
 
   @path = []
 }
+
+// Skips the rest of the replay.
+pub fn hurry() { @path = [] }
 
 // Taking back a throw that's still rolling stops it too.
 pub fn take_back() {

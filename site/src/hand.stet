@@ -1,14 +1,25 @@
 // The throw that the player is setting up.
 import ./die { Grip, Turn }
+import ./drag { Drag }
 import ./ink
 import ./physics
+import ./picture/camera { Point }
+import ./picture/pencil { Forecast }
 import ./pose { upright }
 import ./throw { Dial, Throw }
 
 const seconds_to_turn = 0.22
 
 pub var throw = Throw {}
-pub live forecast = ink.prints_of(@throw)
+var held: Drag? = none
+
+live path = physics.path(@throw)
+
+pub live forecast = Forecast {
+  path: @path,
+  prints: ink.prints_along(@path, @throw.grip),
+  arrow: if @held?.is_sliding == false { drag.arrow(@throw) } else { none },
+}
 
 // The grip changes at once, and the picture swings round after it from where it was.
 var swing_start = upright
@@ -23,6 +34,25 @@ pub fn turn(quarter: Turn) { hold(@throw.grip.turned(quarter)) }
 pub fn reset() {
   hold(Grip())
   @throw = Throw {}
+  @held = none
+}
+
+// Only the first pointer counts, so a second finger can't snatch the die.
+pub fn grab(pointer: Int, pixel: Point) {
+  if @held is none { @held = Drag(pointer, @throw, pixel) }
+  drag_to(pointer, pixel)
+}
+
+pub fn drag_to(pointer: Int, pixel: Point) {
+  if @held is some(held) and held.pointer == pointer { held.follow(edit @throw, pixel) }
+}
+
+pub fn let_go(pointer: Int) {
+  if @held?.pointer == pointer { @held = none }
+}
+
+pub fn cancel_drag() {
+  if @held.take() is some(held) { held.undo(edit @throw) }
 }
 
 fn hold(grip: Grip) {

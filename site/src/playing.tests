@@ -1,5 +1,7 @@
 // Steps that the page's tests share.
-import test_tabs { BrowserTab, becomes_true, css, open_tab, role }
+import test_tabs { BrowserTab, becomes_true, css, open_tab }
+import ./picture/camera
+import ./pose { Vector }
 
 // A low frame rate makes a throw quick to test.
 pub fn open_game() -> BrowserTab {
@@ -43,4 +45,11 @@ pub fn solve_first_sheet(tab: BrowserTab) {
 pub fn aim_at_fourth_sheet(tab: BrowserTab) {
   tab.type("Place", "-21")
   tab.type("Tumble", "8")
+}
+
+pub fn sheet_canvas() -> Text { css(".table canvas") }
+
+// Where a point on the table is shown, in pixels from the canvas's corner on the screen.
+pub fn on_screen(tab: BrowserTab, point: Vector) -> camera.Point {
+  camera.over_table.project(point) * (tab.bounding_box(sheet_canvas()).width / F64(camera.width))
 }

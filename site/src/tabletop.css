@@ -1,6 +1,7 @@
 /* The table keeps the canvas's shape, so that things can be placed on it by percentages. */
 .table { position: relative; container-type: inline-size; user-select: none; }
-canvas { display: block; width: 100%; height: auto; }
+canvas { display: block; width: 100%; height: auto; touch-action: none; }
+canvas.aiming { cursor: crosshair; }
 
 .tags { margin: 0; padding: 0; list-style: none; pointer-events: none; }
 

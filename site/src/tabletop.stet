@@ -2,12 +2,22 @@
 import browser
 import icons { Icon }
 import ./game
+import ./hand
 import ./ink { Spot }
-import ./picture/camera { on_paper, over_table }
+import ./picture/camera { Point, on_paper, over_table }
 import ./picture/scene
 import ./picture/shapes { Pen }
 import ./sheet { Box }
 import ./words
+
+fn pixel_of(event: PointerEvent) -> Point {
+  Point { x: event.x, y: event.y } * (F64(camera.width) / event.width)
+}
+
+fn press(event: PointerEvent) {
+  if event.button != 0 { return }
+  if game.is_aiming { hand.grab(event.id, pixel_of(event)) } else { game.hurry() }
+}
 
 pub view Tabletop() {
   var pen: Pen? = none
@@ -23,8 +33,13 @@ pub view Tabletop() {
       width={camera.width}
       height={camera.height}
       role="img"
-      aria-label={words.about_forecast(game.attempt.sheet, game.scene.forecast)}
+      aria-label={words.about_forecast(game.attempt.sheet, game.scene.forecast.prints)}
+      class.aiming={game.is_aiming}
       on.mount={@pen = element.get_context("2d")}
+      on.pointerdown={press(event)}
+      on.pointermove={hand.drag_to(event.id, pixel_of(event))}
+      on.pointerup={hand.let_go(event.id)}
+      on.pointercancel={hand.cancel_drag()}
     ></canvas>
     <ul class="tags" aria-label="Boxes">
       for index, box in game.attempt.sheet.boxes key index { <Tag index={index} box={box}/> }

@@ -1,14 +1,49 @@
 // Draws the pencil marks that help with a throw.
 import browser
+import vectors { vec3 }
 import ../ink { Print }
+import ../pose { Pose, Vector }
 import ./camera { on_paper, over_table }
 import ./marks
 import ./shapes { Pen }
 
 const graphite = "#6f6a62"
 
+// The next throw's path and prints, and the arrow that's being dragged to aim it.
+pub data Forecast {
+  path: List<Pose> = [],
+  prints: List<Print> = [],
+  arrow: (Vector, Vector)? = none,
+}
+
+pub fn draw(pen: Pen, forecast: Forecast) {
+  if forecast.arrow is some((tail, tip)) { draw_arrow(pen, tail, tip) }
+  if forecast.prints.first() is some(first) { draw_flight(pen, forecast.path[..first.frame]) }
+  draw_landings(pen, forecast.prints)
+}
+
+fn draw_arrow(pen: Pen, tail: Vector, tip: Vector) {
+  head = shapes.Plane(tip, (tip - tail).normalize_or_zero(), vec3(0.0, 0.0, 1.0))
+  points = [
+    tail,
+    head.at(-0.6, 0.2),
+    head.at(-0.6, 0.42),
+    tip,
+    head.at(-0.6, -0.42),
+    head.at(-0.6, -0.2),
+  ]
+  shapes.fill(pen, over_table, points, "rgb(233 170 50 / 0.55)")
+}
+
+// The line runs along the paper, below the die's center.
+fn draw_flight(pen: Pen, path: [Pose]) {
+  pen.begin_path()
+  shapes.trace(pen, over_table, path.map(pose => Vector.of(pose.center.xy(), 0.0)))
+  shapes.stroke(pen, "rgb(111 106 98 / 0.6)", 5.0, [0.0, 18.0])
+}
+
 // Only the first face is given away. Working out the others is the game.
-pub fn draw_forecast(pen: Pen, prints: [Print]) {
+fn draw_landings(pen: Pen, prints: [Print]) {
   for index, print in prints {
     plane = marks.plane_of(print)
     shapes.fill(pen, over_table, plane.rounded_square(0.9, 0.14), "rgb(255 255 255 / 0.35)")

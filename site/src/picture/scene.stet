@@ -2,19 +2,18 @@
 import browser
 import ../attempt { Attempt }
 import ../die { Grip }
-import ../ink { Print }
 import ../pose { Pose }
 import ./camera { over_table }
 import ./cube
 import ./marks
 import ./paper
-import ./pencil
+import ./pencil { Forecast }
 import ./shapes { Pen }
 
 pub data Die { pose: Pose, grip: Grip, ink: Text }
 
-// The frame is how far the attempt's last throw has got, and the forecast is the next one's prints.
-pub data Scene { attempt: Attempt, frame: Int, die: Die, forecast: List<Print> }
+// The frame is how far the attempt's last throw has got.
+pub data Scene { attempt: Attempt, frame: Int, die: Die, forecast: Forecast }
 
 pub fn draw(pen: Pen, scene: Scene) {
   pen.clear_rect(0, 0, camera.width, camera.height)
@@ -22,7 +21,7 @@ pub fn draw(pen: Pen, scene: Scene) {
   prints = scene.attempt.prints_until(scene.frame)
   for box in scene.attempt.sheet.boxes { paper.draw_box(pen, box, box.standing(prints)) }
   draw_trails(pen, scene.attempt, scene.frame)
-  pencil.draw_forecast(pen, scene.forecast)
+  pencil.draw(pen, scene.forecast)
   cube.draw_shadow(pen, over_table, scene.die.pose)
   cube.draw(pen, over_table, scene.die.pose, scene.die.grip, scene.die.ink)
 }

@@ -1,0 +1,58 @@
+import test_tabs { BrowserTab }
+import vectors { vec3 }
+import ./playing { on_screen, open_game, readings, report, sheet_canvas }
+
+fn point_at(tab: BrowserTab, x: F64, y: F64, z: F64 = 0.0) {
+  pixel = on_screen(tab, vec3(x, y, z))
+  tab.point_at(sheet_canvas(), pixel.x, pixel.y)
+}
+
+test "the arrow's tip stays under the pointer" {
+  target = vec3(each(-4.0, 0.0, 3.0), each(5.0, 8.0), 0.0)
+  var throw = Throw { place: 10 }
+  Drag(1, throw, over_table.project(target)).follow(edit throw, over_table.project(target))
+  expect (arrow(throw).1 - target).length() < 0.2
+}
+
+test "dragging far beyond the top of the canvas is a fast throw ahead" {
+  var throw = Throw {}
+  Drag(1, throw, Point { x: 850.0, y: 300.0 }).follow(edit throw, Point { x: 850.0, y: -9000.0 })
+  expect throw == Throw { speed: 40 }
+}
+
+test "dragging the die slides it, and dragging the paper aims it" with test_tabs {
+  tab = open_game()
+  point_at(tab, 0.3, -1.2, z: 1.8)
+  tab.pointer_down()
+  point_at(tab, -2.7, -1.2, z: 1.8)
+  tab.pointer_up()
+  expect readings(tab)[..3] == ["30 left", "straight", "16"]
+
+  // This is 4.5 to the right of the hand and 6 ahead, so it's 7.5 away, at 37°.
+  point_at(tab, 0.0, 6.0)
+  tab.pointer_down()
+  point_at(tab, 1.5, 4.8)
+  tab.pointer_up()
+  point_at(tab, -5.0, 9.0)
+  expect readings(tab)[..3] == ["30 left", "37° right", "24"]
+}
+
+test "a second finger is ignored, and a canceled touch puts the dials back" with test_tabs {
+  tab = open_game()
+  ahead = on_screen(tab, vec3(0.0, 7.8, 0.0))
+  tab.finger_down(sheet_canvas(), ahead.x, ahead.y)
+  tab.finger_down(sheet_canvas(), 100.0, 100.0, finger: 2)
+  tab.finger_move(sheet_canvas(), 120.0, 100.0, finger: 2)
+  tab.finger_up(finger: 2)
+  expect readings(tab)[..3] == ["middle", "straight", "30"]
+  tab.cancel_touch()
+  expect readings(tab)[..3] == ["middle", "straight", "16"]
+}
+
+test "a press on the table skips to the end of a throw, and doesn't aim" with test_tabs {
+  tab = open_game()
+  tab.click("Throw")
+  tab.click(sheet_canvas())
+  expect report(tab).starts_with("Printed 5, 1, 2, 6.")
+  expect readings(tab)[..3] == ["middle", "straight", "16"]
+}
