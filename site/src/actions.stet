@@ -24,8 +24,11 @@ pub view Actions() {
       <button class.primary={@is_spoiled} disabled={@is_clean} on.click={game.take_back()}>
         <Icon name={icons.undo_2}/>"Take back"
       </button>
-      <button disabled={@is_clean} on.click={game.start_over()}>
+      <button disabled={@is_clean and game.attempt.is_unaided} on.click={game.start_over()}>
         <Icon name={icons.eraser}/>"Start over"
+      </button>
+      <button disabled={not game.can_throw} on.click={game.give_hint()}>
+        <Icon name={icons.lightbulb}/>"Hint"
       </button>
     </div>
   </section>
@@ -36,7 +39,7 @@ pub view Report() {
     if game.is_rolling {
       "Rolling…"
     } else {
-      {words.about_last_throw(game.attempt) else game.puzzle.advice}
+      {game.notice else words.about_last_throw(game.attempt) else game.puzzle.advice}
       if game.attempt.verdict() == :spoiled { <strong>" Take it back, and try again."</strong> }
     }
   </p>

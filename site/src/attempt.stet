@@ -64,6 +64,8 @@ pub fn Attempt.take_back(edit self) -> Trail? {
   trail
 }
 
+pub fn Attempt.note_hint(edit self) { @is_unaided = false }
+
 // The prints that are on the paper when the last throw has reached this frame.
 pub fn Attempt.prints_until(self, frame: Int) -> List<Print> {
   last = @trails.last() else return []

@@ -9,6 +9,8 @@ import ./picture/scene { Die, Scene }
 import ./pose { Pose }
 import ./saved
 import ./setter { SheetNumber }
+import ./throw { Throw }
+import ./words
 
 const pause_at_rest = 0.35
 const seconds_to_return = 0.45
@@ -17,6 +19,9 @@ pub var number: SheetNumber = saved.bookmark.number
 pub live puzzle = setter.numbered(@number)
 pub var attempt = Attempt.resumed(@puzzle.sheet, saved.bookmark.throws, saved.bookmark.is_unaided)
 pub live stars = @attempt.stars(@puzzle.par())
+
+// This is shown in place of the report on the last throw.
+pub var notice: Text? = none
 
 // The path of the throw that's being shown. It's empty while the die is in the hand.
 var path = List<Pose>()
@@ -66,6 +71,7 @@ pub fn release() {
   if @is_rolling or not @attempt.release(hand.throw) { return }
   @path = physics.path(hand.throw)
   @seconds_shown = 0.0
+  @notice = none
   save()
 }
 
@@ -89,13 +95,39 @@ pub fn hurry() { @path = [] }
 
 // Taking back a throw that's still rolling stops it too.
 pub fn take_back() {
-  if @attempt.take_back() is none { return }
+  trail = @attempt.take_back() else return
+  @notice = "Taken back. It had printed {words.faces(trail.prints)}."
   @path = []
   save()
 }
 
 pub fn start_over() {
   @attempt = Attempt(@puzzle.sheet)
+  @notice = none
+  @path = []
+  hand.set_up(Throw {})
+  save()
+}
+
+// A hint first sets the dials, which leaves the turning to the player, and then turns the die too.
+pub fn give_hint() {
+  if not @can_throw { return }
+  throw = @puzzle.hint(@attempt.prints()) else {
+    @notice =
+      "There’s no hint from here, though there may be a way. Take back a throw, and ask again."
+    return
+  }
+
+  dials_only = Throw { ..throw, grip: hand.throw.grip }
+  if hand.throw == dials_only {
+    hand.set_up(throw)
+    @notice = "The die is turned, and ready to throw."
+  } else {
+    hand.set_up(dials_only)
+    @notice = "The dials are set. Work out how to hold the die, or ask again."
+  }
+
+  @attempt.note_hint()
   @path = []
   save()
 }
@@ -105,7 +137,6 @@ pub fn open(wanted: Int) {
   chosen = SheetNumber.of(wanted) else return
   if chosen == @number { return }
   @number = chosen
-  hand.reset()
   start_over()
 }
 

@@ -59,7 +59,7 @@ test "a second throw adds to the first, which a reload has kept" {
   expect report(tab)
     .ends_with("Box A has 6 + 5 + 2 + 6 = 19, which is 2 too many. Take it back, and try again.")
   tab.click("Take back")
-  expect tags(tab) == ["A 11/17"]
+  expect tags(tab) == ["A 11/17"] and report(tab) == "Taken back. It had printed 5, 1, 2, 6."
   tab.click("Tip forward")
   tab.click("Tip forward")
   throw_die(tab)

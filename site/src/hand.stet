@@ -31,9 +31,9 @@ pub fn set(dial: Dial, setting: Int) { @throw.set(dial, setting) }
 
 pub fn turn(quarter: Turn) { hold(@throw.grip.turned(quarter)) }
 
-pub fn reset() {
-  hold(Grip())
-  @throw = Throw {}
+pub fn set_up(wanted: Throw) {
+  hold(wanted.grip)
+  @throw = wanted
   @held = none
 }
 

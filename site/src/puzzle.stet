@@ -1,4 +1,5 @@
 // A sheet to play, with the throws that its setter solved it by.
+import ./ink { Print }
 import ./sheet { Box, Sheet }
 import ./throw { Throw }
 
@@ -10,3 +11,19 @@ pub fn Puzzle.new(name: Str, advice: Str, boxes: [Box], solution: [Throw]) -> Pu
 }
 
 pub fn Puzzle.par(self) -> Int { @solution.size }
+
+// Finds some of the setter's throws that add just what these prints leave missing, and returns the
+// first. So a hint still works after a throw of the player's own that had the same effect.
+pub fn Puzzle.hint(self, prints: [Print]) -> Throw? {
+  trails = @solution.map(ink.prints_of)
+
+  // Each bit of a choice says whether one throw is in it.
+  for choice in 1..(1 << trails.size) {
+    chosen = List.filled_by(trails.size, i => i).filter(i => (choice >> i) & 1 == 1)
+    if @sheet.verdict(prints + chosen.flat_map(i => trails[i])) == :solved {
+      return @solution[chosen[0]]
+    }
+  }
+
+  none
+}

@@ -8,9 +8,9 @@ pub fn letter(box_index: Int) -> Text { "ABCDEFGHIJKLMNOPQRSTUVWXYZ"[box_index..
 
 // Writes out a box's sum, as in "5 + 1 = 6".
 fn sum(box: Box, prints: [Print]) -> Text {
-  faces = box.faces(prints)
-  if faces.size <= 1 { return "{box.total(prints)}" }
-  faces.map(face => "{face}").join(" + ") + " = {box.total(prints)}"
+  terms = box.faces(prints)
+  if terms.size <= 1 { return "{box.total(prints)}" }
+  terms.map(face => "{face}").join(" + ") + " = {box.total(prints)}"
 }
 
 fn about_box(index: Int, box: Box, prints: [Print]) -> Text {
@@ -25,10 +25,12 @@ fn about_box(index: Int, box: Box, prints: [Print]) -> Text {
   "Box {letter(index)} has {sum(box, prints)}, {ending}."
 }
 
+pub fn faces(prints: [Print]) -> Text { prints.map(print => "{print.face}").join(", ") }
+
 // Says what the last throw printed, and how the boxes that it reached now stand.
 pub fn about_last_throw(attempt: Attempt) -> Text? {
   trail = try attempt.trails.last()
-  var sentences: List<Text> = ["Printed {trail.prints.map(print => "{print.face}").join(", ")}."]
+  var sentences: List<Text> = ["Printed {faces(trail.prints)}."]
   for index, box in attempt.sheet.boxes {
     if box.total(trail.prints) > 0 { sentences.push(about_box(index, box, attempt.prints())) }
   }

@@ -1,0 +1,52 @@
+import test_tabs
+import ./playing {
+  aim_at_fourth_sheet, awards, held, open_sheet, readings, report, tags, throw_die,
+}
+
+with test_tabs
+
+test "a hint sets the dials, a second turns the die, and they cost a star" {
+  tab = open_sheet(3)
+  tab.click("Hint")
+  expect readings(tab) == ["25 left", "straight", "20", "8 forward", "none"]
+  expect held(tab) == "1 on top, 2 facing you, 3 on the right"
+  tab.click("Hint")
+  expect held(tab) == "3 on top, 1 facing you, 2 on the right"
+  throw_die(tab)
+  expect tags(tab) == ["A 3/3", "B 4/4"] and tab.is_disabled("Hint")
+  expect awards(tab) == ["Every total exact", "Within the par of 1"]
+}
+
+test "starting over puts away what a hint set up" {
+  tab = open_sheet(3)
+  tab.click("Hint")
+  tab.click("Start over")
+  expect readings(tab) == ["middle", "straight", "16", "6 forward", "none"]
+}
+
+test "a hint that can't be given says so, and changes nothing" {
+  tab = open_sheet(4)
+  aim_at_fourth_sheet(tab)
+  tab.click("Tip back")
+  throw_die(tab)
+  tab.type("Speed", "3")
+  tab.click("Hint")
+  expect report(tab).starts_with("There’s no hint from here") and readings(tab)[2] == "3"
+}
+
+test "every sheet in the book can be played through on the page" {
+  set_time_limit(2m)
+  tab = open_sheet(1)
+  for _ in 0..12 {
+    while tab.is_visible("Throw") {
+      tab.click("Hint")
+      tab.click("Hint")
+      throw_die(tab)
+    }
+
+    tab.click("Next sheet")
+  }
+
+  tab.click("Sheets")
+  expect tab.is_visible("24 of 36 stars")
+}
