@@ -1,6 +1,7 @@
 import test_tabs
 import ./playing {
-  aim_at_fourth_sheet, awards, held, open_sheet, readings, report, tags, throw_die,
+  aim_at_fourth_sheet, awards, heading, solve_first_sheet, held, open_sheet, readings, report, tags,
+  throw_die,
 }
 
 with test_tabs
@@ -49,4 +50,13 @@ test "every sheet in the book can be played through on the page" {
 
   tab.click("Sheets")
   expect tab.is_visible("24 of 36 stars")
+}
+
+test "a double click on Next sheet doesn't throw, and one on Throw throws once" {
+  tab = open_sheet(1)
+  solve_first_sheet(tab)
+  tab.double_click("Next sheet")
+  expect heading(tab) == ["2. Two in a row", "0 throws · par 1"]
+  tab.double_click("Throw")
+  expect heading(tab) == ["2. Two in a row", "1 throw · par 1"]
 }

@@ -2,17 +2,19 @@ import icons { Icon }
 import ./actions { Actions, Report }
 import ./dials { Dials }
 import ./game
+import ./help { Help }
+import ./keys
 import ./outcome { Outcome }
 import ./shelf { Shelf }
 import ./tabletop { Tabletop }
 import ./turner { Turner }
 
-type Overlay = sheets
+type Overlay = sheets | help
 
 var overlay: Overlay? = none
 
 view Page() {
-  <main class="dark">
+  <main class="dark" on.keydown={keys.press(event)}>
     <div class="stage">
       <SheetBar/>
       <Tabletop/>
@@ -36,9 +38,13 @@ view Page() {
         <button class="ghost" on.click={@overlay = :sheets}>
           <Icon name={icons.layout_grid}/>"Sheets"
         </button>
+        <button class="ghost" on.click={@overlay = :help}>
+          <Icon name={icons.circle_question_mark}/>"How to play"
+        </button>
       </footer>
     </aside>
     if @overlay == :sheets { <Shelf on.close={@overlay = none}/> }
+    if @overlay == :help { <Help on.close={@overlay = none}/> }
   </main>
 }
 

@@ -56,3 +56,14 @@ test "a press on the table skips to the end of a throw, and doesn't aim" with te
   expect report(tab).starts_with("Printed 5, 1, 2, 6.")
   expect readings(tab)[..3] == ["middle", "straight", "16"]
 }
+
+test "Escape cancels a drag" with test_tabs {
+  tab = open_game()
+  point_at(tab, 4.0, 9.0)
+  tab.pointer_down()
+  expect readings(tab)[1] == "21° right"
+  tab.press("escape")
+  point_at(tab, -4.0, 9.0)
+  tab.pointer_up()
+  expect readings(tab)[..3] == ["middle", "straight", "16"]
+}

@@ -1,0 +1,45 @@
+// The dialog that explains the game.
+import icons { Icon }
+import widgets/dialog
+import widgets/shortcuts
+import ./keys
+
+pub view Help(on.close) {
+  <dialog.Dialog class="help" aria-label="How to play" on.close={on.close()}>
+    <header>
+      <h2>"How to play"</h2>
+      <button class="icon ghost" aria-label="Close" on.click={on.close()}>
+        <Icon name={icons.x}/>
+      </button>
+    </header>
+    <div class="parts">
+      <div>
+        <p>
+          "Each face that lands flat prints its pips, and counts in the box that holds its center. "
+          "Bring every box to its total, and keep the hatched ones clean."
+        </p>
+        <p>
+          "There’s no luck in it, since the same throw always leaves the same prints. The pencil "
+          "shows where they’ll be, and gives away the first face. Turning the die changes the faces, "
+          "but never the path."
+        </p>
+        <ul>
+          <li><b>"Place"</b> " is where it starts. Drag the die to slide it."</li>
+          <li>
+            <b>"Aim"</b>
+            " and "
+            <b>"speed"</b>
+            " set where it comes down. Drag on the paper to set both."
+          </li>
+          <li><b>"Tumble"</b> " keeps it rolling, and backspin rolls it toward you."</li>
+          <li>
+            <b>"Twist"</b>
+            " lands it on a corner. A little bends the trail, and a lot can bring down the side faces."
+          </li>
+        </ul>
+        <p>"Press the table to skip to the end of a throw."</p>
+      </div>
+      <shortcuts.Sheet commands={keys.commands}/>
+    </div>
+  </dialog.Dialog>
+}

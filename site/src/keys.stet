@@ -1,0 +1,38 @@
+// The keyboard's shortcuts. They're all letters, which leaves the arrows to the sliders and Space
+// to the buttons.
+import widgets/shortcuts { Command }
+import ./die { Turn }
+import ./game
+import ./hand
+
+pub type Move = turn(Turn) | throw | take_back | hint | next_sheet | cancel_drag
+
+pub const commands: List<Command<Move>> = [
+  Command { id: :turn(:forward), label: "Tip forward", keys: "w" },
+  Command { id: :turn(:back), label: "Tip back", keys: "s" },
+  Command { id: :turn(:left), label: "Tip left", keys: "a" },
+  Command { id: :turn(:right), label: "Tip right", keys: "d" },
+  Command { id: :turn(:counterclockwise), label: "Turn counterclockwise", keys: "q" },
+  Command { id: :turn(:clockwise), label: "Turn clockwise", keys: "e" },
+  Command { id: :throw, label: "Throw", keys: "t" },
+  Command { id: :take_back, label: "Take back", keys: "z" },
+  Command { id: :hint, label: "Hint", keys: "h" },
+  Command { id: :next_sheet, label: "Next sheet, once solved", keys: "n" },
+  Command { id: :cancel_drag, label: "Cancel a drag", keys: "escape" },
+]
+
+var listener = shortcuts.Listener()
+
+// A key that's held down acts once, or it could take back every throw on the sheet.
+pub fn press(event: KeyEvent) {
+  if event.repeat { return }
+  move = @listener.press(event, commands) else return
+  match move {
+    :turn(quarter) => hand.turn(quarter)
+    :throw => game.release()
+    :take_back => game.take_back()
+    :hint => game.give_hint()
+    :next_sheet => if game.is_solved { game.open_next() }
+    :cancel_drag => hand.cancel_drag()
+  }
+}

@@ -1,0 +1,43 @@
+import test_tabs { role }
+import ./playing { heading, held, open_game, report, wait_for_rest }
+
+with test_tabs
+
+test "each turning key does what the button of the same name does" {
+  command = commands[each(0..6)]
+  by_key = open_game()
+  by_button = open_game()
+  by_key.press(command.keys)
+  by_button.click(command.label)
+  expect held(by_key) == held(by_button)
+}
+
+test "a sheet can be played from the keyboard, even with a slider in focus" {
+  tab = open_game()
+  tab.focus("Speed")
+  for key in ["n", "t", "t"] { tab.press(key) }
+  expect heading(tab) == ["1. First impression", "1 throw · par 1"]
+  for key in ["z", "h", "t"] { tab.press(key) }
+  wait_for_rest(tab)
+  expect report(tab).ends_with("just right.")
+  tab.press("n")
+  expect heading(tab)[0] == "2. Two in a row"
+}
+
+test "a key that's held down acts once" {
+  tab = open_game()
+  tab.type("Place", "40")
+  tab.key_down("t")
+  wait_for_rest(tab)
+  tab.key_repeat("t")
+  expect heading(tab)[1] == "1 throw · par 1"
+}
+
+test "the keys do nothing while the help is open" {
+  tab = open_game()
+  tab.click("How to play")
+  expect tab.has_text(role(:dialog), "Turn clockwise")
+  tab.press("t")
+  tab.press("escape")
+  expect tab.count(role(:dialog)) == 0 and heading(tab)[1] == "0 throws · par 1"
+}
