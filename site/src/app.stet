@@ -6,6 +6,7 @@ import ./help { Help }
 import ./keys
 import ./outcome { Outcome }
 import ./shelf { Shelf }
+import ./sound
 import ./tabletop { Tabletop }
 import ./turner { Turner }
 
@@ -40,6 +41,14 @@ view Page() {
         </button>
         <button class="ghost" on.click={@overlay = :help}>
           <Icon name={icons.circle_question_mark}/>"How to play"
+        </button>
+        <button
+          class="icon ghost"
+          aria-label="Sound"
+          aria-pressed={not sound.is_muted}
+          on.click={sound.toggle()}
+        >
+          <Icon name={if sound.is_muted { icons.volume_x } else { icons.volume_2 }}/>
         </button>
       </footer>
     </aside>

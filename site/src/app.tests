@@ -1,5 +1,5 @@
-import test_tabs { wait }
-import ./playing { open_game, report, tags, throw_die }
+import test_tabs { open_tab, wait }
+import ./playing { open_game, report, solve_first_sheet, tags, throw_die }
 
 with test_tabs
 
@@ -44,4 +44,15 @@ test "the frame rate and a hidden tab don't change a throw" {
   tab.show()
   wait(4s)
   expect report(tab).starts_with("Printed 5, 1, 2, 6. Box A has 5,")
+}
+
+test "a sheet can be played with the sound on, and once it's off it stays off" {
+  tab = open_tab("/")
+  tab.set_frame_rate(5)
+  expect tab.attribute("Sound", "aria-pressed") == "true"
+  solve_first_sheet(tab)
+  expect tags(tab) == ["A 4/4"] and tab.browser_messages().is_empty()
+  tab.click("Sound")
+  tab.reload()
+  expect tab.attribute("Sound", "aria-pressed") == "false"
 }

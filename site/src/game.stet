@@ -9,6 +9,7 @@ import ./picture/scene { Die, Scene }
 import ./pose { Pose }
 import ./saved
 import ./setter { SheetNumber }
+import ./sound
 import ./throw { Throw }
 import ./words
 
@@ -72,6 +73,7 @@ pub fn release() {
   @path = physics.path(hand.throw)
   @seconds_shown = 0.0
   @notice = none
+  sound.wake()
   save()
 }
 
@@ -83,11 +85,18 @@ task replay {
     now = await Window.next_frame()
 
     // A hidden tab gets no frames, so a long gap counts as a short one.
-    @seconds_shown += min(now - last_frame, 250.0) / 1000.0
+    advance(min(now - last_frame, 250.0) / 1000.0)
     last_frame = now
   }
 
   @path = []
+}
+
+fn advance(seconds: F64) {
+  (was_rolling, frame_before) = (@is_rolling, @frame)
+  @seconds_shown += seconds
+  if @attempt.trails.last() is some(trail) { sound.play_hits(trail, frame_before, @frame) }
+  if was_rolling and @is_solved { sound.play_chime() }
 }
 
 // Skips the rest of the replay.

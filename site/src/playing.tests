@@ -3,10 +3,11 @@ import test_tabs { BrowserTab, becomes_true, css, open_tab }
 import ./picture/camera
 import ./pose { Vector }
 
-// A low frame rate makes a throw quick to test.
+// A low frame rate makes a throw quick to test, and without sound it needs no real browser.
 pub fn open_game() -> BrowserTab {
   tab = open_tab("/")
   tab.set_frame_rate(5)
+  tab.store(:local, "muted", "true")
   tab
 }
 
