@@ -1,10 +1,10 @@
 // The buttons that throw the die and undo it, and the report on how it went.
 import icons { Icon }
 import ./game
+import ./replay
 import ./words
 
 pub view Actions() {
-  live is_spoiled = not game.is_rolling and game.attempt.verdict() == :spoiled
   live is_clean = game.attempt.trails.is_empty()
 
   <section class="actions" aria-label="Play">
@@ -13,7 +13,7 @@ pub view Actions() {
     } else {
       <button
         class="main"
-        class.primary={not @is_spoiled}
+        class.primary={not game.is_spoiled}
         disabled={not game.can_throw}
         on.click={game.release()}
       >
@@ -21,7 +21,7 @@ pub view Actions() {
       </button>
     }
     <div class="others">
-      <button class.primary={@is_spoiled} disabled={@is_clean} on.click={game.take_back()}>
+      <button class.primary={game.is_spoiled} disabled={@is_clean} on.click={game.take_back()}>
         <Icon name={icons.undo_2}/>"Take back"
       </button>
       <button disabled={@is_clean and game.attempt.is_unaided} on.click={game.start_over()}>
@@ -36,11 +36,11 @@ pub view Actions() {
 
 pub view Report() {
   <p class="report" role="status">
-    if game.is_rolling {
+    if replay.is_rolling {
       "Rolling…"
     } else {
       {game.notice else words.about_last_throw(game.attempt) else game.puzzle.advice}
-      if game.attempt.verdict() == :spoiled { <strong>" Take it back, and try again."</strong> }
+      if game.is_spoiled { <strong>" Take it back, and try again."</strong> }
     }
   </p>
 }

@@ -1,20 +1,15 @@
-// The sheet that's being played, and the die's trip over it. A throw is settled at the moment that
-// it's released. What follows is only a replay, so the frame rate can't change where it lands.
+// The sheet that's being played, and the moves that can be made on it.
 import ./attempt { Attempt }
+import ./die { Grip }
 import ./hand
-import ./physics
 import ./picture/marks
 import ./picture/pencil { Forecast }
 import ./picture/scene { Die, Scene }
-import ./pose { Pose }
+import ./replay
 import ./saved
 import ./setter { SheetNumber }
-import ./sound
 import ./throw { Throw }
 import ./words
-
-const pause_at_rest = 0.35
-const seconds_to_return = 0.45
 
 pub var number: SheetNumber = saved.bookmark.number
 pub live puzzle = setter.numbered(@number)
@@ -24,96 +19,47 @@ pub live stars = @attempt.stars(@puzzle.par())
 // This is shown in place of the report on the last throw.
 pub var notice: Text? = none
 
-// The path of the throw that's being shown. It's empty while the die is in the hand.
-var path = List<Pose>()
-var seconds_shown = 0.0
+pub live prints = @attempt.prints_until(replay.frame)
+pub live is_solved = not replay.is_rolling and @attempt.verdict() == :solved
+pub live is_spoiled = not replay.is_rolling and @attempt.verdict() == :spoiled
+pub live can_throw = not replay.is_rolling and @attempt.verdict() == :unfinished
+pub live is_aiming = @can_throw and not replay.is_showing
 
-live seconds_to_rest = F64(@path.size) / F64(physics.frames_per_second)
-pub live is_rolling = @seconds_shown < @seconds_to_rest
-
-live frame = if @is_rolling {
-  (@seconds_shown * F64(physics.frames_per_second)).to_int_clamped(0, @path.size - 1)
-} else {
-  Int.max_value()
-}
-
-pub live prints = @attempt.prints_until(@frame)
-pub live is_solved = not @is_rolling and @attempt.verdict() == :solved
-pub live can_throw = not @is_rolling and @attempt.verdict() == :unfinished
-pub live is_aiming = @can_throw and @path.is_empty()
+// The die is inked afresh once it's back in the hand.
+pub live ink = Text(marks.ink_color(@attempt.trails.size - (if replay.is_showing { 1 } else { 0 })))
 
 pub live scene = Scene {
   attempt: @attempt,
-  frame: @frame,
-  die: shown_die(),
+  frame: replay.frame,
+  die: Die { pose: replay.pose(hand.pose), grip: shown_grip(), ink: @ink },
   forecast: if @is_aiming { hand.forecast } else { Forecast {} },
 }
 
-fn shown_die() -> Die {
-  in_hand = Die {
-    pose: hand.pose,
-    grip: hand.throw.grip,
-    ink: marks.ink_color(@attempt.trails.size),
-  }
-
-  at_rest = @path.last() else return in_hand
-  trail = @attempt.trails.last() else return in_hand
-  back = ((@seconds_shown - @seconds_to_rest - pause_at_rest) / seconds_to_return).clamp(0.0, 1.0)
-  pose = if @is_rolling {
-    @path[@frame]
-  } else {
-    at_rest.toward(hand.pose, back * back * (3.0 - 2.0 * back))
-  }
-
-  Die { pose, grip: trail.throw.grip, ink: marks.ink_color(@attempt.trails.size - 1) }
+// The next throw may be set up while the last is still rolling.
+fn shown_grip() -> Grip {
+  if replay.is_showing and @attempt.trails.last() is some(trail) { return trail.throw.grip }
+  hand.throw.grip
 }
 
 pub fn release() {
-  if @is_rolling or not @attempt.release(hand.throw) { return }
-  @path = physics.path(hand.throw)
-  @seconds_shown = 0.0
+  if replay.is_rolling or not @attempt.release(hand.throw) { return }
+  replay.start(@attempt.trails[@attempt.trails.size - 1], @attempt.verdict() == :solved)
   @notice = none
-  sound.wake()
   save()
 }
-
-task replay {
-  run while not @path.is_empty()
-
-  var last_frame = await Window.next_frame()
-  while @seconds_shown < @seconds_to_rest + pause_at_rest + seconds_to_return {
-    now = await Window.next_frame()
-
-    // A hidden tab gets no frames, so a long gap counts as a short one.
-    advance(min(now - last_frame, 250.0) / 1000.0)
-    last_frame = now
-  }
-
-  @path = []
-}
-
-fn advance(seconds: F64) {
-  (was_rolling, frame_before) = (@is_rolling, @frame)
-  @seconds_shown += seconds
-  if @attempt.trails.last() is some(trail) { sound.play_hits(trail, frame_before, @frame) }
-  if was_rolling and @is_solved { sound.play_chime() }
-}
-
-// Skips the rest of the replay.
-pub fn hurry() { @path = [] }
 
 // Taking back a throw that's still rolling stops it too.
 pub fn take_back() {
   trail = @attempt.take_back() else return
   @notice = "Taken back. It had printed {words.faces(trail.prints)}."
-  @path = []
+  replay.stop()
   save()
 }
 
 pub fn start_over() {
   @attempt = Attempt(@puzzle.sheet)
   @notice = none
-  @path = []
+  replay.stop()
   hand.set_up(Throw {})
   save()
 }
@@ -137,7 +83,7 @@ pub fn give_hint() {
   }
 
   @attempt.note_hint()
-  @path = []
+  replay.stop()
   save()
 }
 

@@ -7,6 +7,7 @@ import ./ink { Spot }
 import ./picture/camera { Point, on_paper, over_table }
 import ./picture/scene
 import ./picture/shapes { Pen }
+import ./replay
 import ./sheet { Box }
 import ./words
 
@@ -14,9 +15,10 @@ fn pixel_of(event: PointerEvent) -> Point {
   Point { x: event.x, y: event.y } * (F64(camera.width) / event.width)
 }
 
+// A press on the table skips the rest of a throw that's being shown.
 fn press(event: PointerEvent) {
   if event.button != 0 { return }
-  if game.is_aiming { hand.grab(event.id, pixel_of(event)) } else { game.hurry() }
+  if game.is_aiming { hand.grab(event.id, pixel_of(event)) } else { replay.stop() }
 }
 
 pub view Tabletop() {

@@ -6,7 +6,6 @@ import ./game
 import ./hand
 import ./picture/camera { close_up, close_up_size }
 import ./picture/cube
-import ./picture/marks
 import ./picture/shapes { Pen }
 
 pub view Turner() {
@@ -43,14 +42,13 @@ view TurnButton(turn: Turn, label: Str, children: view()) {
 view CloseUp() {
   var pen: Pen? = none
   live grip = hand.throw.grip
-  live ink = Text(marks.ink_color(game.attempt.trails.size))
 
   task paint {
-    restart on @pen, @grip, @ink, hand.swing
+    restart on @pen, @grip, game.ink, hand.swing
 
     if @pen is some(pen) {
       pen.clear_rect(0, 0, close_up_size, close_up_size)
-      cube.draw(pen, close_up, hand.swing, @grip, @ink)
+      cube.draw(pen, close_up, hand.swing, @grip, game.ink)
     }
   }
 
