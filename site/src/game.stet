@@ -11,9 +11,9 @@ import ./setter { SheetNumber }
 import ./throw { Throw }
 import ./words
 
-pub var number: SheetNumber = saved.bookmark.number
+pub var number: SheetNumber = saved.last_opened
 pub live puzzle = setter.numbered(@number)
-pub var attempt = Attempt.resumed(@puzzle.sheet, saved.bookmark.throws, saved.bookmark.is_unaided)
+pub var attempt = saved.attempt_at(@number, @puzzle.sheet)
 pub live stars = @attempt.stars(@puzzle.par())
 
 // This is shown in place of the report on the last throw.
@@ -57,11 +57,15 @@ pub fn take_back() {
 }
 
 pub fn start_over() {
-  @attempt = Attempt(@puzzle.sheet)
+  lay_out(Attempt(@puzzle.sheet))
+  save()
+}
+
+fn lay_out(next: Attempt) {
+  @attempt = next
   @notice = none
   replay.stop()
   hand.set_up(Throw {})
-  save()
 }
 
 // A hint first sets the dials, which leaves the turning to the player, and then turns the die too.
@@ -87,14 +91,15 @@ pub fn give_hint() {
   save()
 }
 
-// Choosing the sheet that's already out leaves its prints alone.
+// A sheet comes back as it was left.
 pub fn open(wanted: Int) {
   chosen = SheetNumber.of(wanted) else return
   if chosen == @number { return }
   @number = chosen
-  start_over()
+  lay_out(saved.attempt_at(chosen, @puzzle.sheet))
+  saved.keep_place(chosen)
 }
 
 pub fn open_next() { open(@number.checked_add(1) else 1) }
 
-fn save() { saved.keep(@number, @attempt, @stars) }
+fn save() { saved.keep_attempt(@number, @attempt, @stars) }

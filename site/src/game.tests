@@ -74,18 +74,21 @@ test "a print in a hatched box spoils the sheet" {
   expect report(tab).contains("Box A has 5 + 1 + 2 = 8, but had to stay clean.")
 }
 
-test "changing sheets in the middle of a throw leaves the new one clean" {
+test "changing sheets in the middle of a throw leaves its prints on the old one alone" {
   tab = open_sheet(5)
   tab.click("Throw")
   tab.click("Go on a sheet")
   wait(5s)
   expect tags(tab) == ["A keep clean", "B 0/10"] and tab.is_enabled("Throw")
+  tab.click("Go back a sheet")
+  expect tags(tab) == ["A 9/14", "B 0/5"] and heading(tab)[1] == "1 throw · par 1"
 }
 
-test "a damaged bookmark, or one with a loaded die, opens the first sheet" {
+test "damaged progress, or progress with a loaded die, opens the first sheet" {
   tab = open_game()
-  loaded_die = `{"number": 4, "throws": [{"grip": {"top": 6, "near": 6, "right": 6}}]}`
-  tab.store(:local, "bookmark", each("junk", `{"number": 0}`, loaded_die))
+  loaded_die =
+    `{"number": 4, "records": [[4, {"throws": [{"grip": {"top": 6, "near": 6, "right": 6}}]}]]}`
+  tab.store(:local, "progress", each("junk", `{"number": 0}`, loaded_die))
   tab.reload()
   expect heading(tab) == ["1. First impression", "0 throws · par 1"]
 }

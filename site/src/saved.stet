@@ -3,26 +3,34 @@ import json { Json }
 import storage
 import ./attempt { Attempt, Stars }
 import ./setter { SheetNumber }
+import ./sheet { Sheet }
 import ./throw { Throw }
 
-pub data Bookmark { number: SheetNumber = 1, throws: List<Throw> = [], is_unaided: Bool = true }
-Bookmark is Json
+// The attempt that was left on a sheet, and the most stars that any has earned there.
+data Record { throws: List<Throw> = [], is_unaided: Bool = true, best: Stars = 0 }
+Record is Json
 
-data Scores { best: Map<Int, Stars> = Map() }
-Scores is Json
+data Progress { number: SheetNumber = 1, records: Map<Int, Record> = Map() }
+Progress is Json
 
-live bookmark_slot = storage.slot("bookmark", Bookmark {})
-live scores = storage.slot("scores", Scores {})
+live progress = storage.slot("progress", Progress {})
 
-pub live bookmark = @bookmark_slot.value
-pub live last_solved = @scores.value.best.keys().max() else 0
+pub live last_opened = @progress.value.number
+pub live last_solved = @progress.value.records.keys().filter(n => best_stars(n) > 0).max() else 0
 
-pub fn best_stars(number: Int) -> Stars { @scores.value.best.get(number) else 0 }
+pub fn best_stars(number: Int) -> Stars { @progress.value.records.get(number)?.best else 0 }
 
-pub fn keep(number: SheetNumber, attempt: Attempt, stars: Stars) {
+pub fn attempt_at(number: Int, sheet: Sheet) -> Attempt {
+  record = @progress.value.records.get(number) else return Attempt(sheet)
+  Attempt.resumed(sheet, record.throws, record.is_unaided)
+}
+
+pub fn keep_place(number: SheetNumber) { @progress.change(it => it.number = number) }
+
+pub fn keep_attempt(number: Int, attempt: Attempt, stars: Stars) {
   throws = attempt.trails.map(trail => trail.throw)
-  @bookmark_slot.set(Bookmark { number, throws, is_unaided: attempt.is_unaided })
-  if stars > 0 {
-    @scores.change(it => it.best[number] = max(stars, it.best.get(number) else 0))
-  }
+  @progress.change(it => {
+    best = max(stars, it.records.get(number)?.best else 0)
+    it.records[number] = Record { throws, is_unaided: attempt.is_unaided, best }
+  })
 }

@@ -40,7 +40,7 @@ test "the endless sheets go on from the last one that was solved" {
   tab = open_game()
   tab.click("Sheets")
   expect tab.is_visible("Play sheet 13")
-  tab.store(:local, "scores", `{"best": [[2, 2], [20, 3]]}`)
+  tab.store(:local, "progress", `{"records": [[2, {"best": 2}], [20, {"best": 3}], [30, {}]]}`)
   expect tab.is_visible("2 of 36 stars")
   tab.click("Play sheet 21")
   expect heading(tab)[0] == "21. Quiet attic"
