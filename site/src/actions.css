@@ -6,3 +6,18 @@
 /* It has room for two lines, so the table doesn't jump when the words change. */
 .report { min-height: 2lh; max-width: 46rem; margin: 0 auto; text-align: center; text-wrap: balance; }
 .report strong { color: #ffb3a6; }
+
+@media (max-width: 47rem) and (orientation: portrait), (max-width: 35rem) {
+  .actions {
+    position: sticky;
+    bottom: 0;
+    grid-template-columns: 1fr auto;
+    margin: 0;
+    padding: 0.5rem 1rem;
+    background: #0f2122;
+  }
+
+  .main { height: auto; min-height: 2.9rem; padding-inline: 0.5rem; font-size: 1.15rem; }
+  .others { gap: 0.3rem; }
+  .others button { flex-direction: column; gap: 0.1rem; height: auto; font-size: 0.72rem; }
+}

@@ -1,5 +1,5 @@
-import test_tabs { open_tab, wait }
-import ./playing { open_game, report, solve_first_sheet, tags, throw_die }
+import test_tabs { css, open_tab, wait }
+import ./playing { open_game, report, sheet_canvas, solve_first_sheet, tags, throw_die }
 
 with test_tabs
 
@@ -55,4 +55,12 @@ test "a sheet can be played with the sound on, and once it's off it stays off" {
   tab.click("Sound")
   tab.reload()
   expect tab.attribute("Sound", "aria-pressed") == "false"
+}
+
+test "the page fits a phone, with the table and the Throw button both in view" {
+  tab = open_game()
+  tab.resize(each(320, 390), 700)
+  expect not tab.overflows_horizontally(css("html"))
+  (sheet, button) = (tab.bounding_box(sheet_canvas()), tab.bounding_box("Throw"))
+  expect sheet.y + sheet.height < button.y and button.y + button.height <= 700.0
 }

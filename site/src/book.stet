@@ -1,6 +1,7 @@
 // The sheets that were set by hand, in the order that they teach the game.
 import ./die { Face, Grip }
-import ./puzzle { Puzzle }
+import ./ink { Spot }
+import ./puzzle { Note, Puzzle }
 import ./sheet { Box }
 import ./throw { Throw }
 
@@ -14,6 +15,12 @@ pub const puzzles: List<Puzzle> = [
     "The pencil shows where the die will land, and its first face. Turn the die until that’s a 4.",
     [Box { left: -150, right: 150, near: 150, far: 290, target: 4 }],
     [Throw { grip: held(1, 3), place: 0, aim: 0, speed: 16, tumble: 6, twist: 0 }],
+    notes: [
+      Note { text: "There’s no luck in this game.", at: Spot { x: 0, y: 920 } },
+      Note { text: "Turn the die, read the pencil, and throw.", at: Spot { x: 0, y: 820 } },
+      Note { text: "it will land here →", at: Spot { x: -270, y: 420 } },
+      Note { text: "← this wants a 4", at: Spot { x: 345, y: 220 } },
+    ],
   ),
   Puzzle(
     "Two in a row",

@@ -25,14 +25,18 @@ pub live is_spoiled = not replay.is_rolling and @attempt.verdict() == :spoiled
 pub live can_throw = not replay.is_rolling and @attempt.verdict() == :unfinished
 pub live is_aiming = @can_throw and not replay.is_showing
 
+// The pencil would only hide the fresh prints of a throw that hasn't been changed since.
+live shows_pencil = @is_aiming and @attempt.trails.last()?.throw != hand.throw
+
 // The die is inked afresh once it's back in the hand.
 pub live ink = Text(marks.ink_color(@attempt.trails.size - (if replay.is_showing { 1 } else { 0 })))
 
 pub live scene = Scene {
   attempt: @attempt,
+  notes: if @is_solved { [] } else { @puzzle.notes },
   frame: replay.frame,
   die: Die { pose: replay.pose(hand.pose), grip: shown_grip(), ink: @ink },
-  forecast: if @is_aiming { hand.forecast } else { Forecast {} },
+  forecast: if @shows_pencil { hand.forecast } else { Forecast {} },
 }
 
 // The next throw may be set up while the last is still rolling.

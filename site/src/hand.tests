@@ -49,6 +49,12 @@ test "a throw that misses says so" {
   tab.type("Place", "40")
   throw_die(tab)
   expect report(tab) == "Printed 5, 1, 2, 6. Nothing landed in a box."
+
+  // The pencil keeps off the fresh prints until the throw is changed.
+  wait(2s)
+  expect forecast(tab) == "The sheet"
+  tab.click("Tip forward")
+  expect forecast(tab).starts_with("The sheet. The die will land 1 first")
 }
 
 test "setting up the next throw doesn't disturb one that's rolling" {

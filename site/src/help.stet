@@ -16,7 +16,8 @@ pub view Help(on.close) {
       <div>
         <p>
           "Each face that lands flat prints its pips, and counts in the box that holds its center. "
-          "Bring every box to its total, and keep the hatched ones clean."
+          "Bring every box to its total, and keep the hatched ones clean. "
+          "The specks that corners leave count for nothing."
         </p>
         <p>
           "There’s no luck in it, since the same throw always leaves the same prints. The pencil "
@@ -34,7 +35,7 @@ pub view Help(on.close) {
           <li><b>"Tumble"</b> " keeps it rolling, and backspin rolls it toward you."</li>
           <li>
             <b>"Twist"</b>
-            " lands it on a corner. A little bends the trail, and a lot can bring down the side faces."
+            " lands a tumbling die on a corner. A little bends the trail, and a lot can bring down the side faces."
           </li>
         </ul>
         <p>"Press the table to skip to the end of a throw."</p>

@@ -1,13 +1,22 @@
 // A sheet to play, with the throws that its setter solved it by.
-import ./ink { Print }
+import ./ink { Print, Spot }
 import ./sheet { Box, Sheet }
 import ./throw { Throw }
 
-pub data Puzzle { name: Text, advice: Text, sheet: Sheet, solution: List<Throw> }
+// Words that are penciled on the paper, centered on a spot.
+pub data Note { text: Text, at: Spot }
 
-pub fn Puzzle.new(name: Str, advice: Str, boxes: [Box], solution: [Throw]) -> Puzzle {
+pub data Puzzle { name: Text, advice: Text, sheet: Sheet, solution: List<Throw>, notes: List<Note> }
+
+pub fn Puzzle.new(
+  name: Str,
+  advice: Str,
+  boxes: [Box],
+  solution: [Throw],
+  notes: [Note] = [],
+) -> Puzzle {
   sheet = Sheet.of(boxes) else panic("a puzzle's boxes overlap")
-  Puzzle { name, advice, sheet, solution }
+  Puzzle { name, advice, sheet, solution, notes }
 }
 
 pub fn Puzzle.par(self) -> Int { @solution.size }

@@ -5,21 +5,24 @@ canvas.aiming { cursor: crosshair; }
 
 .tags { margin: 0; padding: 0; list-style: none; pointer-events: none; }
 
+/* Once the sheet is solved, the tags fade to let the prints show through. */
+.faded { opacity: 0.35; transition: opacity 500ms 900ms; }
+
 .tag {
   position: absolute;
   display: flex;
   align-items: center;
-  gap: 0.3em;
+  gap: 0.25em;
   margin: 0;
-  padding: 0 0.45em;
+  padding: 0 0.35em;
   translate: -0.25em -55%;
   border-radius: 0.35em;
   background: #4a3d2c;
   color: #fff;
-  font-size: clamp(10px, 1.7cqw, 18px);
+  font-size: clamp(9px, 1.5cqw, 17px);
   font-weight: 700;
   font-variant-numeric: tabular-nums;
-  line-height: 1.4;
+  line-height: 1.3;
   white-space: nowrap;
 }
 
@@ -31,11 +34,11 @@ canvas.aiming { cursor: crosshair; }
 
 .stamp {
   position: absolute;
-  top: 7%;
+  top: 11%;
   right: 14%;
   margin: 0;
   padding: 0 0.35em;
-  rotate: 9deg;
+  rotate: 7deg;
   border: 0.13em double;
   border-radius: 0.2em;
   color: #1f7a48;

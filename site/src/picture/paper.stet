@@ -69,7 +69,7 @@ pub fn draw_box(pen: Pen, box: Box, standing: Standing) {
   shapes.fill(pen, over_table, corners(box), wash)
   shapes.stroke(pen, line, 5.0)
   middle = corners(box)[0].mix(corners(box)[2], 0.5)
-  shapes.write(pen, over_table, "{box.target}", middle, 1.1, "rgb(74 61 44 / 0.2)")
+  shapes.write(pen, over_table, "{box.target}", middle, :target)
 }
 
 fn draw_clean_box(pen: Pen, box: Box, standing: Standing) {

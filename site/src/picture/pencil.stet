@@ -46,7 +46,8 @@ fn draw_flight(pen: Pen, path: [Pose]) {
 fn draw_landings(pen: Pen, prints: [Print]) {
   for index, print in prints {
     plane = marks.plane_of(print)
-    shapes.fill(pen, over_table, plane.rounded_square(0.9, 0.14), "rgb(255 255 255 / 0.35)")
+    cover = if index == 0 { 0.85 } else { 0.35 }
+    shapes.fill(pen, over_table, plane.rounded_square(0.9, 0.14), "rgb(255 255 255 / {cover})")
     shapes.stroke(pen, graphite, 3.0, [10.0, 9.0])
     if index == 0 {
       for pip in plane.pips(print.face) {

@@ -3,7 +3,8 @@ import browser
 import ../attempt { Attempt }
 import ../die { Grip }
 import ../pose { Pose }
-import ./camera { over_table }
+import ../puzzle { Note }
+import ./camera { on_paper, over_table }
 import ./cube
 import ./marks
 import ./paper
@@ -13,11 +14,15 @@ import ./shapes { Pen }
 pub data Die { pose: Pose, grip: Grip, ink: Text }
 
 // The frame is how far the attempt's last throw has got.
-pub data Scene { attempt: Attempt, frame: Int, die: Die, forecast: Forecast }
+pub data Scene { attempt: Attempt, notes: List<Note>, frame: Int, die: Die, forecast: Forecast }
 
 pub fn draw(pen: Pen, scene: Scene) {
   pen.clear_rect(0, 0, camera.width, camera.height)
   paper.draw(pen)
+  for note in scene.notes {
+    shapes.write(pen, over_table, note.text, on_paper(note.at), :note)
+  }
+
   prints = scene.attempt.prints_until(scene.frame)
   for box in scene.attempt.sheet.boxes { paper.draw_box(pen, box, box.standing(prints)) }
   draw_trails(pen, scene.attempt, scene.frame)

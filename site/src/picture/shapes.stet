@@ -89,15 +89,21 @@ pub fn stroke(pen: Pen, color: Str, width: F64, dashes: [F64] = []) {
   pen.stroke()
 }
 
-// Writes on the paper, centered on a point, in letters of this height.
-pub fn write(pen: Pen, camera: Camera, text: Str, middle: Vector, size: F64, color: Str) {
+pub table Lettering | size: F64 | style: Str | color: Str {
+  target            | 1.1       | "bold"     | "rgb(74 61 44 / 0.2)"
+  note              | 0.5       | "italic"   | "#6f6a62"
+}
+
+// Writes on the paper, centered on a point.
+pub fn write(pen: Pen, camera: Camera, text: Str, middle: Vector, lettering: Lettering) {
+  size = lettering.size
   origin = camera.project(middle)
   across = camera.project(middle + vec3(size / 100.0, 0.0, 0.0)) - origin
   down = camera.project(middle - vec3(0.0, size / 100.0, 0.0)) - origin
   pen.set_transform(across.x, across.y, down.x, down.y, origin.x, origin.y)
-  pen.font = "bold 100px 'Iowan Old Style', Palatino, 'Palatino Linotype', serif"
+  pen.font = "{lettering.style} 100px 'Iowan Old Style', Palatino, 'Palatino Linotype', serif"
   pen.text_align = :center
-  pen.fill_style = color
+  pen.fill_style = lettering.color
   pen.fill_text(text, 0, 34)
   pen.reset_transform()
 }
