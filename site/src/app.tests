@@ -64,3 +64,8 @@ test "the page fits a phone, with the table and the Throw button both in view" {
   (sheet, button) = (tab.bounding_box(sheet_canvas()), tab.bounding_box("Throw"))
   expect sheet.y + sheet.height < button.y and button.y + button.height <= 700.0
 }
+
+test "no run of presses breaks the page" {
+  set_time_limit(2m)
+  open_game().run_random_steps(150)
+}

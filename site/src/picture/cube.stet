@@ -25,11 +25,15 @@ pub fn draw(pen: Pen, camera: Camera, pose: Pose, grip: Grip, ink: Str) {
   for side in sides { draw_face(pen, camera, pose, grip, side, ink) }
 }
 
+pub fn plane_of(pose: Pose, grip: Grip, side: Side) -> Plane {
+  heading = pose.normal(grip.side_of(die.heading(grip.face(side))))
+  Plane(pose.center + pose.normal(side) * 0.49, heading, pose.normal(side))
+}
+
 fn draw_face(pen: Pen, camera: Camera, pose: Pose, grip: Grip, side: Side, ink: Str) {
   face = grip.face(side)
   normal = pose.normal(side)
-  heading = pose.normal(grip.side_of(die.heading(face)))
-  plane = Plane(pose.center + normal * 0.49, heading, normal)
+  plane = plane_of(pose, grip, side)
   lightness = 82.0 + 17.0 * normal.dot(toward_lamp)
   shapes.fill(pen, camera, plane.rounded_square(0.92, 0.14), "hsl(42 52% {lightness}%)")
   for pip in plane.pips(face) {

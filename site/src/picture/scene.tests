@@ -1,0 +1,93 @@
+// These read the canvas's pixels, to see that what's drawn is what's counted.
+import test_tabs { BrowserTab, TestColor, wait }
+import vectors { vec3 }
+import ../ink
+import ../physics
+import ../playing {
+  aim_at_fourth_sheet, on_screen, open_game, open_sheet, sheet_canvas, solve_first_sheet, throw_die,
+}
+import ../pose { Vector }
+import ../throw { Throw }
+
+fn color_at(tab: BrowserTab, point: Vector) -> TestColor {
+  pixel = on_screen(tab, point)
+  tab.color_at(sheet_canvas(), pixel.x, pixel.y)
+}
+
+// Counts the marks at the nine places where a level face that's square to the sheet can have a
+// pip. It looks a little off each middle, clear of the pencil's cross and the glint on wet ink.
+fn pips_at(tab: BrowserTab, middle: Vector) -> Int {
+  var pips = 0
+  for x in [-0.245, 0.0, 0.245] {
+    for y in [-0.245, 0.0, 0.245] {
+      if color_at(tab, middle + vec3(x + 0.04, y + 0.04, 0.0)).r < 212 { pips += 1 }
+    }
+  }
+
+  pips
+}
+
+// These are where the plain throw lands, when it's moved this far to the right.
+fn trail_at(tab: BrowserTab, x: F64) -> List<Int> {
+  [2.23, 3.23, 4.22, 5.22].map(y => pips_at(tab, vec3(x, y, 0.0)))
+}
+
+test "the pencil shows the first face only, and the ink shows them all" with test_tabs {
+  tab = open_sheet(3)
+  tab.type("Place", "20")
+  tab.click("Turn clockwise")
+  expect trail_at(tab, 2.0) == [4, 0, 0, 0]
+  throw_die(tab)
+  wait(2s)
+  expect trail_at(tab, 2.0) == [4, 1, 3, 6]
+  tab.type("Place", "45")
+  tab.click("Take back")
+  expect trail_at(tab, 2.0) == [0, 0, 0, 0]
+}
+
+test "no print is drawn before the die has made it" with test_tabs {
+  tab = open_sheet(3)
+  tab.click("Throw")
+  wait(400ms)
+  expect pips_at(tab, vec3(0.0, 5.22, 0.0)) == 0
+  wait(4s)
+  expect pips_at(tab, vec3(0.0, 5.22, 0.0)) == 6
+}
+
+test "the die comes to rest showing the face opposite its last print" with test_tabs {
+  tab = open_sheet(4)
+  tab.set_frame_rate(10)
+  aim_at_fourth_sheet(tab)
+  tab.click("Throw")
+
+  // Turning the next throw's die mustn't renumber the one that's rolling.
+  tab.click("Tip left")
+  playing.wait_for_rest(tab)
+  last = ink.prints_of(Throw { place: -21, tumble: 8 })[3]
+  expect last.face == 5
+  expect pips_at(tab, on_paper(last.center) + vec3(0.0, 0.0, 1.0)) == 2
+}
+
+test "a box is drawn where it counts, green when it's exact and red when it's over" with test_tabs {
+  tab = open_game()
+  (inside, outside) = (vec3(1.42, 1.58, 0.0), vec3(1.58, 1.58, 0.0))
+  bare_paper = color_at(tab, outside)
+  expect color_at(tab, inside) != bare_paper
+  throw_die(tab)
+  expect color_at(tab, inside).r > color_at(tab, inside).g + 30
+  tab.click("Take back")
+  solve_first_sheet(tab)
+  expect color_at(tab, inside).g > color_at(tab, inside).r + 10
+  expect color_at(tab, outside) == bare_paper
+}
+
+test "each pip of a print lies under a pip of the die that made it" (throw: Throw) {
+  path = physics.path(throw)
+  for print in ink.prints_of(throw) {
+    pose = path[print.frame]
+    on_die = cube.plane_of(pose, throw.grip, ink.side_down(pose)).pips(print.face)
+    for i, pip in marks.plane_of(print).pips(print.face) {
+      expect (pip.middle - on_die[i].middle).length() < 0.06
+    }
+  }
+}
