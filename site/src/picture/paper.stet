@@ -22,12 +22,10 @@ pub fn corners(box: Box) -> List<Vector> {
 }
 
 pub fn draw(pen: Pen) {
-  pen.save()
-  pen.shadow_color = "rgb(0 0 0 / 0.5)"
-  pen.shadow_blur = 36
-  pen.shadow_offset_y = 12
+  // A few faint outlines make the shadow, since blurring so large a shape in every frame is slow.
+  shapes.outline(pen, over_table, corners(whole_sheet).map(corner => corner - vec3(0.0, 0.05, 0.0)))
+  for width in [10.0, 20.0, 30.0] { shapes.stroke(pen, "rgb(0 0 0 / 0.09)", width) }
   shapes.fill(pen, over_table, corners(whole_sheet), "#f7efdc")
-  pen.restore()
   draw_grid(pen)
   for corner in corners(whole_sheet) { draw_tape(pen, corner) }
 }
