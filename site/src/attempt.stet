@@ -68,6 +68,11 @@ pub fn Attempt.note_hint(edit self) { @is_unaided = false }
 
 // The prints that are on the paper when the last throw has reached this frame.
 pub fn Attempt.prints_until(self, frame: Int) -> List<Print> {
+  // Once the last throw is over, nothing is left out.
+  claim if @trails.last() is some(trail) and trail.prints.all(print => print.frame <= frame) {
+    result == @prints()
+  }
+
   last = @trails.last() else return []
   earlier = @trails[..@trails.size - 1].flat_map(trail => trail.prints)
   earlier + last.prints.filter(print => print.frame <= frame)
