@@ -1,4 +1,6 @@
 import icons { Icon }
+import widgets/floating { Placement }
+import widgets/tooltips
 import ./actions { Actions, Report }
 import ./dials { Dials }
 import ./game
@@ -54,6 +56,7 @@ view Page() {
     </aside>
     if @overlay == :sheets { <Shelf on.close={@overlay = none}/> }
     if @overlay == :help { <Help on.close={@overlay = none}/> }
+    <tooltips.Tooltips placement={Placement { side: :top, align: :center }} delay={700ms}/>
   </main>
 }
 

@@ -21,6 +21,10 @@ pub const commands: List<Command<Move>> = [
   Command { id: :cancel_drag, label: "Cancel a drag", keys: "escape" },
 ]
 
+pub fn command_for(move: Move) -> Command<Move> {
+  commands.first_where(command => command.id == move) else panic("every move has a key")
+}
+
 var listener = shortcuts.Listener()
 
 // A key that's held down acts once, or it could take back every throw on the sheet.

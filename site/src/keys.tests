@@ -1,4 +1,4 @@
-import test_tabs { role }
+import test_tabs { role, wait }
 import ./playing { heading, held, open_game, report, wait_for_rest }
 
 with test_tabs
@@ -40,4 +40,11 @@ test "the keys do nothing while the help is open" {
   tab.press("t")
   tab.press("escape")
   expect tab.count(role(:dialog)) == 0 and heading(tab)[1] == "0 throws · par 1"
+}
+
+test "a turning button's tooltip names it and its key" {
+  tab = open_game()
+  tab.hover("Tip left")
+  wait(1s)
+  expect tab.has_text(role(:tooltip), "Tip left") and tab.has_text(role(:tooltip), "A")
 }

@@ -4,6 +4,7 @@ import icons { Icon }
 import ./die { Face, Turn }
 import ./game
 import ./hand
+import ./keys
 import ./picture/camera { close_up, close_up_size }
 import ./picture/cube
 import ./picture/shapes { Pen }
@@ -11,17 +12,13 @@ import ./picture/shapes { Pen }
 pub view Turner() {
   <section class="turner" aria-label="Starting position">
     <div class="pad">
-      <TurnButton turn={:counterclockwise} label="Turn counterclockwise">
-        <Icon name={icons.rotate_ccw}/>
-      </TurnButton>
-      <TurnButton turn={:forward} label="Tip forward"><Icon name={icons.chevron_up}/></TurnButton>
-      <TurnButton turn={:clockwise} label="Turn clockwise">
-        <Icon name={icons.rotate_cw}/>
-      </TurnButton>
-      <TurnButton turn={:left} label="Tip left"><Icon name={icons.chevron_left}/></TurnButton>
+      <TurnButton turn={:counterclockwise}><Icon name={icons.rotate_ccw}/></TurnButton>
+      <TurnButton turn={:forward}><Icon name={icons.chevron_up}/></TurnButton>
+      <TurnButton turn={:clockwise}><Icon name={icons.rotate_cw}/></TurnButton>
+      <TurnButton turn={:left}><Icon name={icons.chevron_left}/></TurnButton>
       <CloseUp/>
-      <TurnButton turn={:right} label="Tip right"><Icon name={icons.chevron_right}/></TurnButton>
-      <TurnButton turn={:back} label="Tip back"><Icon name={icons.chevron_down}/></TurnButton>
+      <TurnButton turn={:right}><Icon name={icons.chevron_right}/></TurnButton>
+      <TurnButton turn={:back}><Icon name={icons.chevron_down}/></TurnButton>
     </div>
     <div class="order">
       <h2>"Turn the die"</h2>
@@ -33,8 +30,16 @@ pub view Turner() {
   </section>
 }
 
-view TurnButton(turn: Turn, label: Str, children: view()) {
-  <button class="icon {turn.name}" aria-label={label} title={label} on.click={hand.turn(turn)}>
+view TurnButton(turn: Turn, children: view()) {
+  live command = keys.command_for(:turn(turn))
+
+  <button
+    class="icon {turn.name}"
+    aria-label={@command.label}
+    data-tip={@command.label}
+    data-tip-keys={@command.keys.upper_ascii()}
+    on.click={hand.turn(turn)}
+  >
     children()
   </button>
 }
