@@ -48,7 +48,7 @@ pub const puzzles: List<Puzzle> = [
   ),
   Puzzle(
     "The long column",
-    "Any four prints in a straight roll make fourteen. It’s the fifth that takes thought.",
+    "Four prints end to end in a straight roll make fourteen. It’s the fifth that takes thought.",
     [
       Box { left: -120, right: 120, near: 300, far: 700, target: 14 },
       Box { left: -120, right: 120, near: 700, far: 900, target: 5 },

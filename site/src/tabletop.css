@@ -5,9 +5,6 @@ canvas.aiming { cursor: crosshair; }
 
 .tags { margin: 0; padding: 0; list-style: none; pointer-events: none; }
 
-/* Once the sheet is solved, the tags fade to let the prints show through. */
-.faded { opacity: 0.35; transition: opacity 500ms 900ms; }
-
 .tag {
   position: absolute;
   display: flex;

@@ -43,7 +43,7 @@ pub view Tabletop() {
       on.pointerup={hand.let_go(event.id)}
       on.pointercancel={hand.cancel_drag()}
     ></canvas>
-    <ul class="tags" class.faded={game.is_solved} aria-label="Boxes">
+    <ul class="tags" aria-label="Boxes">
       for index, box in game.attempt.sheet.boxes key index { <Tag index={index} box={box}/> }
     </ul>
     if game.is_solved { <p class="stamp" aria-hidden="true">"Exact"</p> }

@@ -1,7 +1,7 @@
 // Draws the sheet and its boxes.
 import browser
 import vectors { vec3 }
-import ../ink { Spot }
+import ../ink { Print, Spot }
 import ../pose { Vector }
 import ../sheet { Box, Standing, paper_far, paper_left, paper_near, paper_right }
 import ./camera { on_paper, over_table }
@@ -61,11 +61,15 @@ table colors(standing: Standing) -> (Str, Str) {
   :over  => ("#c22f22", "rgb(235 90 70 / 0.28)")
 }
 
-pub fn draw_box(pen: Pen, box: Box, standing: Standing) {
+pub fn draw_box(pen: Pen, box: Box, prints: [Print]) {
+  standing = box.standing(prints)
   if box.target == 0 { return draw_clean_box(pen, box, standing) }
   (line, wash) = colors(standing)
   shapes.fill(pen, over_table, corners(box), wash)
   shapes.stroke(pen, line, 5.0)
+
+  // The large number would muddle the pips, so it goes once there are any.
+  if box.total(prints) > 0 { return }
   middle = corners(box)[0].mix(corners(box)[2], 0.5)
   shapes.write(pen, over_table, "{box.target}", middle, :target)
 }

@@ -24,7 +24,7 @@ pub fn draw(pen: Pen, scene: Scene) {
   }
 
   prints = scene.attempt.prints_until(scene.frame)
-  for box in scene.attempt.sheet.boxes { paper.draw_box(pen, box, box.standing(prints)) }
+  for box in scene.attempt.sheet.boxes { paper.draw_box(pen, box, prints) }
   draw_trails(pen, scene.attempt, scene.frame)
   pencil.draw(pen, scene.forecast)
   cube.draw_shadow(pen, over_table, scene.die.pose)
