@@ -1,5 +1,5 @@
 // These read the canvas's pixels, to see that what's drawn is what's counted.
-import test_tabs { BrowserTab, TestColor, wait }
+import test_tabs { BrowserTab, TestColor, css, wait }
 import vectors { vec3 }
 import ../ink
 import ../physics
@@ -61,7 +61,7 @@ test "the die comes to rest showing the face opposite its last print" with test_
   tab.click("Throw")
 
   // Turning the next throw's die mustn't renumber the one that's rolling.
-  tab.click("Tip left")
+  tab.click("Turn clockwise")
   playing.wait_for_rest(tab)
   last = ink.prints_of(Throw { place: -21, tumble: 8 })[3]
   expect last.face == 5
@@ -79,6 +79,44 @@ test "a box is drawn where it counts, green when it's exact and red when it's ov
   solve_first_sheet(tab)
   expect color_at(tab, inside).g > color_at(tab, inside).r + 10
   expect color_at(tab, outside) == bare_paper
+}
+
+test "an earlier trail stays on the paper while the next throw rolls" with test_tabs {
+  tab = open_sheet(3)
+  throw_die(tab)
+  tab.type("Place", "40")
+  tab.click("Throw")
+  wait(200ms)
+  expect trail_at(tab, 0.0) == [5, 1, 2, 6]
+}
+
+test "a print that counts is darker than one that doesn't" with test_tabs {
+  tab = open_game()
+  throw_die(tab)
+  expect color_at(tab, vec3(0.0, 2.23, 0.0)).r < 70 and color_at(tab, vec3(0.0, 3.23, 0.0)).r > 120
+}
+
+test "each tag is at the far left corner of its own box" with test_tabs {
+  tab = open_sheet(9)
+  canvas = tab.bounding_box(sheet_canvas())
+  for index, corner in [vec3(-4.0, 4.5, 0.0), vec3(-2.0, 6.5, 0.0), vec3(0.0, 8.5, 0.0)] {
+    tag = tab.bounding_boxes(css(".tag"))[index]
+    pixel = on_screen(tab, corner)
+    expect (tag.x - canvas.x - pixel.x).abs() < 12.0 and (tag.y - canvas.y - pixel.y).abs() < 12.0
+  }
+}
+
+test "the close-up shows the face that's on top" with test_tabs {
+  tab = open_game()
+  scale = tab.bounding_box(css(".turner canvas")).width / F64(camera.close_up_size)
+  pixel = camera.close_up.project(vec3(0.0, 0.0, 0.49)) * scale
+
+  // Tipping it forward brings up 2, 6, 5 and 1, and only the odd faces have a middle pip.
+  for has_middle_pip in [false, false, true, true] {
+    tab.click("Tip forward")
+    wait(1s)
+    expect (tab.color_at(css(".turner canvas"), pixel.x, pixel.y).r < 212) == has_middle_pip
+  }
 }
 
 test "each pip of a print lies under a pip of the die that made it" (throw: Throw) {
