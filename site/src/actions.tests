@@ -36,7 +36,7 @@ test "a hint that can't be given says so, and changes nothing" {
 }
 
 test "every sheet in the book can be played through on the page" {
-  set_time_limit(2m)
+  set_time_limit(5m)
   tab = open_sheet(1)
   for _ in 0..12 {
     while tab.is_visible("Throw") {

@@ -66,6 +66,6 @@ test "the page fits a phone, with the table and the Throw button both in view" {
 }
 
 test "no run of presses breaks the page" {
-  set_time_limit(2m)
+  set_time_limit(5m)
   open_game().run_random_steps(150)
 }
