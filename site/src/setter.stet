@@ -10,7 +10,7 @@ import ./throw { Dial, Throw }
 
 pub type SheetNumber = Int where it >= 1
 
-// A number always gives the same sheet.
+// A number always gives the same sheet, which saved games rely on. released.tests holds it to that.
 pub fn numbered(number: SheetNumber) -> Puzzle {
   if number <= book.puzzles.size { book.puzzles[number - 1] } else { invent(number) }
 }
@@ -73,10 +73,13 @@ fn any_throw(edit rng: Rng) -> Throw {
     throw.grip = throw.grip.turned(Turn.all[rng.below(Turn.all.size)])
   }
 
-  throw.set(:place, rng.between(-45, 45))
-  throw.set(:aim, rng.between(-25, 25))
-  throw.set(:speed, rng.between(8, 36))
-  throw.set(:tumble, rng.between(6, 16))
-  throw.set(:twist, rng.between(-6, 6))
+  throw.set(:place, between(edit rng, -45, 45))
+  throw.set(:aim, between(edit rng, -25, 25))
+  throw.set(:speed, between(edit rng, 8, 36))
+  throw.set(:tumble, between(edit rng, 6, 16))
+  throw.set(:twist, between(edit rng, -6, 6))
   throw
 }
+
+// Stet promises the same numbers from `below` in every release, but not from its own `between`.
+fn between(edit rng: Rng, low: Int, high: Int) -> Int { low + rng.below(high - low + 1) }
