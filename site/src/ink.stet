@@ -39,11 +39,23 @@ pub fn side_down(pose: Pose) -> Side {
   lowest
 }
 
+// The claims give README.md's distances as numbers, so that a changed constant can't change them.
+spec fn is_on_paper(pose: Pose, side: Side) -> Bool {
+  pose.point_on(side, -0.5, -0.5).z <= 0.05
+    and pose.point_on(side, 0.5, -0.5).z <= 0.05
+    and pose.point_on(side, 0.5, 0.5).z <= 0.05
+    and pose.point_on(side, -0.5, 0.5).z <= 0.05
+}
+
 fn lies_flat(pose: Pose) -> Bool {
+  claim result == is_on_paper(pose, side_down(pose))
+
   pose.corners_of(side_down(pose)).all(corner => corner.z <= flat_within)
 }
 
 fn stays_on(pose: Pose, side: Side) -> Bool {
+  claim result == (side_down(pose) == side and pose.clearance() <= 0.25)
+
   side_down(pose) == side and pose.clearance() <= lifted_above
 }
 
@@ -80,8 +92,8 @@ fn print_at(pose: Pose, grip: Grip, frame: Int) -> Print {
 // Whether the print shows a side that lay flat, with no other side lower, and is centered on it.
 spec fn is_true_to(print: Print, pose: Pose, grip: Grip) -> Bool {
   side = grip.side_of(print.face)
-  print.center == spot_under(pose.middle(side))
-    and (every corner in pose.corners_of(side) { corner.z <= flat_within })
+  print.center == spot_under(pose.true_middle(side))
+    and is_on_paper(pose, side)
     and (every other: Side { not (pose.normal(other).z < pose.normal(side).z) })
 }
 

@@ -25,6 +25,30 @@ test "rocking prints once, but a face that leaves the paper and comes back print
   expect faces(prints_along([tipped(0.0), tipped(90.0), tipped(0.0)], Grip())) == [6, 5, 6]
 }
 
+test "a face is flat within a twentieth of an edge, whichever it is and whichever way it leans" {
+  (turn, face) = each(
+    (vec3(0.0, 0.0, 0.0), 6),
+    (vec3(180.0, 0.0, 0.0), 1),
+    (vec3(90.0, 0.0, 0.0), 2),
+    (vec3(-90.0, 0.0, 0.0), 5),
+    (vec3(0.0, 90.0, 0.0), 3),
+    (vec3(0.0, -90.0, 0.0), 4),
+  )
+
+  // The die rests on an edge, and the opposite edge of the same face is this high.
+  (height, is_flat) = each((0.049, true), (0.051, false))
+  hinge = each(vec3(1.0, 0.0, 0.0), vec3(0.0, 1.0, 0.0)) * each(1.0, -1.0)
+  rotation = Quat.from_rotation_vector(hinge * height.asin())
+    .times(Quat.from_rotation_vector(turn.map(degrees => degrees.to_radians())))
+  center = vec3(0.0, 0.0, (height + height.asin().cos()) / 2.0)
+  expect faces(prints_along([Pose(center, rotation)], Grip())) == if is_flat { [face] } else { [] }
+}
+
+test "a face has to jump a quarter of an edge to print again" {
+  (height, expected) = each((0.249, 1), (0.251, 2))
+  expect prints_along([tipped(0.0), tipped(0.0, height), tipped(0.0)], Grip()).size == expected
+}
+
 test "a straight roll prints its faces in order, an edge's length apart" {
   prints = prints_of(Throw {})
   expect faces(prints) == [5, 1, 2, 6]

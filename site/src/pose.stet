@@ -27,10 +27,52 @@ pub fn Pose.normal(self, side: Side) -> Vector {
   }
 }
 
-pub fn Pose.middle(self, side: Side) -> Vector { @center + @normal(side) * 0.5 }
+// The shape of a unit cube, which the functions below are proved to follow.
+pub spec fn Pose.true_middle(self, side: Side) -> Vector {
+  match side {
+    :right => @center + @right * 0.5
+    :left => @center + @right * -0.5
+    :far => @center + @far * 0.5
+    :near => @center + @far * -0.5
+    :top => @center + @top * 0.5
+    :bottom => @center + @top * -0.5
+  }
+}
+
+// The point on a side that's so many edges from its middle, along the other two axes.
+pub spec fn Pose.point_on(self, side: Side, across: F64, along: F64) -> Vector {
+  match side {
+    :left | :right => @true_middle(side) + @far * across + @top * along
+    :near | :far => @true_middle(side) + @right * across + @top * along
+    :top | :bottom => @true_middle(side) + @right * across + @far * along
+  }
+}
+
+// Rounding doesn't depend on where the minus sign is.
+proof fn half_back(axis: Vector) {
+  claim identical(-axis * 0.5, axis * -0.5)
+  claim every point: Vector { identical(point - axis * 0.5, point + axis * -0.5) }
+}
+
+pub fn Pose.middle(self, side: Side) -> Vector {
+  claim identical(result, @true_middle(side))
+
+  proof half_back(@right)
+  proof half_back(@far)
+  proof half_back(@top)
+  @center + @normal(side) * 0.5
+}
 
 // The four corners of one side, in order around it.
 pub fn Pose.corners_of(self, side: Side) -> [Vector; 4] {
+  claim identical(result[0], @point_on(side, -0.5, -0.5))
+  claim identical(result[1], @point_on(side, 0.5, -0.5))
+  claim identical(result[2], @point_on(side, 0.5, 0.5))
+  claim identical(result[3], @point_on(side, -0.5, 0.5))
+
+  proof half_back(@right)
+  proof half_back(@far)
+  proof half_back(@top)
   (across, along) = match side {
     :top | :bottom => (@right * 0.5, @far * 0.5)
     :near | :far => (@right * 0.5, @top * 0.5)
@@ -48,8 +90,24 @@ pub fn Pose.corners_of(self, side: Side) -> [Vector; 4] {
 
 pub fn Pose.corners(self) -> List<Vector> { @corners_of(:bottom)[..] + @corners_of(:top) }
 
+// Which way along an axis is downhill.
+spec fn downhill(axis: Vector) -> F64 {
+  if axis.z < 0.0 { 0.5 } else { -0.5 }
+}
+
 // How far the lowest corner is above the paper.
 pub fn Pose.clearance(self) -> F64 {
+  spec lowest =
+    @point_on(if @top.z < 0.0 { :top } else { :bottom }, downhill(@right), downhill(@far))
+
+  // The sums round differently, so this is only for heights of a sane size.
+  claim if @center.z.abs() <= 1000.0
+      and @right.z.abs() <= 2.0
+      and @far.z.abs() <= 2.0
+      and @top.z.abs() <= 2.0 {
+    (result - lowest.z).abs() <= 1e-10
+  }
+
   @center.z - (@right.z.abs() + @far.z.abs() + @top.z.abs()) / 2.0
 }
 
