@@ -12,3 +12,10 @@ test "no sheet is solved by the throw that it opens with" {
     expect attempt.release(Throw {}) and attempt.verdict() != :solved
   }
 }
+
+test "a throw up the right line of the fourth sheet's box puts nothing in it" {
+  var attempt = Attempt(puzzles[3].sheet)
+  expect attempt.release(Throw { place: -9, speed: 25, tumble: 17 })
+  expect attempt.sheet.boxes[0].right == -90
+  expect attempt.sheet.boxes[0].total(attempt.prints()) == 0
+}

@@ -16,10 +16,21 @@ pub data Spot { x: Int, y: Int }
 
 pub const spots_per_edge = 100.0
 
+// Rounding can leave a center that's on a line a hair short of it, as 2.3 * 100.0 is short of 230.
+const rounding_slack = 1e-9
+
+// Whether a distance in edges is in this spot, which has its lower line and not its upper one.
+spec fn is_in_spot(edges: F64, spot: Int) -> Bool {
+  F64(spot) - 1e-8 <= edges * 100.0 < F64(spot) + 1.0 - 1e-10
+}
+
 pub fn spot_under(point: Vector) -> Spot {
+  claim if point.x.abs() <= 100.0 { is_in_spot(point.x, result.x) }
+  claim if point.y.abs() <= 100.0 { is_in_spot(point.y, result.y) }
+
   Spot {
-    x: (point.x * spots_per_edge).floor().to_int_clamped(),
-    y: (point.y * spots_per_edge).floor().to_int_clamped(),
+    x: (point.x * spots_per_edge + rounding_slack).floor().to_int_clamped(),
+    y: (point.y * spots_per_edge + rounding_slack).floor().to_int_clamped(),
   }
 }
 

@@ -74,3 +74,8 @@ test "a corner that strikes the paper leaves a speck" {
   expect specks_along(path)[0].frame < prints_along(path, Grip())[0].frame
   expect specks_along(physics.path(Throw { speed: 1, tumble: 0 })).is_empty()
 }
+
+test "a throw straight up a line prints exactly on it" {
+  throw = Throw { place: each(-50..=50), speed: 25, tumble: 17 }
+  for print in prints_of(throw) { expect print.center.x == 10 * throw.place }
+}
