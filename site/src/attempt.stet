@@ -11,8 +11,12 @@ pub type Trail {
   pub readonly specks: List<Speck>,
 }
   claim @prints == ink.prints_of(@throw)
+  claim ink.are_in_order(@prints)
+  claim @specks == ink.specks_along(physics.path(@throw))
 
 pub fn Trail.new(throw: Throw) -> Trail {
+  claim result.throw == throw
+
   path = physics.path(throw)
   Trail { throw, prints: ink.prints_along(path, throw.grip), specks: ink.specks_along(path) }
 }
@@ -27,26 +31,73 @@ pub type Attempt {
   // It's true until a throw is taken back or a hint is given.
   pub readonly is_unaided: Bool = true,
 }
+  // No throw was made on a sheet that was already solved or spoiled.
+  claim every made in 0..@trails.size { @sheet.verdict(prints_in(@trails[..made])) == :unfinished }
+  // Only starting over, which makes a new attempt, can win back the star for using no help.
+  claim every method {
+    identical(@sheet, old @sheet) and (old @is_unaided or not @is_unaided)
+  }
 
-pub fn Attempt.new(sheet: Sheet) -> Attempt { Attempt { sheet } }
+fn prints_in(trails: [Trail]) -> List<Print> {
+  claim result == trails.map(trail => trail.throw).flat_map(ink.prints_of)
+
+  trails.flat_map(trail => trail.prints)
+}
+
+pub fn Attempt.new(sheet: Sheet) -> Attempt {
+  claim identical(result.sheet, sheet) and result.trails.is_empty() and result.is_unaided
+
+  Attempt { sheet }
+}
 
 // Picks up a saved attempt by making its throws again.
 pub fn Attempt.resumed(sheet: Sheet, throws: [Throw], is_unaided: Bool) -> Attempt {
+  claim identical(result.sheet, sheet) and result.is_unaided == is_unaided
+
+  // They're made in order, and the only ones left out are those after the sheet was settled.
+  claim result.trails.size <= throws.size and result.throws() == throws[..result.trails.size]
+  claim result.trails.size == throws.size or result.verdict() != :unfinished
+
   var attempt = Attempt { sheet, is_unaided }
   for throw in throws { _ = attempt.release(throw) }
   attempt
 }
 
-pub fn Attempt.prints(self) -> List<Print> { @trails.flat_map(trail => trail.prints) }
+// Making an attempt's throws again gives back that very attempt.
+pub proof fn resumes_as_it_was_left(left: Attempt) {
+  claim if Attempt.resumed(left.sheet, left.throws(), left.is_unaided) returns resumed {
+    resumed == left
+  }
 
-pub fn Attempt.verdict(self) -> Verdict { @sheet.verdict(@prints()) }
+  if Attempt.resumed(left.sheet, left.throws(), left.is_unaided) returns resumed {
+    spec made = resumed.trails.size
+    prove every i in 0..made { resumed.trails[i].throw == left.trails[i].throw }
+    prove identical(resumed.trails[..], left.trails[..made])
+    prove made == left.trails.size
+  }
+}
+
+pub fn Attempt.throws(self) -> List<Throw> { @trails.map(trail => trail.throw) }
+
+pub fn Attempt.prints(self) -> List<Print> {
+  claim result == @throws().flat_map(ink.prints_of)
+
+  prints_in(@trails)
+}
+
+pub fn Attempt.verdict(self) -> Verdict {
+  claim (result == :solved) == every box in @sheet.boxes { box.total(@prints()) == box.target }
+  claim (result == :spoiled) == any box in @sheet.boxes { box.total(@prints()) > box.target }
+
+  @sheet.verdict(@prints())
+}
 
 // Returns false if the sheet is solved or spoiled, since more ink could only do harm.
 pub fn Attempt.release(edit self, throw: Throw) -> Bool {
   claim result == (old @verdict() == :unfinished)
   claim if result { @prints() == old @prints() + ink.prints_of(throw) }
-  claim if result { @trails.size == old @trails.size + 1 } else { identical(self, old self) }
-  claim identical(@sheet, old @sheet)
+  claim if result { @throws() == old @throws() + [throw] } else { identical(self, old self) }
+  claim @is_unaided == old @is_unaided
 
   if @verdict() != :unfinished { return false }
   @trails.push(Trail(throw))
@@ -57,14 +108,18 @@ pub fn Attempt.release(edit self, throw: Throw) -> Bool {
 pub fn Attempt.take_back(edit self) -> Trail? {
   claim (result is none) == old @trails.is_empty()
   claim if result is some(trail) { @trails + [trail] == old @trails and not @is_unaided }
-  claim identical(@sheet, old @sheet)
+  claim if result is none { identical(self, old self) } else { @verdict() == :unfinished }
 
   trail = try @trails.pop()
   @is_unaided = false
   trail
 }
 
-pub fn Attempt.note_hint(edit self) { @is_unaided = false }
+pub fn Attempt.note_hint(edit self) {
+  claim not @is_unaided and identical(@trails, old @trails)
+
+  @is_unaided = false
+}
 
 // The prints that are on the paper when the last throw has reached this frame.
 pub fn Attempt.prints_until(self, frame: Int) -> List<Print> {
@@ -73,9 +128,31 @@ pub fn Attempt.prints_until(self, frame: Int) -> List<Print> {
     result == @prints()
   }
 
+  // Until then they appear in order, and just those that the last throw has yet to make are
+  // missing.
+  spec to_come = if @trails.last() is some(trail) {
+    trail.prints.count(print => print.frame > frame)
+  } else {
+    0
+  }
+
+  claim result.size == @prints().size - to_come
+  claim result == @prints()[..result.size]
+
   last = @trails.last() else return []
-  earlier = @trails[..@trails.size - 1].flat_map(trail => trail.prints)
+  proof come_in_order(last.prints, frame)
+  earlier = prints_in(@trails[..@trails.size - 1])
+  prove @prints() == earlier + last.prints
   earlier + last.prints.filter(print => print.frame <= frame)
+}
+
+proof fn come_in_order(prints: [Print], frame: Int) {
+  require ink.are_in_order(prints)
+
+  spec made = prints.filter(print => print.frame <= frame)
+  claim made == prints[..made.size]
+
+  if prints.size > 0 { come_in_order(prints[..prints.size - 1], frame) }
 }
 
 pub type Stars = Int where 0 <= it <= 3
@@ -83,7 +160,8 @@ pub type Stars = Int where 0 <= it <= 3
 // One star is for solving the sheet, one for doing it within par, and one for doing it unaided.
 pub fn Attempt.stars(self, par: Int) -> Stars {
   claim (result > 0) == every box in @sheet.boxes { box.total(@prints()) == box.target }
-  claim if result == 3 { @trails.size <= par and @is_unaided }
+  claim (result == 3) == (result > 0 and @trails.size <= par and @is_unaided)
+  claim (result == 1) == (result > 0 and @trails.size > par and not @is_unaided)
 
   if @verdict() != :solved { return 0 }
   1 + [@trails.size <= par, @is_unaided].count(is_earned => is_earned)

@@ -44,3 +44,13 @@ test "stars are for solving, for par and for doing it unaided" {
   expect attempt.take_back() is not none
   expect attempt.release(Throw {}) and attempt.stars(2) == 2 and attempt.stars(1) == 1
 }
+
+test "an attempt is resumed with its throws in order, up to the one that settled the sheet" {
+  sheet = attempt_at(12).sheet
+  is_unaided = each(true, false)
+  (miss, hit) = (Throw { place: 40 }, Throw {})
+  resumed = Attempt.resumed(sheet, [miss, hit, hit, miss], is_unaided)
+  expect resumed.throws() == [miss, hit, hit] and total(resumed) == 12
+  expect resumed.is_unaided == is_unaided
+  expect Attempt.resumed(sheet, [], is_unaided).verdict() == :unfinished
+}

@@ -108,6 +108,12 @@ spec fn is_true_to(print: Print, pose: Pose, grip: Grip) -> Bool {
     and (every other: Side { not (pose.normal(other).z < pose.normal(side).z) })
 }
 
+pub spec fn are_in_order(prints: [Print]) -> Bool {
+  every later in 0..prints.size {
+    every earlier in 0..later { prints[earlier].frame < prints[later].frame }
+  }
+}
+
 pub fn prints_along(path: [Pose], grip: Grip) -> List<Print> {
   claim every print in result {
     0 <= print.frame < path.size and is_true_to(print, path[print.frame], grip)
@@ -115,6 +121,7 @@ pub fn prints_along(path: [Pose], grip: Grip) -> List<Print> {
 
   // Each slap leaves one print, and nothing else leaves any.
   claim result.map(print => print.frame) == range_list(0, path.size).filter(at => is_slap(path, at))
+  claim are_in_order(result)
 
   var prints = List<Print>()
   for frame, pose in path {

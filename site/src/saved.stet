@@ -28,7 +28,7 @@ pub fn attempt_at(number: Int, sheet: Sheet) -> Attempt {
 pub fn keep_place(number: SheetNumber) { @progress.change(it => it.number = number) }
 
 pub fn keep_attempt(number: Int, attempt: Attempt, stars: Stars) {
-  throws = attempt.trails.map(trail => trail.throw)
+  throws = attempt.throws()
   @progress.change(it => {
     best = max(stars, it.records.get(number)?.best else 0)
     it.records[number] = Record { throws, is_unaided: attempt.is_unaided, best }

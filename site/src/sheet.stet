@@ -45,6 +45,9 @@ pub fn Box.total(self, prints: [Print]) -> Int {
 pub type Standing = short | exact | over
 
 pub fn Box.standing(self, prints: [Print]) -> Standing {
+  claim (result == :exact) == (@total(prints) == @target)
+  claim (result == :over) == (@total(prints) > @target)
+
   total = @total(prints)
   if total < @target { :short } else if total == @target { :exact } else { :over }
 }
