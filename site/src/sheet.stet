@@ -27,7 +27,15 @@ pub fn Box.faces(self, prints: [Print]) -> List<Int> {
   prints.filter(print => @contains(print.center)).map(print => Int(print.face))
 }
 
+// A box's total, for the lists that proofs put together.
+pub spec fn Box.pips_in(self, prints: [Print]) -> Int {
+  claim result >= 0
+
+  prints.sum(print => if @contains(print.center) { Int(print.face) } else { 0 })
+}
+
 pub fn Box.total(self, prints: [Print]) -> Int {
+  claim result == @pips_in(prints)
   claim result == @faces(prints).sum()
   claim result == prints.sum(print => {
     is_inside = @left <= print.center.x < @right and @near <= print.center.y < @far
