@@ -58,9 +58,37 @@ pub fn Attempt.resumed(sheet: Sheet, throws: [Throw], is_unaided: Bool) -> Attem
   claim result.trails.size <= throws.size and result.throws() == throws[..result.trails.size]
   claim result.trails.size == throws.size or result.verdict() != :unfinished
 
+  // Throws whose prints add up to the totals can't spoil the sheet on the way.
+  claim if every box in sheet.boxes { box.pips_in(throws.flat_map(ink.prints_of)) == box.target } {
+    if result.verdict() returns verdict { verdict == :solved }
+  }
+
   var attempt = Attempt { sheet, is_unaided }
-  for throw in throws { _ = attempt.release(throw) }
+  for at, throw in throws {
+    invariant identical(attempt.sheet, sheet) and attempt.is_unaided == is_unaided
+    invariant attempt.trails.size <= at and attempt.throws() == throws[..attempt.trails.size]
+    invariant attempt.trails.size == at or attempt.verdict() != :unfinished
+
+    _ = attempt.release(throw)
+  }
+
+  proof early_throws_add_no_more(sheet, throws, attempt.trails.size)
   attempt
+}
+
+proof fn early_throws_add_no_more(sheet: Sheet, throws: [Throw], made: Int) {
+  require 0 <= made <= throws.size
+
+  claim every box in sheet.boxes {
+    box.pips_in(throws[..made].flat_map(ink.prints_of))
+      <= box.pips_in(throws.flat_map(ink.prints_of))
+  }
+
+  prove throws == throws[..made] + throws[made..]
+
+  flat_map_join(throws[..made], throws[made..], ink.prints_of)
+  prove throws.flat_map(ink.prints_of)
+    == throws[..made].flat_map(ink.prints_of) + throws[made..].flat_map(ink.prints_of)
 }
 
 // Making an attempt's throws again gives back that very attempt.

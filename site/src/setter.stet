@@ -1,6 +1,7 @@
 // The sheets that follow the book's. Each is made by throwing the die, and then ruling boxes around
 // some of its prints, so there's always a way to solve it.
 import random { Rng }
+import ./attempt { Attempt }
 import ./book
 import ./die { Grip, Turn }
 import ./ink { Print }
@@ -24,6 +25,9 @@ const places: List<Text> = [
 ]
 
 fn invent(number: Int) -> Puzzle {
+  claim 2 <= result.par() <= 3
+  claim Attempt.resumed(result.sheet, result.solution, true).stars(result.par()) == 3
+
   var rng = random.new(number)
   solution = List.filled_by(2 + rng.below(2), _ => useful_throw(edit rng))
   prints = solution.flat_map(ink.prints_of)
