@@ -16,6 +16,11 @@ pub table pips(face: Face) -> List<(Int, Int)> {
 
 claim every face: Face { pips(face).size == face }
 
+// No pip hides another.
+claim every face: Face {
+  every pip in pips(face) { pips(face).count(other => other == pip) == 1 }
+}
+
 // The neighbor that a face's pips are lined up with, which keeps them in place as the die turns.
 pub fn heading(face: Face) -> Face {
   claim result != face and result != 7 - face
@@ -88,7 +93,22 @@ pub fn Grip.side_of(self, face: Face) -> Side {
   if face == 7 - @near { :far } else { :left }
 }
 
+// A turn takes the face on the first side to the second, and leaves the face on the third alone.
+spec fn motion(turn: Turn) -> (Side, Side, Side) {
+  match turn {
+    :forward => (:top, :far, :left)
+    :back => (:top, :near, :left)
+    :left => (:top, :left, :far)
+    :right => (:top, :right, :far)
+    :clockwise => (:far, :right, :top)
+    :counterclockwise => (:far, :left, :top)
+  }
+}
+
 pub fn Grip.turned(self, turn: Turn) -> Grip {
+  claim result.face(motion(turn).1) == @face(motion(turn).0)
+  claim result.face(motion(turn).2) == @face(motion(turn).2)
+
   match turn {
     :forward => Grip { top: @near, near: @face(:bottom), right: @right }
     :back => Grip { top: @face(:far), near: @top, right: @right }

@@ -4,6 +4,7 @@
 // The cube has no numbers here, so how the die is held can't change where it goes.
 import vectors { vec3 }
 import extra/space { Quat }
+import ./die { Grip }
 import ./pose { Pose, Vector }
 import ./throw { Throw }
 
@@ -52,6 +53,10 @@ pub fn path(throw: Throw) -> List<Pose> {
   }
 
   poses
+}
+
+pub proof fn the_grip_never_changes_the_path(throw: Throw, grip: Grip) {
+  claim identical(path(Throw { ..throw, grip }), path(throw))
 }
 
 pub fn in_hand(throw: Throw) -> Pose { released(throw).pose() }
