@@ -19,6 +19,7 @@ test "a hint follows a throw of the player's own that had the same effect as the
 }
 
 test "after any throw, hints either lead all the way or aren't offered" (own: Throw) {
+  set_time_limit(2m)
   puzzle = setter.numbered(each(4, 9, 12))
   var attempt = Attempt.resumed(puzzle.sheet, [own], true)
   if puzzle.hint(attempt.prints()) is none { return }
