@@ -30,7 +30,7 @@ pub const puzzles: List<Puzzle> = [
   ),
   Puzzle(
     "Lucky seven",
-    "Opposite faces add up to seven, so in a straight roll each print foretells the next but one.",
+    "Opposite faces add up to seven, so in a straight roll with no gaps, each print foretells the next but one.",
     [
       Box { left: -350, right: -150, near: 300, far: 420, target: 3 },
       Box { left: -350, right: -150, near: 500, far: 620, target: 4 },

@@ -32,6 +32,19 @@ test "the rolling order and the pencil follow the die, and the throw bears them 
   expect tags(tab) == ["A 4/4"]
 }
 
+test "the rolling order warns that a hop skips a face, as this throw's does" {
+  tab = open_game()
+  expect tab.has_text(css(".order"), "skips any that it hops over")
+  for i, face in [6, 5, 1, 2] {
+    expect tab.attribute(css(".order li:nth-child({i + 1}) svg"), "aria-label") == "{face}"
+  }
+
+  tab.type("Speed", "20")
+  tab.type("Tumble", "14")
+  throw_die(tab)
+  expect report(tab).starts_with("Printed 5, 2, 6, 5, 1, 2, 6, 5.")
+}
+
 test "each slider sets its own dial, and reads it out" {
   tab = open_game()
   expect readings(tab) == ["middle", "straight", "16", "6 forward", "none"]

@@ -32,7 +32,10 @@ pub view Help(on.close) {
             <b>"speed"</b>
             " set where it comes down. Drag on the paper to set both."
           </li>
-          <li><b>"Tumble"</b> " keeps it rolling, and backspin rolls it toward you."</li>
+          <li>
+            <b>"Tumble"</b>
+            " keeps it rolling, and backspin rolls it toward you. A lot can make it hop, and it skips a face for each square that’s missing from its trail."
+          </li>
           <li>
             <b>"Twist"</b>
             " lands a tumbling die on a corner. A little bends the trail, and a lot can bring down the side faces."

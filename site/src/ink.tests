@@ -57,6 +57,33 @@ test "a straight roll prints its faces in order, an edge's length apart" {
   }
 }
 
+// The page says that a die which rolls straight prints the rolling order, less any faces that it
+// hops over. So each edge's length that it goes ahead has to be one step on in that order.
+fn expect_the_rolling_order(throw: Throw) {
+  order = throw.grip.rolling_order()
+  prints = prints_of(throw)
+  aim = F64(throw.aim).to_radians()
+  for i in 1..prints.size {
+    (from, to) = (prints[i - 1].center, prints[i].center)
+    ahead = F64(to.x - from.x) * aim.sin() + F64(to.y - from.y) * aim.cos()
+    steps = (ahead / 100.0).round().to_int_clamped()
+    place = order.find(prints[i - 1].face) else panic("a side face came down")
+    expect steps != 0 and prints[i].face == order[(place + steps).floor_mod(4)]
+  }
+}
+
+test "with no twist, every speed and tumble keeps to the rolling order" {
+  var throw = Throw { speed: each(1..=40) }
+  for tumble in -20..=20 {
+    throw.set(:tumble, tumble)
+    expect_the_rolling_order(throw)
+  }
+}
+
+test "so does any grip, place and aim" (throw: Throw) {
+  expect_the_rolling_order(Throw { ..throw, twist: 0 })
+}
+
 test "every throw ends with a print of the face opposite the one on top" (throw: Throw) {
   end = physics.path(throw).last() else panic("a path is never empty")
   upper = Side.all.first_where(side => end.normal(side).z > 0.99) else panic("it isn't level")

@@ -22,7 +22,9 @@ pub view Turner() {
     </div>
     <div class="order">
       <h2>"Turn the die"</h2>
-      <p>"Rolling straight, it prints these, round and round."</p>
+      <p>
+        "Rolling straight ahead, it prints these, round and round, but skips any that it hops over."
+      </p>
       <ol>
         for i, face in hand.throw.grip.rolling_order() key i { <li><SmallFace face={face}/></li> }
       </ol>
