@@ -14,7 +14,6 @@ import ./words
 pub var number: SheetNumber = saved.last_opened
 pub live puzzle = setter.numbered(@number)
 pub var attempt = saved.attempt_at(@number, @puzzle.sheet)
-pub live stars = @attempt.stars(@puzzle.par())
 
 // This is shown in place of the report on the last throw.
 pub var notice: Text? = none
@@ -106,4 +105,4 @@ pub fn open(wanted: Int) {
 
 pub fn open_next() { open(@number.checked_add(1) else 1) }
 
-fn save() { saved.keep_attempt(@number, @attempt, @stars) }
+fn save() { saved.keep_attempt(@number, @attempt, @puzzle.par()) }

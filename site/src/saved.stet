@@ -1,36 +1,21 @@
-// What the browser keeps between visits. Prints aren't saved, since the throws make them again.
-import json { Json }
+// Keeps the player's progress in the browser.
 import storage
 import ./attempt { Attempt, Stars }
+import ./progress { Progress }
 import ./setter { SheetNumber }
 import ./sheet { Sheet }
-import ./throw { Throw }
 
-// The attempt that was left on a sheet, and the most stars that any has earned there.
-data Record { throws: List<Throw> = [], is_unaided: Bool = true, best: Stars = 0 }
-Record is Json
+live slot = storage.slot("progress", Progress())
 
-data Progress { number: SheetNumber = 1, records: Map<Int, Record> = Map() }
-Progress is Json
+pub live last_opened = @slot.value.number
+pub live last_solved = @slot.value.last_solved()
 
-live progress = storage.slot("progress", Progress {})
+pub fn best_stars(number: Int) -> Stars { @slot.value.best_stars(number) }
 
-pub live last_opened = @progress.value.number
-pub live last_solved = @progress.value.records.keys().filter(n => best_stars(n) > 0).max() else 0
+pub fn attempt_at(number: Int, sheet: Sheet) -> Attempt { @slot.value.attempt_at(number, sheet) }
 
-pub fn best_stars(number: Int) -> Stars { @progress.value.records.get(number)?.best else 0 }
+pub fn keep_place(number: SheetNumber) { @slot.change(it => it.keep_place(number)) }
 
-pub fn attempt_at(number: Int, sheet: Sheet) -> Attempt {
-  record = @progress.value.records.get(number) else return Attempt(sheet)
-  Attempt.resumed(sheet, record.throws, record.is_unaided)
-}
-
-pub fn keep_place(number: SheetNumber) { @progress.change(it => it.number = number) }
-
-pub fn keep_attempt(number: Int, attempt: Attempt, stars: Stars) {
-  throws = attempt.throws()
-  @progress.change(it => {
-    best = max(stars, it.records.get(number)?.best else 0)
-    it.records[number] = Record { throws, is_unaided: attempt.is_unaided, best }
-  })
+pub fn keep_attempt(number: Int, attempt: Attempt, par: Int) {
+  @slot.change(it => it.keep_attempt(number, attempt, par))
 }

@@ -1,0 +1,58 @@
+// What's kept between visits. Prints aren't, since the throws make them again.
+import json { Json }
+import ./attempt { Attempt, Stars, resumes_as_it_was_left }
+import ./setter { SheetNumber }
+import ./sheet { Sheet }
+import ./throw { Throw }
+
+// The attempt that was left on a sheet, and the most stars that any has earned there.
+data Record { throws: List<Throw> = [], is_unaided: Bool = true, best: Stars = 0 }
+pub Record is Json
+
+pub type Progress { pub readonly number: SheetNumber = 1, records: Map<Int, Record> = Map() }
+  // A star that has been won is never lost.
+  claim every method {
+    every sheet: Int { @best_stars(sheet) >= old @best_stars(sheet) }
+  }
+
+pub Progress is Json
+
+pub fn Progress.new() -> Progress { Progress {} }
+
+pub fn Progress.best_stars(self, number: Int) -> Stars {
+  claim result == if @records.get(number) is some(record) { record.best } else { 0 }
+
+  @records.get(number)?.best else 0
+}
+
+pub fn Progress.last_solved(self) -> Int {
+  claim result == 0 or @best_stars(result) > 0
+  claim every number: Int { number <= result or @best_stars(number) == 0 }
+
+  @records.keys().filter(n => @best_stars(n) > 0).max() else 0
+}
+
+pub fn Progress.attempt_at(self, number: Int, sheet: Sheet) -> Attempt {
+  record = @records.get(number) else return Attempt(sheet)
+  Attempt.resumed(sheet, record.throws, record.is_unaided)
+}
+
+pub fn Progress.keep_place(edit self, number: SheetNumber) {
+  claim @number == number and identical(@records, old @records)
+
+  @number = number
+}
+
+pub fn Progress.keep_attempt(edit self, number: Int, attempt: Attempt, par: Int) {
+  claim if @attempt_at(number, attempt.sheet) returns resumed { resumed == attempt }
+  claim @best_stars(number) == max(old @best_stars(number), attempt.stars(par))
+  claim every other: Int {
+    other == number or @records.get(other) == old @records.get(other)
+  }
+
+  claim @number == old @number
+
+  best = max(attempt.stars(par), @best_stars(number))
+  @records[number] = Record { throws: attempt.throws(), is_unaided: attempt.is_unaided, best }
+  proof resumes_as_it_was_left(attempt)
+}
