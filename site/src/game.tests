@@ -84,11 +84,36 @@ test "changing sheets in the middle of a throw leaves its prints on the old one 
   expect tags(tab) == ["A 9/14", "B 0/5"] and heading(tab)[1] == "1 throw · par 1"
 }
 
-test "damaged progress, or progress with a loaded die, opens the first sheet" {
+test "damaged progress opens the first sheet" {
   tab = open_game()
-  loaded_die =
-    `{"number": 4, "records": [[4, {"throws": [{"grip": {"top": 6, "near": 6, "right": 6}}]}]]}`
-  tab.store(:local, "progress", each("junk", `{"number": 0}`, loaded_die))
+  tab.store(:local, "progress", each("junk", `{"number": 0}`))
   tab.reload()
   expect heading(tab) == ["1. First impression", "0 throws · par 1"]
+}
+
+test "a throw that no player could make costs its sheet's attempt, and no stars" {
+  tab = open_game()
+  throw = each(`{"speed": 41}`, `{"grip": {"top": 6, "near": 6, "right": 6}}`)
+  damaged = `{"number": 2, "records": [[1, {"throws": [{}], "best": 3}], [2, {"throws": [`
+    + throw
+    + `], "best": 1}]]}`
+  tab.store(:local, "progress", damaged)
+  tab.reload()
+  expect heading(tab) == ["2. Two in a row", "0 throws · par 1"]
+
+  // The next save mustn't write over what was rescued.
+  throw_die(tab)
+  tab.reload()
+  tab.click("Go back a sheet")
+  expect tags(tab) == ["A 5/4"]
+  tab.click("Sheets")
+  expect tab.is_visible("4 of 36 stars")
+}
+
+test "progress that isn't JSON is set aside, and not written over" {
+  tab = open_game()
+  tab.store(:local, "progress", `{"records": [[1, {"best": 3`)
+  tab.reload()
+  throw_die(tab)
+  expect tab.stored(:local, "progress.unread") == `{"records": [[1, {"best": 3`
 }

@@ -19,6 +19,25 @@ pub Progress is Json
 
 pub fn Progress.new() -> Progress { Progress {} }
 
+// Damage to one sheet's record costs that sheet's attempt, and leaves the rest. Returns none for
+// text that isn't JSON at all.
+pub fn Progress.read(text: Str) -> Progress? {
+  if json.try_decode<Progress>(text) is some(whole) { return whole }
+  doc = json.parse(text) catch _ { return none }
+  var records = Map<Int, Record>()
+  for entry in doc.at("records").as_list() else json.no_items {
+    if entry.item(0).as_int() is some(number) { records[number] = salvaged(entry.item(1)) }
+  }
+
+  Progress { number: doc.at("number").decode<SheetNumber>() catch _ { 1 }, records }
+}
+
+fn salvaged(record: json.Node) -> Record {
+  record.decode<Record>() catch _ {
+    Record { best: record.at("best").decode<Stars>() catch _ { 0 } }
+  }
+}
+
 pub fn Progress.best_stars(self, number: Int) -> Stars {
   claim result == if @records.get(number) is some(record) { record.best } else { 0 }
 

@@ -5,7 +5,7 @@ import ./progress { Progress }
 import ./setter { SheetNumber }
 import ./sheet { Sheet }
 
-live slot = storage.slot("progress", Progress())
+live slot = storage.slot("progress", Progress(), from_text: Progress.read)
 
 pub live last_opened = @slot.value.number
 pub live last_solved = @slot.value.last_solved()

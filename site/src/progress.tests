@@ -1,0 +1,35 @@
+fn read_back(text: Str) -> Progress { Progress.read(text) else panic("it's JSON") }
+
+test "progress reads back as it was written" (progress: Progress) {
+  expect Progress.read(json.encode(progress)) == progress
+}
+
+test "one damaged entry leaves every other as it was" {
+  sound = Record { throws: [Throw { aim: 3 }, Throw {}], is_unaided: false, best: 2 }
+  (entry, stars_left) = each(
+    (`[2, {"throws": [{}, {"speed": 41}], "best": 3}]`, 3),
+    (`[2, {"throws": 7, "best": 1}]`, 1),
+    (`[2, {"throws": [{}], "is_unaided": "yes", "best": 2}]`, 2),
+    (`[2, {"best": 4}]`, 0),
+    (`[2, null]`, 0),
+    (`[2]`, 0),
+    (`["two", {"best": 3}]`, 0),
+    (`17`, 0),
+  )
+
+  entries = ["[1, {json.encode(sound)}]", entry, "[9, {json.encode(sound)}]"]
+  progress = read_back(`{"number": 9, "records": [` + entries.join(", ") + `]}`)
+  expect progress.number == 9
+  expect progress.records.get(1) == sound and progress.records.get(9) == sound
+  expect (progress.records.get(2) else Record {}) == Record { best: stars_left }
+}
+
+test "a damaged sheet number opens the first sheet, and keeps the stars" {
+  progress =
+    read_back(`{"number": ` + each("0", "null", "2.5") + `, "records": [[4, {"best": 2}]]}`)
+  expect progress.number == 1 and progress.best_stars(4) == 2
+}
+
+test "JSON of any other shape is no progress" {
+  expect read_back(each("[]", "3", `{"records": {"1": 3}}`)) == Progress()
+}
