@@ -18,6 +18,16 @@ test "a hint sets the dials, a second turns the die, and they cost a star" {
   expect awards(tab) == ["Every total exact", "Within the par of 1"]
 }
 
+test "a reload after a hint doesn't give its star back" {
+  tab = open_sheet(1)
+  tab.click("Hint")
+  tab.reload()
+  solve_first_sheet(tab)
+  expect awards(tab) == ["Every total exact", "Within the par of 1"]
+  tab.click("Sheets")
+  expect tab.is_visible("2 of 36 stars")
+}
+
 test "starting over puts away what a hint set up" {
   tab = open_sheet(3)
   tab.click("Hint")

@@ -7,10 +7,19 @@ import ./game
 import ./help { Help }
 import ./keys
 import ./outcome { Outcome }
+import ./puzzle { Puzzle }
+import ./saved
 import ./shelf { Shelf }
 import ./sound
 import ./tabletop { Tabletop }
 import ./turner { Turner }
+
+// A hint is shown only once its lost star has been saved, so a reload can't give that back.
+claim before game.show_hint(_) {
+  any saved.keep_attempt(_, attempt, _) returned _ { not attempt.is_unaided }
+}
+
+claim never uses Puzzle.hint except [game.give_hint]
 
 type Overlay = sheets | help
 

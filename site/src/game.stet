@@ -71,7 +71,6 @@ fn lay_out(next: Attempt) {
   hand.set_up(Throw {})
 }
 
-// A hint first sets the dials, which leaves the turning to the player, and then turns the die too.
 pub fn give_hint() {
   if not @can_throw { return }
   throw = @puzzle.hint(@attempt.prints()) else {
@@ -80,6 +79,13 @@ pub fn give_hint() {
     return
   }
 
+  @attempt.note_hint()
+  save()
+  show_hint(throw)
+}
+
+// A hint first sets the dials, which leaves the turning to the player, and then turns the die too.
+fn show_hint(throw: Throw) {
   dials_only = Throw { ..throw, grip: hand.throw.grip }
   if hand.throw == dials_only {
     hand.set_up(throw)
@@ -89,9 +95,7 @@ pub fn give_hint() {
     @notice = "The dials are set. Work out how to hold the die, or ask again."
   }
 
-  @attempt.note_hint()
   replay.stop()
-  save()
 }
 
 // A sheet comes back as it was left.

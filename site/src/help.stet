@@ -43,7 +43,7 @@ pub view Help(on.close) {
         </ul>
         <p>"Press the table to skip to the end of a throw."</p>
       </div>
-      <shortcuts.Sheet commands={keys.commands}/>
+      <shortcuts.Sheet commands={keys.commands()}/>
     </div>
   </dialog.Dialog>
 }

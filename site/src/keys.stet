@@ -7,22 +7,25 @@ import ./hand
 
 pub type Move = turn(Turn) | throw | take_back | hint | next_sheet | cancel_drag
 
-pub const commands: List<Command<Move>> = [
-  Command { id: :turn(:forward), label: "Tip forward", keys: "w" },
-  Command { id: :turn(:back), label: "Tip back", keys: "s" },
-  Command { id: :turn(:left), label: "Tip left", keys: "a" },
-  Command { id: :turn(:right), label: "Tip right", keys: "d" },
-  Command { id: :turn(:counterclockwise), label: "Turn counterclockwise", keys: "q" },
-  Command { id: :turn(:clockwise), label: "Turn clockwise", keys: "e" },
-  Command { id: :throw, label: "Throw", keys: "t" },
-  Command { id: :take_back, label: "Take back", keys: "z" },
-  Command { id: :hint, label: "Hint", keys: "h" },
-  Command { id: :next_sheet, label: "Next sheet, once solved", keys: "n" },
-  Command { id: :cancel_drag, label: "Cancel a drag", keys: "escape" },
-]
+// As a constant, this would stop the proof of app.stet's claim, which can't check its keys.
+pub fn commands() -> List<Command<Move>> {
+  [
+    Command { id: :turn(:forward), label: "Tip forward", keys: "w" },
+    Command { id: :turn(:back), label: "Tip back", keys: "s" },
+    Command { id: :turn(:left), label: "Tip left", keys: "a" },
+    Command { id: :turn(:right), label: "Tip right", keys: "d" },
+    Command { id: :turn(:counterclockwise), label: "Turn counterclockwise", keys: "q" },
+    Command { id: :turn(:clockwise), label: "Turn clockwise", keys: "e" },
+    Command { id: :throw, label: "Throw", keys: "t" },
+    Command { id: :take_back, label: "Take back", keys: "z" },
+    Command { id: :hint, label: "Hint", keys: "h" },
+    Command { id: :next_sheet, label: "Next sheet, once solved", keys: "n" },
+    Command { id: :cancel_drag, label: "Cancel a drag", keys: "escape" },
+  ]
+}
 
 pub fn command_for(move: Move) -> Command<Move> {
-  commands.first_where(command => command.id == move) else panic("every move has a key")
+  commands().first_where(command => command.id == move) else panic("every move has a key")
 }
 
 var listener = shortcuts.Listener()
@@ -30,7 +33,7 @@ var listener = shortcuts.Listener()
 // A key that's held down acts once, or it could take back every throw on the sheet.
 pub fn press(event: KeyEvent) {
   if event.repeat { return }
-  move = @listener.press(event, commands) else return
+  move = @listener.press(event, commands()) else return
   match move {
     :turn(quarter) => hand.turn(quarter)
     :throw => game.release()

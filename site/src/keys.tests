@@ -4,7 +4,7 @@ import ./playing { heading, held, open_game, report, wait_for_rest }
 with test_tabs
 
 test "each turning key does what the button of the same name does" {
-  command = commands[each(0..6)]
+  command = commands()[each(0..6)]
   by_key = open_game()
   by_button = open_game()
   by_key.press(command.keys)
