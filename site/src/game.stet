@@ -107,6 +107,16 @@ pub fn open(wanted: Int) {
   saved.keep_place(chosen)
 }
 
+// Another tab may have moved on this sheet. If this one didn't follow, its next save would wipe out
+// the other's throws, and give back the star that a hint there had cost.
+pub fn catch_up() {
+  latest = saved.attempt_at(@number, @puzzle.sheet)
+  if latest == @attempt { return }
+  @attempt = latest
+  @notice = none
+  replay.stop()
+}
+
 pub fn open_next() { open(@number.checked_add(1) else 1) }
 
 fn save() { saved.keep_attempt(@number, @attempt, @puzzle.par()) }

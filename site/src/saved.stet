@@ -1,11 +1,13 @@
 // Keeps the player's progress in the browser.
 import storage
 import ./attempt { Attempt, Stars }
+import ./game
 import ./progress { Progress }
 import ./setter { SheetNumber }
 import ./sheet { Sheet }
 
-live slot = storage.slot("progress", Progress(), from_text: Progress.read)
+live slot =
+  storage.slot("progress", Progress(), from_text: Progress.read, on.outside_change: game.catch_up())
 
 pub live last_opened = @slot.value.number
 pub live last_solved = @slot.value.last_solved()

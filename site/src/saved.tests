@@ -1,0 +1,159 @@
+// Plays the fourth sheet in two tabs, and compares both with README.md's rules after every step.
+// That sheet has one box, which asks for 17 in a par of 2, and its setter threw 11 and then 6.
+import random
+import test_tabs { BrowserTab, css, wait }
+import ./playing {
+  aim_at_fourth_sheet, awards, heading, held, open_game, open_sheet, report, solve_first_sheet,
+  tags, throw_die,
+}
+
+with test_tabs
+
+table Toss | pips: Int | top: Int | near: Int | place: Int {
+  eleven   | 11        | 1        | 2         | -21
+  six      | 6         | 2        | 6         | -21
+  miss     | 0         | 1        | 2         | 40
+}
+
+type Step = throw(Toss) | take_back | hint | start_over | reload | look_away | change_tab
+
+data Model { throws: List<Int> = [], is_unaided: Bool = true, best: Int = 0 }
+
+fn Model.missing(self) -> Int { 17 - @throws.sum() }
+
+fn Model.stars(self) -> Int {
+  if @missing() != 0 { return 0 }
+  1 + (if @throws.size <= 2 { 1 } else { 0 }) + (if @is_unaided { 1 } else { 0 })
+}
+
+fn Model.take_step(edit self, step: Step) {
+  match step {
+    :throw(toss) => @throws.push(toss.pips)
+    :take_back => self = Model { ..self, throws: @throws[..@throws.size - 1], is_unaided: false }
+    :hint => if @missing() is 17 | 11 | 6 { @is_unaided = false }
+    :start_over => self = Model { best: @best }
+    :reload | :look_away | :change_tab => {}
+  }
+
+  @best = max(@best, @stars())
+}
+
+fn Model.allows(self, step: Step) -> Bool {
+  match step {
+    :throw(_) | :hint => @missing() > 0
+    :take_back => not @throws.is_empty()
+    :start_over => not @throws.is_empty() or not @is_unaided
+    :reload | :look_away | :change_tab => true
+  }
+}
+
+fn make_throw(tab: BrowserTab, toss: Toss) {
+  for tip in ["Tip forward", "Tip left"] {
+    for _ in 0..4 {
+      if not held(tab).starts_with("{toss.top} on top") { tab.click(tip) }
+    }
+  }
+
+  while not held(tab).contains("{toss.near} facing you") { tab.click("Turn clockwise") }
+  aim_at_fourth_sheet(tab)
+  tab.type("Place", "{toss.place}")
+  throw_die(tab)
+}
+
+fn play(tab: BrowserTab, step: Step) {
+  match step {
+    :throw(toss) => make_throw(tab, toss)
+    :take_back => tab.click("Take back")
+    :hint => tab.click("Hint")
+    :start_over => tab.click("Start over")
+    :reload => tab.reload()
+    :look_away => {
+      tab.click("Go on a sheet")
+      tab.click("Go back a sheet")
+    }
+    :change_tab => {}
+  }
+}
+
+fn expect_to_show(tab: BrowserTab, model: Model) {
+  expect heading(tab)
+    == ["4. Top it up", "{model.throws.size.with_noun("throw", "throws")} · par 2"]
+  expect tags(tab) == ["A {model.throws.sum()}/17"]
+  expect awards(tab).size == model.stars()
+  for (button, step) in [
+    ("Hint", Step.hint),
+    ("Take back", :take_back),
+    ("Start over", :start_over),
+  ] {
+    expect tab.is_enabled(button) == model.allows(step)
+  }
+}
+
+fn expect_to_follow_the_rules(steps: [Step]) {
+  tabs = [open_sheet(4), open_game()]
+  var model = Model {}, in_use = 0
+  for step in steps {
+    if not model.allows(step) { continue }
+    if step == :change_tab { in_use = 1 - in_use }
+    play(tabs[in_use], step)
+    model.take_step(step)
+    for tab in tabs { expect_to_show(tab, model) }
+  }
+
+  tabs[0].reload()
+  expect_to_show(tabs[0], model)
+  tabs[0].click("Sheets")
+  expect tabs[0].is_visible("{model.best} of 36 stars")
+}
+
+test "a long run of moves, reloads and changes of tab follows the rules" {
+  set_time_limit(5m)
+  var rng = random.new(each(0..4))
+  throws = Toss.all.map(toss => Step.throw(toss))
+  choices = throws + throws + [:take_back, :hint, :start_over, :reload, :look_away, :change_tab]
+  expect_to_follow_the_rules(List.filled_by(40, _ => choices[rng.below(choices.size)]))
+}
+
+test "each way to win or lose a star outlasts an interruption after every move" {
+  set_time_limit(5m)
+  opening: List<Step> = each(
+    [:hint],
+    [:throw(:miss)],
+    [:throw(:miss), :take_back],
+    [:hint, :start_over],
+    [:hint, :throw(:miss)],
+  )
+
+  moves = opening + [Step.throw(:eleven), :throw(:six), :start_over]
+  expect_to_follow_the_rules(moves.flat_map(move => [move, :reload, :change_tab]))
+}
+
+test "a hint in one tab costs the star in another" {
+  (first, second) = (open_game(), open_game())
+  first.click("Hint")
+  solve_first_sheet(second)
+  expect awards(second) == ["Every total exact", "Within the par of 1"]
+}
+
+test "a throw that's taken back in another tab stops rolling in this one" {
+  (first, second) = (open_game(), open_game())
+  first.click("Throw")
+  second.click("Take back")
+  expect tags(first) == ["A 0/4"] and first.is_enabled("Throw")
+}
+
+test "play on another sheet in another tab doesn't disturb a throw" {
+  (first, second) = (open_game(), open_sheet(2))
+  first.click("Throw")
+  second.click("Throw")
+  expect report(first) == "Rolling…"
+  wait(5s)
+  expect heading(first) == ["1. First impression", "1 throw · par 1"] and tags(first) == ["A 5/4"]
+}
+
+test "a sheet can still be played when nothing can be saved" {
+  tab = open_game()
+  tab.set_storage_full(true)
+  solve_first_sheet(tab)
+  expect awards(tab).size == 3
+}
