@@ -27,6 +27,30 @@ test "so does a throw at the ends of the dials" {
   })
 }
 
+// The next test checks that place and aim make no other difference, so this covers every kind of
+// throw.
+test "so does every speed, tumble and twist" {
+  set_time_limit(5m)
+  var throw = Throw { speed: each(1..=40) }
+  for tumble in -20..=20 {
+    for twist in -20..=20 {
+      throw.set(:tumble, tumble)
+      throw.set(:twist, twist)
+      expect_a_sound_path(throw)
+    }
+  }
+}
+
+test "place and aim only move and turn where a throw ends" (throw: Throw) {
+  straight = end_of(Throw { ..throw, place: 0, aim: 0 }) - vec3(0.0, hand_y, 0.0)
+  aim = F64(throw.aim).to_radians()
+  (x, y) = (
+    straight.x * aim.cos() + straight.y * aim.sin(),
+    straight.y * aim.cos() - straight.x * aim.sin(),
+  )
+  expect (end_of(throw) - vec3(F64(throw.place) / 10.0 + x, hand_y + y, straight.z)).length() < 0.01
+}
+
 test "the way that the die is held doesn't change its path" {
   throw = Throw { speed: 25, tumble: 14, twist: -9 }
   expect path(throw) == path(Throw { ..throw, grip: Grip().turned(:left).turned(:forward) })
