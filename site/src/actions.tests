@@ -1,7 +1,7 @@
 import test_tabs
 import ./playing {
-  aim_at_fourth_sheet, awards, heading, solve_first_sheet, held, open_sheet, readings, report, tags,
-  throw_die,
+  aim_at_fourth_sheet, awards, follow_the_hints, heading, solve_first_sheet, held, open_sheet,
+  readings, report, tags, throw_die,
 }
 
 with test_tabs
@@ -45,13 +45,24 @@ test "a hint that can't be given says so, and changes nothing" {
   expect report(tab).starts_with("There’s no hint from here") and readings(tab)[2] == "3"
 }
 
+test "the report names each box that the last throw reached, and no other" {
+  tab = open_sheet(9)
+  follow_the_hints(tab)
+  throw_die(tab)
+  expect report(tab) == "Printed 5, 1, 2, 6. Box A has 5 + 1 = 6, just right."
+  follow_the_hints(tab)
+  throw_die(tab)
+  expect report(tab)
+    == "Printed 4, 6, 3, 1, 4. Box B has 4, just right. Box C has 3 + 1 = 4, and needs 3 more."
+  expect tags(tab) == ["A 6/6", "B 4/4", "C 4/7"]
+}
+
 test "every sheet in the book can be played through on the page" {
   set_time_limit(5m)
   tab = open_sheet(1)
   for _ in 0..12 {
     while tab.is_visible("Throw") {
-      tab.click("Hint")
-      tab.click("Hint")
+      follow_the_hints(tab)
       throw_die(tab)
     }
 

@@ -14,6 +14,16 @@ test "a box's total goes up when the face lands, and not before" {
   expect tags(tab) == ["A 5/4"] and report(tab) == "Rolling…"
 }
 
+test "nothing shows that a box will go over until the face lands" {
+  tab = open_game()
+  tab.set_frame_rate(60)
+  tab.click("Throw")
+  wait(200ms)
+  expect tab.count(css(".tag.over")) == 0 and tab.texts(css("button.primary")) == ["Throw"]
+  wait(4s)
+  expect tab.count(css(".tag.over")) == 1 and tab.texts(css("button.primary")) == ["Take back"]
+}
+
 test "a spoiled box stops play until the throw is taken back" {
   tab = open_game()
   expect tab.is_disabled("Take back") and tab.is_disabled("Start over")

@@ -1,5 +1,8 @@
 import test_tabs { css, wait }
-import ./playing { forecast, held, open_game, readings, report, tags, throw_die, wait_for_rest }
+import ./playing {
+  follow_the_hints, forecast, held, open_game, open_sheet, readings, report, tags, throw_die,
+  wait_for_rest,
+}
 
 with test_tabs
 
@@ -30,6 +33,27 @@ test "the rolling order and the pencil follow the die, and the throw bears them 
   throw_die(tab)
   expect report(tab) == "Printed 4, 1, 3, 6. Box A has 4, just right."
   expect tags(tab) == ["A 4/4"]
+}
+
+test "the pencil follows all five dials, and the throw bears it out" {
+  tab = open_sheet(8)
+  follow_the_hints(tab)
+  expect readings(tab) == ["32 right", "2° left", "26", "14 forward", "8 left"]
+  expect forecast(tab)
+    == "The sheet. The die will land 6 first, and print in: box B, box B, no box, no box, box C."
+  throw_die(tab)
+  expect report(tab)
+    == "Printed 6, 2, 1, 5, 6. Box B has 6 + 2 = 8, just right. Box C has 6, just right."
+
+  // Without its aim, this throw would miss every box.
+  tab.click("Next sheet")
+  for (label, setting) in [
+    ("Place", "-50"), ("Aim", "36"), ("Speed", "40"), ("Tumble", "8"), ("Twist", "-2"),
+  ] {
+    tab.type(label, setting)
+  }
+
+  expect forecast(tab).ends_with("print in: box B, no box, box C, box C, no box.")
 }
 
 test "the rolling order warns that a hop skips a face, as this throw's does" {

@@ -42,6 +42,11 @@ pub fn solve_first_sheet(tab: BrowserTab) {
   throw_die(tab)
 }
 
+pub fn follow_the_hints(tab: BrowserTab) {
+  tab.click("Hint")
+  tab.click("Hint")
+}
+
 // This is a throw that puts 6 and 5 in the box on sheet 4.
 pub fn aim_at_fourth_sheet(tab: BrowserTab) {
   tab.type("Place", "-21")

@@ -19,6 +19,17 @@ test "the shelf shows the best result on each sheet, which a worse one doesn't r
   expect tab.is_visible("3 of 36 stars")
 }
 
+test "each sheet shows as many stars as it has won" {
+  tab = open_game()
+  tab.store(
+    :local,
+    "progress",
+    `{"records": [[1, {"best": 2}], [3, {"best": 1}], [4, {"best": 3}]]}`,
+  )
+  tab.click("Sheets")
+  expect [1, 2, 3, 4].map(number => stars_on(tab, number)) == [2, 0, 1, 3]
+}
+
 test "a thumbnail shows its sheet's totals, and opens it" {
   tab = open_game()
   tab.click("Sheets")

@@ -4,7 +4,8 @@ import vectors { vec3 }
 import ../ink
 import ../physics
 import ../playing {
-  aim_at_fourth_sheet, on_screen, open_game, open_sheet, sheet_canvas, solve_first_sheet, throw_die,
+  aim_at_fourth_sheet, follow_the_hints, on_screen, open_game, open_sheet, sheet_canvas,
+  solve_first_sheet, throw_die,
 }
 import ../pose { Vector }
 import ../throw { Throw }
@@ -66,6 +67,30 @@ test "the die comes to rest showing the face opposite its last print" with test_
   last = ink.prints_of(Throw { place: -21, tumble: 8 })[3]
   expect last.face == 5
   expect pips_at(tab, on_paper(last.center) + vec3(0.0, 0.0, 1.0)) == 2
+}
+
+test "a die that's thrown with a twist comes to rest over its last print" with test_tabs {
+  tab = open_sheet(8)
+  tab.set_frame_rate(10)
+  follow_the_hints(tab)
+
+  // The last print is a 6, so this is in the one pip on top.
+  pip = vec3(-1.25, 9.43, 1.0)
+  expect color_at(tab, pip).r > 212
+  throw_die(tab)
+  expect color_at(tab, pip).r < 70
+}
+
+test "a box keeps its color until the face lands in it" with test_tabs {
+  tab = open_game()
+  tab.set_frame_rate(60)
+
+  // The die's shadow falls to its right, so this looks on the left.
+  inside = vec3(-1.42, 1.58, 0.0)
+  before = color_at(tab, inside)
+  tab.click("Throw")
+  wait(100ms)
+  expect color_at(tab, inside) == before
 }
 
 test "a box is drawn where it counts, green when it's exact and red when it's over" with test_tabs {
