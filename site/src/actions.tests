@@ -35,6 +35,14 @@ test "starting over puts away what a hint set up" {
   expect readings(tab) == ["middle", "straight", "16", "6 forward", "none"]
 }
 
+test "what a hint said goes when the sheet does" {
+  tab = open_sheet(1)
+  tab.click("Hint")
+  expect report(tab) == "The die is turned, and ready to throw."
+  tab.click("Go on a sheet")
+  expect report(tab).starts_with("Prints in one box add up.")
+}
+
 test "a hint that can't be given says so, and changes nothing" {
   tab = open_sheet(4)
   aim_at_fourth_sheet(tab)
@@ -43,6 +51,11 @@ test "a hint that can't be given says so, and changes nothing" {
   tab.type("Speed", "3")
   tab.click("Hint")
   expect report(tab).starts_with("There’s no hint from here") and readings(tab)[2] == "3"
+
+  // It has cost no star, even once the next move has saved the attempt.
+  tab.type("Place", "50")
+  throw_die(tab)
+  expect (tab.stored(:local, "progress") else "").contains(`"is_unaided":true`)
 }
 
 test "the report names each box that the last throw reached, and no other" {

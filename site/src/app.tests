@@ -65,6 +65,8 @@ test "a sheet can be played with the sound on, and once it's off it stays off" {
   tab.click("Sound")
   tab.reload()
   expect tab.attribute("Sound", "aria-pressed") == "false"
+  tab.click("Sound")
+  expect tab.attribute("Sound", "aria-pressed") == "true"
 }
 
 test "the page fits a phone, with the table and the Throw button both in view" {

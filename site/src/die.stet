@@ -16,9 +16,11 @@ pub table pips(face: Face) -> List<(Int, Int)> {
 
 claim every face: Face { pips(face).size == face }
 
-// No pip hides another.
+// No pip hides another, and each has a twin across the face's middle, as on a real die.
 claim every face: Face {
-  every pip in pips(face) { pips(face).count(other => other == pip) == 1 }
+  every pip in pips(face) {
+    pips(face).count(other => other == pip) == 1 and pips(face).has((-pip.0, -pip.1))
+  }
 }
 
 // The neighbor that a face's pips are lined up with, which keeps them in place as the die turns.

@@ -1,5 +1,5 @@
 import test_tabs { role, wait }
-import ./playing { heading, held, open_game, report, wait_for_rest }
+import ./playing { heading, held, open_game, open_sheet, readings, report, wait_for_rest }
 
 with test_tabs
 
@@ -22,6 +22,16 @@ test "a sheet can be played from the keyboard, even with a slider in focus" {
   expect report(tab).ends_with("just right.")
   tab.press("n")
   expect heading(tab)[0] == "2. Two in a row"
+}
+
+test "T and H do nothing while the die is rolling, and H gives a hint once it has stopped" {
+  tab = open_sheet(3)
+  tab.press("t")
+  for key in ["t", "h"] { tab.press(key) }
+  wait_for_rest(tab)
+  expect heading(tab)[1] == "1 throw · par 1" and readings(tab)[0] == "middle"
+  tab.press("h")
+  expect readings(tab)[0] == "25 left"
 }
 
 test "a key that's held down acts once" {

@@ -133,6 +133,7 @@ test "a hint in one tab costs the star in another" {
   first.click("Hint")
   solve_first_sheet(second)
   expect awards(second) == ["Every total exact", "Within the par of 1"]
+  expect report(first) == "Printed 4, 1, 3, 6. Box A has 4, just right."
 }
 
 test "a throw that's taken back in another tab stops rolling in this one" {
