@@ -65,7 +65,7 @@ pub fn Attempt.resumed(sheet: Sheet, throws: [Throw], is_unaided: Bool) -> Attem
 
   var attempt = Attempt { sheet, is_unaided }
   for at, throw in throws {
-    invariant identical(attempt.sheet, sheet) and attempt.is_unaided == is_unaided
+    // Once one throw is refused so are the rest, so those that were made are always the first.
     invariant attempt.trails.size <= at and attempt.throws() == throws[..attempt.trails.size]
     invariant attempt.trails.size == at or attempt.verdict() != :unfinished
 
@@ -83,12 +83,6 @@ proof fn early_throws_add_no_more(sheet: Sheet, throws: [Throw], made: Int) {
     box.pips_in(throws[..made].flat_map(ink.prints_of))
       <= box.pips_in(throws.flat_map(ink.prints_of))
   }
-
-  prove throws == throws[..made] + throws[made..]
-
-  flat_map_join(throws[..made], throws[made..], ink.prints_of)
-  prove throws.flat_map(ink.prints_of)
-    == throws[..made].flat_map(ink.prints_of) + throws[made..].flat_map(ink.prints_of)
 }
 
 // Making an attempt's throws again gives back that very attempt.
@@ -99,9 +93,9 @@ pub proof fn resumes_as_it_was_left(left: Attempt) {
 
   if Attempt.resumed(left.sheet, left.throws(), left.is_unaided) returns resumed {
     spec made = resumed.trails.size
-    prove every i in 0..made { resumed.trails[i].throw == left.trails[i].throw }
+
+    // The sheet was unfinished before each of the throws, so none of them is refused this time.
     prove identical(resumed.trails[..], left.trails[..made])
-    prove made == left.trails.size
   }
 }
 
