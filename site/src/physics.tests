@@ -11,6 +11,8 @@ fn expect_a_sound_path(throw: Throw) {
   for pose in poses {
     expect pose.clearance() > -0.1
     expect pose.center.z < 2.0
+    expect (pose.right.length() - 1.0).abs() < 1e-9 and (pose.far.length() - 1.0).abs() < 1e-9
+    expect pose.right.dot(pose.far).abs() < 1e-9
     expect (pose.right.cross(pose.far) - pose.top).length() < 1e-9
   }
 }
