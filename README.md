@@ -26,29 +26,52 @@ some can be beaten. Your browser keeps your stars, and the throws on each sheet.
 
 ## Its rules
 
-These are proved, by `stet prove`:
+These are proved, by `stet prove`, of every call that returns. Each says where its proof stops.
 
 - **Opposite faces add up to seven,** however the die is turned, and no two sides have the same
-  face (die.stet).
+  face. Each turn moves the faces the way that it says (die.stet).
 - **Every print shows the face that was really down.** At that moment of the throw, all four of that
-  face's corners were on the paper, no other face pointed lower, and the print is centered under it.
-  Each slap leaves one print, and nothing else leaves any (ink.stet). Working out the corners and
-  the center from the die's position is only tested.
+  face's corners were within a twentieth of an edge of the paper, no other face pointed lower, and
+  the print is centered under it. Each slap leaves one print, and nothing else leaves any
+  (ink.stet). The corners and the center are those of a cube with the die's position and axes
+  (pose.stet). That the physics keeps those axes square is only tested, and so is a print's angle.
 - **A print belongs only to the box that contains its center,** and never counts in two (sheet.stet).
+  Rounding can't push a center that's on a line to the wrong side of it (ink.stet).
 - **Box totals are exact sums** of the pips of those prints. A sheet is solved just when every total
-  is exact, and spoiled just when one is over (sheet.stet).
+  is exact, and spoiled just when one is over (sheet.stet). While the die rolls, the prints appear
+  in order, and just those that it has yet to make are missing (attempt.stet).
 - **Identical throws leave identical prints.** A throw's prints depend on nothing but how the die
-  was held and the five dials. Throwing adds just those prints, and taking back removes just the
-  last throw's (attempt.stet).
+  was held and the five dials, and its path on the dials alone (physics.stet). Throwing adds just
+  those prints, and taking back removes just the last throw's (attempt.stet).
+- **An attempt earns just the stars that are described above,** and no move wins back the third
+  (attempt.stet). The page asks for that star's loss to be saved before it shows a hint (app.stet).
+  That proof relies on Stet's experimental model of a page.
+- **A kept attempt comes back exactly as it was left,** with the same throws, prints and stars.
+  Keeping one never lowers a sheet's best result, or touches another sheet (progress.stet). Writing
+  that to the browser and reading it back are only tested, as is saving after each of the other moves.
+- **There's a hint just when some of the setter's throws would finish the sheet.** It's one of those
+  throws, and it never takes a box over its total (puzzle.stet). That following the hints goes all
+  the way is only tested.
+- **Every sheet that the die sets can be solved in par** (setter.stet). That setting one always
+  ends, and that it isn't solved before the first throw, are only tested: on the first 40, and a
+  sample of the rest.
+
+These are checked at run time: that a sheet's boxes don't overlap, as it's made, and that a saved
+throw is one that a player could make, as it's read.
 
 These are only tested:
 
-- The physics: that the die keeps its shape, stays above the paper and comes to rest on a face, and
-  that each dial does what it says.
-- That sheets can be solved in par. The tests solve the first 52, and a sample of the rest.
-- That the canvas, the tags and the report show what was counted. The tests read the pips back from
-  the canvas's pixels.
-- The controls, dragging, keys, hints and saving, and that the frame rate doesn't change a throw.
+- The physics: that the die keeps its shape, stays above the paper and comes to rest on a face, at
+  every speed, tumble and twist, and that each dial does what it says.
+- That a die with no twist keeps to the rolling order that the page shows, at every speed and
+  tumble. It skips a face for each square that it hops over, and runs backward as it rolls home.
+- That the twelve hand-set sheets can be solved in par.
+- That sheets and throws mean what they did when players saved them. released.tests pins the first
+  200 sheets, 20 later ones and the prints of 1,000 throws.
+- That the canvas, the pencil, the tags and the report show what was counted. The tests read the
+  pips back from the canvas's pixels.
+- The controls, dragging and keys, and that the frame rate doesn't change a throw.
+- Saving, damaged progress and play in two tabs. saved.tests compares the page with a plain model.
 
 The tests play with the sound on, but nothing checks how it sounds.
 
@@ -56,13 +79,20 @@ The tests play with the sound on, but nothing checks how it sounds.
 
 - A face is flat once its corners are within a twentieth of an edge of the paper. It prints once if
   it then rocks or slides, and again only if the die tips onto another side or jumps a quarter of
-  an edge clear.
+  an edge clear. The die is looked at 240 times a second, so a face that's flat only between two of
+  those moments doesn't print.
 - A center that's exactly on a line belongs to the box to its right, or beyond it.
 - A hatched box asks for 0. The specks that corners leave, and prints in no box, count for nothing.
 - A solved or spoiled sheet takes no more throws, until one is taken back.
 - The die is a simulated rigid body, but not a realistic one. It's much harder to stop turning than
   a solid cube, and its ink damps its wobble. Otherwise it would seldom leave a trail.
-- A hint follows the setter's own throws. If your prints don't fit with those, it says so.
+- A hint follows the setter's own throws. If your prints don't fit with those, it says so, and
+  that costs no star.
+- If one sheet's saved attempt is damaged, that sheet starts clean. Its stars stay if they can still
+  be read, and so does all that's saved on the other sheets. If the saved text isn't JSON at all, the
+  game starts afresh with no stars, and sets that text aside as `progress.unread`.
+- Tabs that show the same sheet share one attempt. If two save within a few milliseconds of each
+  other, one of those moves can be lost.
 
 ## The code
 
@@ -71,13 +101,14 @@ It's all in site/src.
 | Files | What they have |
 |-|-|
 | die, throw, pose, physics, ink | The die, its flight and its prints |
-| sheet, attempt, puzzle, book, setter | The boxes, the scoring and the sheets |
+| sheet, attempt, puzzle, book, setter, progress | The boxes, the scoring, the sheets and what's kept |
 | game, hand, drag, replay, saved, sound, keys | The page's state, and what changes it |
 | picture/ | Drawing in perspective on a 2D canvas |
 | app, words and the rest | The views, and what they say |
 
 Saved games hold throws and not prints, and the sheets' solutions are throws too. So a change to
-physics.stet changes both, and the tests will say which sheets it has broken.
+physics.stet, ink.stet or setter.stet can change the games that players have saved. released.tests
+fails if it changes one of the sheets or throws that it pins.
 
 The page uses Stet's look, icons, dialog, shortcuts and tooltips. It leaves out extra/gestures, since
 nothing pans or zooms, and extra/undo, since taking back only drops the last of a list of throws. It
