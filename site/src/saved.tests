@@ -158,3 +158,14 @@ test "a sheet can still be played when nothing can be saved" {
   solve_first_sheet(tab)
   expect awards(tab).size == 3
 }
+
+test "a tab that hasn't heard of another's hint and throw doesn't write over them" {
+  tab = open_game()
+  elsewhere = `{"records": [[1, {"throws": [{"place": 40}], "is_unaided": false}]]}`
+  tab.store(:local, "progress", elsewhere, is_heard: false)
+  solve_first_sheet(tab)
+  tab.reload()
+  expect heading(tab)[1] == "1 throw · par 1" and tags(tab) == ["A 0/4"]
+  tab.click("Sheets")
+  expect tab.is_visible("0 of 36 stars")
+}
