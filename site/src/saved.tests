@@ -169,3 +169,29 @@ test "a tab that hasn't heard of another's hint and throw doesn't write over the
   tab.click("Sheets")
   expect tab.is_visible("0 of 36 stars")
 }
+
+// Makes a move as another tab would, if this one never heard of it.
+fn play_unheard(tab: BrowserTab, step: Step) {
+  before = tab.stored(:local, "progress")
+  play(tab, step)
+  after = tab.stored(:local, "progress")
+  tab.store(:local, "progress", before)
+  tab.store(:local, "progress", after, is_heard: false)
+}
+
+test "a move on a sheet that's out of date isn't made, and the tab catches up" {
+  set_time_limit(5m)
+  theirs = each(Step.throw(:six), :throw(:miss), :take_back, :hint, :start_over)
+  ours = each(Step.throw(:six), :take_back, :hint, :start_over)
+  tab = open_sheet(4)
+  play(tab, :throw(:eleven))
+  play_unheard(tab, theirs)
+  play(tab, ours)
+
+  var model = Model { throws: [11] }
+  model.take_step(theirs)
+  expect_to_show(tab, model)
+  tab.reload()
+  expect_to_show(tab, model)
+  expect (tab.stored(:local, "progress") else "").contains(`"is_unaided":` + "{model.is_unaided}")
+}
