@@ -21,6 +21,9 @@ claim before game.show_hint(_) {
 
 claim never uses Puzzle.hint except [game.give_hint]
 
+// Every move looks for another tab's before it's saved, and is dropped if it finds one.
+claim before saved.keep_attempt(_, _, _) { game.is_up_to_date returned true }
+
 type Overlay = sheets | help
 
 var overlay: Overlay? = none

@@ -45,7 +45,7 @@ fn shown_grip() -> Grip {
 }
 
 pub fn release() {
-  if replay.is_rolling or not @attempt.release(hand.throw) { return }
+  if replay.is_rolling or not is_up_to_date() or not @attempt.release(hand.throw) { return }
   replay.start(@attempt.trails[@attempt.trails.size - 1], @attempt.verdict() == :solved)
   @notice = none
   save()
@@ -53,6 +53,7 @@ pub fn release() {
 
 // Taking back a throw that's still rolling stops it too.
 pub fn take_back() {
+  if not is_up_to_date() { return }
   trail = @attempt.take_back() else return
   @notice = "Taken back. It had printed {words.faces(trail.prints)}."
   replay.stop()
@@ -60,6 +61,7 @@ pub fn take_back() {
 }
 
 pub fn start_over() {
+  if not is_up_to_date() { return }
   lay_out(Attempt(@puzzle.sheet))
   save()
 }
@@ -72,7 +74,7 @@ fn lay_out(next: Attempt) {
 }
 
 pub fn give_hint() {
-  if not @can_throw { return }
+  if not @can_throw or not is_up_to_date() { return }
   throw = @puzzle.hint(@attempt.prints()) else {
     @notice =
       "There’s no hint from here, though there may be a way. Take back a throw, and ask again."
@@ -115,6 +117,16 @@ pub fn catch_up() {
   @attempt = latest
   @notice = none
   replay.stop()
+}
+
+// News of another tab's save can come late, so each move looks for itself. One that was meant for
+// a sheet which has since changed could undo throws that the player hasn't seen.
+fn is_up_to_date() -> Bool {
+  shown = @attempt
+  saved.read_again()  // If there's news, this calls catch_up.
+  if @attempt == shown { return true }
+  @notice = "Another tab had changed this sheet, so that move wasn’t made."
+  false
 }
 
 pub fn open_next() { open(@number.checked_add(1) else 1) }

@@ -16,6 +16,8 @@ pub fn best_stars(number: Int) -> Stars { @slot.value.best_stars(number) }
 
 pub fn attempt_at(number: Int, sheet: Sheet) -> Attempt { @slot.value.attempt_at(number, sheet) }
 
+pub fn read_again() { @slot.read_again() }
+
 pub fn keep_place(number: SheetNumber) { @slot.change(it => it.keep_place(number)) }
 
 pub fn keep_attempt(number: Int, attempt: Attempt, par: Int) {

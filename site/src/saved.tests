@@ -159,6 +159,18 @@ test "a sheet can still be played when nothing can be saved" {
   expect awards(tab).size == 3
 }
 
+test "moves that couldn't be saved aren't mistaken for another tab's" {
+  tab = open_sheet(4)
+  play(tab, :throw(:miss))
+  tab.set_storage_full(true)
+  var model = Model { throws: [0] }
+  for step in [Step.throw(:eleven), :look_away, :hint, :take_back, :start_over, :throw(:six)] {
+    play(tab, step)
+    model.take_step(step)
+    expect_to_show(tab, model)
+  }
+}
+
 test "a tab that hasn't heard of another's hint and throw doesn't write over them" {
   tab = open_game()
   elsewhere = `{"records": [[1, {"throws": [{"place": 40}], "is_unaided": false}]]}`
@@ -191,6 +203,7 @@ test "a move on a sheet that's out of date isn't made, and the tab catches up" {
   var model = Model { throws: [11] }
   model.take_step(theirs)
   expect_to_show(tab, model)
+  expect report(tab) == "Another tab had changed this sheet, so that move wasn’t made."
   tab.reload()
   expect_to_show(tab, model)
   expect (tab.stored(:local, "progress") else "").contains(`"is_unaided":` + "{model.is_unaided}")
