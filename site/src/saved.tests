@@ -3,8 +3,8 @@
 import random
 import test_tabs { BrowserTab, css, wait }
 import ./playing {
-  aim_at_fourth_sheet, awards, heading, held, open_game, open_sheet, report, solve_first_sheet,
-  tags, throw_die,
+  aim_at_fourth_sheet, awards, follow_the_hints, heading, held, open_game, open_sheet, report,
+  solve_first_sheet, tags, throw_die,
 }
 
 with test_tabs
@@ -207,4 +207,12 @@ test "a move on a sheet that's out of date isn't made, and the tab catches up" {
   tab.reload()
   expect_to_show(tab, model)
   expect (tab.stored(:local, "progress") else "").contains(`"is_unaided":` + "{model.is_unaided}")
+}
+
+test "starting over in another tab doesn't leave a hint's throw ready to win three stars" {
+  (first, second) = (open_sheet(3), open_game())
+  follow_the_hints(first)
+  second.click("Start over")
+  throw_die(first)
+  expect awards(first).is_empty()
 }
