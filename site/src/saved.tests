@@ -3,8 +3,8 @@
 import random
 import test_tabs { BrowserTab, css, wait }
 import ./playing {
-  aim_at_fourth_sheet, awards, follow_the_hints, heading, held, open_game, open_sheet, report,
-  solve_first_sheet, tags, throw_die,
+  aim_at_fourth_sheet, awards, follow_the_hints, heading, held, open_game, open_sheet, readings,
+  report, solve_first_sheet, tags, throw_die,
 }
 
 with test_tabs
@@ -21,6 +21,8 @@ data Model { throws: List<Int> = [], is_unaided: Bool = true, best: Int = 0 }
 
 fn Model.missing(self) -> Int { 17 - @throws.sum() }
 
+fn Model.has_hint(self) -> Bool { @missing() is 17 | 11 | 6 }
+
 fn Model.stars(self) -> Int {
   if @missing() != 0 { return 0 }
   1 + (if @throws.size <= 2 { 1 } else { 0 }) + (if @is_unaided { 1 } else { 0 })
@@ -30,7 +32,7 @@ fn Model.take_step(edit self, step: Step) {
   match step {
     :throw(toss) => @throws.push(toss.pips)
     :take_back => self = Model { ..self, throws: @throws[..@throws.size - 1], is_unaided: false }
-    :hint => if @missing() is 17 | 11 | 6 { @is_unaided = false }
+    :hint => if @has_hint() { @is_unaided = false }
     :start_over => self = Model { best: @best }
     :reload | :look_away | :change_tab => {}
   }
@@ -91,13 +93,23 @@ fn expect_to_show(tab: BrowserTab, model: Model) {
 
 fn expect_to_follow_the_rules(steps: [Step]) {
   tabs = [open_sheet(4), open_game()]
-  var model = Model {}, in_use = 0
+  var model = Model {}, in_use = 0, holds_hint = [false, false]
   for step in steps {
     if not model.allows(step) { continue }
     if step == :change_tab { in_use = 1 - in_use }
     play(tabs[in_use], step)
     model.take_step(step)
-    for tab in tabs { expect_to_show(tab, model) }
+    if step == :hint and model.has_hint() { holds_hint[in_use] = true }
+    for index, tab in tabs {
+      expect_to_show(tab, model)
+
+      // Whenever the star for using no hint comes back, what a hint set up has to go.
+      if holds_hint[index] and model.is_unaided {
+        expect readings(tab) == ["middle", "straight", "16", "6 forward", "none"]
+        expect held(tab) == "1 on top, 2 facing you, 3 on the right"
+        holds_hint[index] = false
+      }
+    }
   }
 
   tabs[0].reload()
@@ -126,6 +138,13 @@ test "each way to win or lose a star outlasts an interruption after every move" 
 
   moves = opening + [Step.throw(:eleven), :throw(:six), :start_over]
   expect_to_follow_the_rules(moves.flat_map(move => [move, :reload, :change_tab]))
+}
+
+test "a hint is put away with its attempt, whatever comes between and whichever tab starts over" {
+  set_time_limit(5m)
+  hints: List<Step> = each([:hint], [:throw(:eleven), :hint, :hint])
+  between: List<Step> = each([], [:change_tab], [:change_tab, :throw(:miss)], [:change_tab, :hint])
+  expect_to_follow_the_rules(hints + between + [Step.start_over])
 }
 
 test "a hint in one tab costs the star in another" {
