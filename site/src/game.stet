@@ -114,6 +114,9 @@ pub fn open(wanted: Int) {
 pub fn catch_up() {
   latest = saved.attempt_at(@number, @puzzle.sheet)
   if latest == @attempt { return }
+
+  // Starting over there wins back the third star, so it has to put away a hint that was given here.
+  if latest.is_unaided and not @attempt.is_unaided { return lay_out(latest) }
   @attempt = latest
   @notice = none
   replay.stop()
