@@ -67,3 +67,12 @@ test "Escape cancels a drag" with test_tabs {
   tab.pointer_up()
   expect readings(tab)[..3] == ["middle", "straight", "16"]
 }
+
+test "a palm that the screen rejects doesn't cancel the mouse's drag" with test_tabs {
+  tab = open_game()
+  point_at(tab, 4.0, 9.0)
+  tab.pointer_down()
+  tab.finger_down(sheet_canvas(), 100.0, 100.0)
+  tab.cancel_touch()
+  expect readings(tab)[1] == "21° right"
+}
