@@ -76,3 +76,26 @@ test "a palm that the screen rejects doesn't cancel the mouse's drag" with test_
   tab.cancel_touch()
   expect readings(tab)[1] == "21° right"
 }
+
+test "a drag ends as it would have alone, whatever another pointer does" with test_tabs {
+  set_time_limit(2m)
+  (from, to, expected) = each(
+    (vec3(0.3, -1.2, 1.8), vec3(-2.7, -1.2, 1.8), "30 left, straight, 16"),
+    (vec3(0.0, 6.0, 0.0), vec3(4.5, 4.8, 0.0), "middle, 37° right, 24"),
+  )
+
+  tab = open_game()
+  point_at(tab, from.x, from.y, from.z)
+  tab.pointer_down()
+  tab.finger_down(sheet_canvas(), 100.0, 100.0)
+  tab.finger_move(sheet_canvas(), 300.0, 120.0)
+  match each("rests", "lifts", "is canceled") {
+    "lifts" => tab.finger_up()
+    "is canceled" => tab.cancel_touch()
+    else => {}
+  }
+
+  point_at(tab, to.x, to.y, to.z)
+  tab.pointer_up()
+  expect readings(tab)[..3].join(", ") == expected
+}
