@@ -51,6 +51,10 @@ pub fn let_go(pointer: Int) {
   if @held?.pointer == pointer { @held = none }
 }
 
+pub fn lose(pointer: Int) {
+  if @held?.pointer == pointer { cancel_drag() }
+}
+
 pub fn cancel_drag() {
   if @held.take() is some(held) { held.undo(edit @throw) }
 }

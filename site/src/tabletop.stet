@@ -41,7 +41,7 @@ pub view Tabletop() {
       on.pointerdown={press(event)}
       on.pointermove={hand.drag_to(event.id, pixel_of(event))}
       on.pointerup={hand.let_go(event.id)}
-      on.pointercancel={hand.cancel_drag()}
+      on.pointercancel={hand.lose(event.id)}
     ></canvas>
     <ul class="tags" aria-label="Boxes">
       for index, box in game.attempt.sheet.boxes key index { <Tag index={index} box={box}/> }
