@@ -58,3 +58,10 @@ test "a turning button's tooltip names it and its key" {
   wait(1s)
   expect tab.has_text(role(:tooltip), "Tip left") and tab.has_text(role(:tooltip), "A")
 }
+
+test "F skips to the end of a throw" {
+  tab = open_game()
+  tab.press("t")
+  tab.press("f")
+  expect report(tab).starts_with("Printed 5, 1, 2, 6.")
+}
