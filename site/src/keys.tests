@@ -1,5 +1,7 @@
-import test_tabs { role, wait }
-import ./playing { heading, held, open_game, open_sheet, readings, report, wait_for_rest }
+import test_tabs { BrowserTab, role, wait }
+import ./playing {
+  heading, held, open_game, open_sheet, readings, report, sheet_canvas, wait_for_rest,
+}
 
 with test_tabs
 
@@ -64,4 +66,27 @@ test "F skips to the end of a throw" {
   tab.press("t")
   tab.press("f")
   expect report(tab).starts_with("Printed 5, 1, 2, 6.")
+}
+
+// The sliders stand in for a press that aims, so this is about presses at any other time.
+test "whatever a press on the table does after a throw, some key does too" {
+  set_time_limit(5m)
+  (sheet, is_at_rest) = (each(1, 4), each(false, true))
+  tab = open_sheet(sheet)
+  start_throw(tab, is_at_rest)
+  tab.click(sheet_canvas())
+  pressed = tab.screen()
+  expect commands().any(command => {
+    start_throw(tab, is_at_rest)
+    tab.press(command.keys)
+    tab.screen() == pressed
+  })
+}
+
+// Throws on a clean sheet, and changes the next throw so that the pencil shows once it can.
+fn start_throw(tab: BrowserTab, waits_for_rest: Bool) {
+  if tab.is_enabled("Start over") { tab.click("Start over") }
+  tab.press("t")
+  tab.type("Speed", "20")
+  if waits_for_rest { wait_for_rest(tab) }
 }
