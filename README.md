@@ -17,8 +17,8 @@ It's written in Stet, whose pages are experimental. It has only been tried in Ch
 2. **Set up the throw** with the sliders. You can also drag the die to place it, and drag on the
    paper to set its aim and speed. The pencil shows where the prints will be, but only the first
    one's face.
-3. **Throw** (T). If a box is left short, add the missing pips with another throw. If one goes
-   over, take the throw back (Z).
+3. **Throw** (T), and press the table or F to skip to the end. If a box is left short, add the
+   missing pips with another throw. If one goes over, take the throw back (Z).
 
 A sheet has three stars: for solving it, for doing so within par, and for using no hint and taking
 nothing back since you last started it over. Par is the number of throws that its setter used, and

@@ -4,8 +4,9 @@ import widgets/shortcuts { Command }
 import ./die { Turn }
 import ./game
 import ./hand
+import ./replay
 
-pub type Move = turn(Turn) | throw | take_back | hint | next_sheet | cancel_drag
+pub type Move = turn(Turn) | throw | skip | take_back | hint | next_sheet | cancel_drag
 
 // As a constant, this would stop the proof of app.stet's claim, which can't check its keys.
 pub fn commands() -> List<Command<Move>> {
@@ -17,6 +18,7 @@ pub fn commands() -> List<Command<Move>> {
     Command { id: :turn(:counterclockwise), label: "Turn counterclockwise", keys: "q" },
     Command { id: :turn(:clockwise), label: "Turn clockwise", keys: "e" },
     Command { id: :throw, label: "Throw", keys: "t" },
+    Command { id: :skip, label: "Skip to the end of a throw", keys: "f" },
     Command { id: :take_back, label: "Take back", keys: "z" },
     Command { id: :hint, label: "Hint", keys: "h" },
     Command { id: :next_sheet, label: "Next sheet, once solved", keys: "n" },
@@ -37,6 +39,7 @@ pub fn press(event: KeyEvent) {
   match move {
     :turn(quarter) => hand.turn(quarter)
     :throw => game.release()
+    :skip => replay.stop()
     :take_back => game.take_back()
     :hint => game.give_hint()
     :next_sheet => if game.is_solved { game.open_next() }
