@@ -106,3 +106,12 @@ test "a throw straight up a line prints exactly on it" {
   throw = Throw { place: each(-50..=50), speed: 25, tumble: 17 }
   for print in prints_of(throw) { expect print.center.x == 10 * throw.place }
 }
+
+// The claim on spot_under allows for one rounding, and not for a drift that builds up in flight.
+test "so does one at any speed and tumble" {
+  var throw = Throw { place: -9, speed: each(1..=40) }
+  for tumble in -20..=20 {
+    throw.set(:tumble, tumble)
+    for print in prints_of(throw) { expect print.center.x == -90 }
+  }
+}

@@ -1,4 +1,5 @@
-import ./die { Grip }
+import ./die { Grip, Side }
+import ./ink
 
 fn end_of(throw: Throw) -> Vector {
   (path(throw).last() else panic("a path is never empty")).center
@@ -81,4 +82,36 @@ test "a die lands on a face if it isn't turning, on an edge if it tumbles, and w
   expect first_contact(Throw { tumble: 0 }) == 4
   expect first_contact(Throw { tumble: 8 }) == 2
   expect first_contact(Throw { tumble: 8, twist: 8 }) == 1
+}
+
+// Prints are read off the frames, and their claims say nothing of what happens between two. This
+// watches every step, and a face that gets within 0.04 has to have printed by the next frame.
+fn expect_no_slap_to_be_missed(throw: Throw) {
+  prints = ink.prints_of(throw)
+  var body = released(throw)
+  for frame in 1..path(throw).size {
+    latest = prints.last_where(print => print.frame <= frame)
+    for _ in 0..steps_per_frame {
+      body.step()
+      pose = body.pose()
+      for side in Side.all {
+        if pose.corners_of(side).all(corner => corner.z <= 0.04) {
+          expect latest?.face == throw.grip.face(side)
+        }
+      }
+    }
+  }
+}
+
+test "a face that lands between two frames prints, unless it only skims the paper" (throw: Throw) {
+  expect_no_slap_to_be_missed(throw)
+}
+
+test "so it does in the throws whose skimming faces come nearest" {
+  (speed, tumble, twist) = each((28, 14, -5), (16, 16, -11), (32, 16, -11), (38, 20, 0))
+  var throw = Throw {}
+  throw.set(:speed, speed)
+  throw.set(:tumble, tumble)
+  throw.set(:twist, twist)
+  expect_no_slap_to_be_missed(throw)
 }
