@@ -26,6 +26,7 @@ const places: List<Text> = [
 
 fn invent(number: Int) -> Puzzle {
   claim 2 <= result.par() <= 3
+  claim any box in result.sheet.boxes { box.target > 0 }
   claim Attempt.resumed(result.sheet, result.solution, true).stars(result.par()) == 3
 
   var rng = random.new(number)
@@ -33,20 +34,41 @@ fn invent(number: Int) -> Puzzle {
   prints = solution.flat_map(ink.prints_of)
 
   var chosen = List<Box>()
-  for throw in solution {
-    for cell in rng.sample(cells_reached(ink.prints_of(throw)), 2) {
+  prove every throw in solution { cells_reached(ink.prints_of(throw)).size >= 2 }
+  for at, throw in solution {
+    invariant at == 0 or any cell in chosen { cell.pips_in(prints) > 0 }
+
+    picked = rng.sample(cells_reached(ink.prints_of(throw)), 2)
+    prove picked[0].pips_in(ink.prints_of(throw)) > 0
+    proof counts_among(picked[0], solution, at)
+    for index, cell in picked {
+      invariant index == 0 or chosen.has(picked[0])
+
       if not chosen.has(cell) { chosen.push(cell) }
     }
   }
 
   chosen.extend(rng.sample(cells().filter(cell => cell.total(prints) == 0), 2))
+  prove any cell in chosen { cell.pips_in(prints) > 0 }
   chosen.sort_by(cell => (-cell.far, cell.left))
+  prove any cell in chosen { cell.pips_in(prints) > 0 }
   Puzzle(
     "{moods[number % moods.size]} {places[number % places.size]}",
     "The die set this sheet itself, in {solution.size} throws. Can you match it?",
     chosen.map(cell => Box { ..cell, target: cell.total(prints) }),
     solution,
   )
+}
+
+proof fn counts_among(box: Box, throws: [Throw], at: Int) {
+  require 0 <= at < throws.size
+
+  claim box.pips_in(ink.prints_of(throws[at])) <= box.pips_in(throws.flat_map(ink.prints_of))
+
+  prove throws == throws[..at] + [throws[at]] + throws[at + 1..]
+
+  flat_map_join(throws[..at] + [throws[at]], throws[at + 1..], ink.prints_of)
+  flat_map_join(throws[..at], [throws[at]], ink.prints_of)
 }
 
 // The grid that boxes are chosen from.
@@ -65,6 +87,8 @@ fn cells_reached(prints: [Print]) -> List<Box> { cells().filter(cell => cell.tot
 
 // Most throws are useful, so this takes only a few tries.
 fn useful_throw(edit rng: Rng) -> Throw {
+  claim cells_reached(ink.prints_of(result)).size >= 2
+
   loop {
     throw = any_throw(edit rng)
     if cells_reached(ink.prints_of(throw)).size >= 2 { return throw }
