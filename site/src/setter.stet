@@ -65,8 +65,6 @@ proof fn counts_among(box: Box, throws: [Throw], at: Int) {
 
   claim box.pips_in(ink.prints_of(throws[at])) <= box.pips_in(throws.flat_map(ink.prints_of))
 
-  prove throws == throws[..at] + [throws[at]] + throws[at + 1..]
-
   flat_map_join(throws[..at] + [throws[at]], throws[at + 1..], ink.prints_of)
   flat_map_join(throws[..at], [throws[at]], ink.prints_of)
 }
