@@ -10,6 +10,23 @@ that were set by hand, and then as many more as you like, which the die sets its
 
 It's written in Stet, whose pages are experimental. It has only been tried in Chromium.
 
+## Open questions for the owner
+
+1. **Should a face that only skims the paper print?** The die is looked at 240 times a second, and in
+   400 of the 67,240 mixes of speed, tumble and twist, a face is flat only between two looks. One is
+   the 2 at speed 38 and tumble 20. Such a face never gets within 0.04 of an edge, where flat is
+   0.05, and the pencil leaves it out too. Printing it would change saved games, and the setter's
+   throws on 62 of the first 2,000 sheets.
+2. **Should the die print beyond the sheet?** It inks the table there, and can roll out of view. The
+   report lists those prints, which count for nothing. They could be left out.
+3. **Should starting over win back the star for using no hint?** It does, so a player can take a
+   hint, start over and copy it for three stars. A hint could cost that sheet's star for good.
+4. **Should more of a player's work be kept?** A throw that's being set up is lost by a reload or a
+   look at another sheet. Start over doesn't ask first, and can't be undone. Taking a throw back
+   doesn't put its settings back on the dials.
+5. **Should the player be told of damaged progress?** The game goes on without a word, even when
+   the saved text isn't JSON and no stars are left. It could say so, and look for stars in that text.
+
 ## How to play
 
 1. **Turn the die** with the buttons around it, or with Q, W, E, A, S and D. That changes the faces
@@ -31,12 +48,14 @@ These are proved, by `stet prove`, of every call that returns. Each says where i
 - **Opposite faces add up to seven,** however the die is turned, and no two sides have the same
   face. Each turn moves the faces the way that it says (die.stet).
 - **Every print shows the face that was really down.** At that moment of the throw, all four of that
-  face's corners were within a twentieth of an edge of the paper, no other face pointed lower, and
-  the print is centered under it. Each slap leaves one print, and nothing else leaves any
-  (ink.stet). The corners and the center are those of a cube with the die's position and axes
-  (pose.stet). That the physics keeps those axes square is only tested, and so is a print's angle.
+  face's corners were at most a twentieth of an edge above the paper, no other face pointed lower,
+  and the print is centered under it. Each slap that's seen in a frame leaves one print, and nothing
+  else leaves any (ink.stet). The corners and the center are those of a cube with the die's position
+  and axes (pose.stet). That the physics keeps those axes square is only tested. So is a print's
+  angle, and that only a skimming face is missed between frames.
 - **A print belongs only to the box that contains its center,** and never counts in two (sheet.stet).
-  Rounding can't push a center that's on a line to the wrong side of it (ink.stet).
+  Rounding a center that's on a line can't push it to the wrong side (ink.stet). That a die thrown
+  straight up a line stays on it is only tested.
 - **Box totals are exact sums** of the pips of those prints. A sheet is solved just when every total
   is exact, and spoiled just when one is over (sheet.stet). While the die rolls, the prints appear
   in order, and just those that it has yet to make are missing (attempt.stet).
@@ -45,16 +64,18 @@ These are proved, by `stet prove`, of every call that returns. Each says where i
   those prints, and taking back removes just the last throw's (attempt.stet).
 - **An attempt earns just the stars that are described above,** and no move wins back the third
   (attempt.stet). The page asks for that star's loss to be saved before it shows a hint (app.stet).
-  That proof relies on Stet's experimental model of a page.
+  That proof relies on Stet's experimental model of a page. If the browser refuses the save, the
+  page says so, and a reload gives the star back. That starting over puts a hint away is only tested.
 - **A kept attempt comes back exactly as it was left,** with the same throws, prints and stars.
   Keeping one never lowers a sheet's best result, or touches another sheet (progress.stet). Writing
   that to the browser and reading it back are only tested, as is saving after each of the other moves.
-- **There's a hint just when some of the setter's throws would finish the sheet.** It's one of those
-  throws, and it never takes a box over its total (puzzle.stet). That following the hints goes all
-  the way is only tested.
-- **Every sheet that the die sets can be solved in par** (setter.stet). That setting one always
-  ends, and that it isn't solved before the first throw, are only tested: on the first 40, and a
-  sample of the rest.
+  No move is saved without a look for another tab's (app.stet). That the look finds it is only tested.
+- **There's a hint just when some of the setter's throws, each made once, would finish the sheet.**
+  It's one of those throws, and it never takes a box over its total (puzzle.stet). That it adds any
+  pips, and that following the hints goes all the way, are only tested.
+- **Every sheet that the die sets can be solved in par,** and isn't solved before the first throw
+  (setter.stet). That setting one always ends is only tested: on the first 40, and a sample of the
+  rest.
 
 These are checked at run time: that a sheet's boxes don't overlap, as it's made, and that a saved
 throw is one that a player could make, as it's read.
@@ -91,8 +112,11 @@ The tests play with the sound on, but nothing checks how it sounds.
 - If one sheet's saved attempt is damaged, that sheet starts clean. Its stars stay if they can still
   be read, and so does all that's saved on the other sheets. If the saved text isn't JSON at all, the
   game starts afresh with no stars, and sets that text aside as `progress.unread`.
-- Tabs that show the same sheet share one attempt. If two save within a few milliseconds of each
-  other, one of those moves can be lost.
+- Tabs that show the same sheet share one attempt. A move in a tab that hasn't yet heard of another's
+  isn't made: the tab catches up, and says so. A reload opens the sheet that any tab opened last.
+- The browser has no lock on what's saved. If two tabs save within a few milliseconds, even on
+  different sheets, one move and its stars can be lost. A browser that's killed can lose its last
+  minute of play.
 
 ## The code
 

@@ -14,7 +14,7 @@ import ./sound
 import ./tabletop { Tabletop }
 import ./turner { Turner }
 
-// A hint is shown only once its lost star has been saved, so a reload can't give that back.
+// The page asks for a hint's lost star to be saved before it shows the hint. The save can fail.
 claim before game.show_hint(_) {
   any saved.keep_attempt(_, attempt, _) returned _ { not attempt.is_unaided }
 }
