@@ -14,9 +14,9 @@ It's written in Stet, whose pages are experimental. It has only been tried in Ch
 
 1. **Should a face that only skims the paper print?** The die is looked at 240 times a second, and in
    400 of the 67,240 mixes of speed, tumble and twist, a face is flat only between two looks. One is
-   the 2 at speed 38 and tumble 20. Such a face never gets within 0.04 of an edge, where flat is
-   0.05, and the pencil leaves it out too. Printing it would change saved games, and the setter's
-   throws on 62 of the first 2,000 sheets.
+   the 2 at speed 38 and tumble 20. Such a face always has a corner at least 0.04 edges above the
+   paper, where flat is 0.05, and the pencil leaves it out too. Printing it would change saved games,
+   and the prints of the setter's throws on 62 of the first 2,000 sheets.
 2. **Should the die print beyond the sheet?** It inks the table there, and can roll out of view. The
    report lists those prints, which count for nothing. They could be left out.
 3. **Should starting over win back the star for using no hint?** It does, so a player can take a
