@@ -10,23 +10,6 @@ that were set by hand, and then as many more as you like, which the die sets its
 
 It's written in Stet, whose pages are experimental. It has only been tried in Chromium.
 
-## Open questions for the owner
-
-1. **Should a face that only skims the paper print?** The die is looked at 240 times a second, and in
-   400 of the 67,240 mixes of speed, tumble and twist, a face is flat only between two looks. One is
-   the 2 at speed 38 and tumble 20. Such a face always has a corner at least 0.04 edges above the
-   paper, where flat is 0.05, and the pencil leaves it out too. Printing it would change saved games,
-   and the prints of the setter's throws on 62 of the first 2,000 sheets.
-2. **Should the die print beyond the sheet?** It inks the table there, and can roll out of view. The
-   report lists those prints, which count for nothing. They could be left out.
-3. **Should starting over win back the star for using no hint?** It does, so a player can take a
-   hint, start over and copy it for three stars. A hint could cost that sheet's star for good.
-4. **Should more of a player's work be kept?** A throw that's being set up is lost by a reload or a
-   look at another sheet. Start over doesn't ask first, and can't be undone. Taking a throw back
-   doesn't put its settings back on the dials.
-5. **Should the player be told of damaged progress?** The game goes on without a word, even when
-   the saved text isn't JSON and no stars are left. It could say so, and look for stars in that text.
-
 ## How to play
 
 1. **Turn the die** with the buttons around it, or with Q, W, E, A, S and D. That changes the faces
@@ -96,6 +79,29 @@ These are only tested:
 
 The tests play with the sound on, but nothing checks how it sounds.
 
+## What the owner has settled
+
+- **A face that only skims the paper doesn't print.** The die is looked at 240 times a second, and in
+  400 of the 67,240 mixes of speed, tumble and twist, a face is flat only between two looks. It always
+  has a corner at least 0.04 edges above the paper, and the pencil leaves it out too.
+- **The die prints beyond the sheet,** and can roll out of view. Those prints count for nothing.
+- **Starting over wins back the third star,** even after a hint.
+- **Two tabs that save within a few milliseconds can lose a move** and its stars, even on different
+  sheets, since the browser has no lock on what's saved.
+- **Each sheet keeps its set-up,** which is how the die is held and the five dials, through a reload
+  and a visit to another sheet. One with none kept opens with the usual one, and Start over resets it.
+  With two tabs, either's may be kept. Setting up a throw never changes a print, a total or a star.
+- **A hint's set-up is never on the dials of an attempt that has its third star,** unless the player
+  sets it again by hand.
+- **Take back restores the set-up** of the throw that it lifts.
+- **Start over doesn't ask first, and can be undone.** That gives back exactly the attempt and the
+  set-up that were there, so a lost third star is lost again. The offer ends with a throw or a hint
+  on that sheet in any tab, a change of sheet, or a reload.
+- **The page says when saved throws or stars couldn't be read.** It doesn't search text that isn't
+  JSON for stars.
+- **No tag hides a print or a pencil mark that counts,** and each such mark shows its box's letter.
+- **At 360 by 740,** the paper, the turning buttons, the dials and Throw fit without scrolling.
+
 ## Where the brief was silent
 
 - A face is flat once its corners are within a twentieth of an edge of the paper. It prints once if
@@ -114,9 +120,7 @@ The tests play with the sound on, but nothing checks how it sounds.
   game starts afresh with no stars, and sets that text aside as `progress.unread`.
 - Tabs that show the same sheet share one attempt. A move in a tab that hasn't yet heard of another's
   isn't made: the tab catches up, and says so. A reload opens the sheet that any tab opened last.
-- The browser has no lock on what's saved. If two tabs save within a few milliseconds, even on
-  different sheets, one move and its stars can be lost. A browser that's killed can lose its last
-  minute of play.
+- A browser that's killed can lose its last minute of play.
 
 ## The code
 
