@@ -1,6 +1,8 @@
-import test_tabs { BrowserTab }
+import test_tabs { BrowserTab, wait }
 import vectors { vec3 }
-import ./playing { on_screen, open_game, readings, report, sheet_canvas }
+import ./playing {
+  aim_at_fourth_sheet, on_screen, open_game, open_sheet, readings, report, sheet_canvas, tags,
+}
 
 fn point_at(tab: BrowserTab, x: F64, y: F64, z: F64 = 0.0) {
   pixel = on_screen(tab, vec3(x, y, z))
@@ -98,4 +100,21 @@ test "a drag ends as it would have alone, whatever another pointer does" with te
   point_at(tab, to.x, to.y, to.z)
   tab.pointer_up()
   expect readings(tab)[..3].join(", ") == expected
+}
+
+test "a double click skips a throw and changes no dial, and a later drag aims" with test_tabs {
+  tab = open_sheet(4)
+  aim_at_fourth_sheet(tab)
+  tab.click("Throw")
+  point_at(tab, 5.0, 10.0)
+  tab.double_click(sheet_canvas())
+  expect tags(tab) == ["A 11/17"]
+  expect readings(tab) == ["21 left", "straight", "16", "8 forward", "none"]
+
+  wait(1s)
+  point_at(tab, 0.0, 6.0)
+  tab.pointer_down()
+  point_at(tab, 2.4, 4.8)
+  tab.pointer_up()
+  expect readings(tab)[..3] == ["21 left", "37° right", "24"]
 }
