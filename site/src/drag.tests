@@ -2,6 +2,7 @@ import test_tabs { BrowserTab, wait }
 import vectors { vec3 }
 import ./playing {
   aim_at_fourth_sheet, on_screen, open_game, open_sheet, readings, report, sheet_canvas, tags,
+  wait_for_rest,
 }
 
 fn point_at(tab: BrowserTab, x: F64, y: F64, z: F64 = 0.0) {
@@ -117,4 +118,33 @@ test "a double click skips a throw and changes no dial, and a later drag aims" w
   point_at(tab, 2.4, 4.8)
   tab.pointer_up()
   expect readings(tab)[..3] == ["21 left", "37° right", "24"]
+}
+
+fn press_table(tab: BrowserTab, pixel: Point, by_finger: Bool) {
+  if by_finger {
+    tab.finger_down(sheet_canvas(), pixel.x, pixel.y)
+    tab.finger_up()
+  } else {
+    tab.point_at(sheet_canvas(), pixel.x, pixel.y)
+    tab.pointer_down()
+    tab.pointer_up()
+  }
+}
+
+test "no run of quick presses that begins by skipping a throw changes a dial" with test_tabs {
+  set_time_limit(5m)
+  (by_finger, gap, is_at_rest) = (each(false, true), each(50ms, 450ms), each(false, true))
+  tab = open_sheet(4)
+  aim_at_fourth_sheet(tab)
+  before = readings(tab)
+  tab.click("Throw")
+  if is_at_rest { wait_for_rest(tab) }
+
+  // A press on the paper would aim, and one on the die would slide it.
+  pixel = on_screen(tab, each(vec3(5.0, 10.0, 0.0), vec3(-2.1, -1.2, 1.8)))
+  for presses in 0..3 {
+    press_table(tab, pixel + Point { x: 70.0 * F64(presses % 2), y: 0.0 }, by_finger)
+    expect tags(tab) == ["A 11/17"] and readings(tab) == before
+    wait(gap)
+  }
 }
