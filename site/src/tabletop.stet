@@ -15,10 +15,20 @@ fn pixel_of(event: PointerEvent) -> Point {
   Point { x: event.x, y: event.y } * (F64(camera.width) / event.width)
 }
 
+const double_press_ms = 500.0
+
+// Until this time, a press is the rest of a double click or tap that has skipped a throw.
+var skipping_until = 0.0
+
 // A press on the table skips the rest of a throw that's being shown.
 fn press(event: PointerEvent) {
   if event.button != 0 { return }
-  if game.is_aiming { hand.grab(event.id, pixel_of(event)) } else { replay.stop() }
+  if replay.is_showing or event.time_stamp < @skipping_until {
+    replay.stop()
+    @skipping_until = event.time_stamp + double_press_ms
+  } else if game.is_aiming {
+    hand.grab(event.id, pixel_of(event))
+  }
 }
 
 pub view Tabletop() {
