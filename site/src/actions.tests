@@ -1,7 +1,7 @@
-import test_tabs
+import test_tabs { wait }
 import ./playing {
   aim_at_fourth_sheet, awards, follow_the_hints, heading, solve_first_sheet, held, open_sheet,
-  readings, report, tags, throw_die,
+  readings, report, tags, throw_die, wait_for_rest,
 }
 
 with test_tabs
@@ -93,4 +93,17 @@ test "a double click on Next sheet doesn't throw, and one on Throw throws once" 
   expect heading(tab) == ["2. Two in a row", "0 throws · par 1"]
   tab.double_click("Throw")
   expect heading(tab) == ["2. Two in a row", "1 throw · par 1"]
+}
+
+test "Enter on Throw does nothing while the die rolls, and throws again once it rests" {
+  tab = open_sheet(4)
+  aim_at_fourth_sheet(tab)
+  tab.press_in("Throw", "enter")
+  wait(400ms)
+  tab.press("enter")
+  wait_for_rest(tab)
+  expect heading(tab)[1] == "1 throw · par 2"
+  tab.press("enter")
+  wait_for_rest(tab)
+  expect heading(tab)[1] == "2 throws · par 2" and tags(tab) == ["A 22/17"]
 }
