@@ -1,5 +1,7 @@
-import test_tabs { css, open_tab, wait }
-import ./playing { open_game, report, sheet_canvas, solve_first_sheet, tags, throw_die }
+import test_tabs { BrowserTab, css, open_tab, wait }
+import ./playing {
+  open_game, open_sheet, report, sheet_canvas, solve_first_sheet, tags, throw_die, wait_for_rest,
+}
 
 with test_tabs
 
@@ -80,4 +82,34 @@ test "the page fits a phone, with the table and the Throw button both in view" {
 test "no run of presses breaks the page" {
   set_time_limit(5m)
   open_game().run_random_steps(150)
+}
+
+// Whatever has gone from the page, its place is taken by the button that leads on.
+fn expect_focus_on(tab: BrowserTab, control: Str) {
+  heirs: List<Text> = [control, "Next sheet", "Throw"]
+  expect tab.is_focused(heirs.first_where(heir => tab.is_visible(heir)) else panic("it has none"))
+}
+
+test "after any move, the focus is on the control that had it, or on the one in its place" {
+  set_time_limit(5m)
+  (sheet, opening) = each((1, ""), (1, "e"), (1, "tf"), (1, "etf"), (2, "h"))
+  control = each(
+    "Throw",
+    "Next sheet",
+    "Take back",
+    "Start over",
+    "Hint",
+    "Go back a sheet",
+    "Go on a sheet",
+    "Tip left",
+    "Speed",
+  )
+
+  tab = open_sheet(sheet)
+  for key in opening.chars { tab.press("{key}") }
+  if not tab.is_visible(control) or tab.is_disabled(control) { return }
+  tab.press_in(control, each("enter", "t", "z", "h", "n"))
+  expect_focus_on(tab, control)
+  wait_for_rest(tab)
+  expect_focus_on(tab, control)
 }
