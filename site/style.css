@@ -53,7 +53,7 @@ aside footer { display: flex; justify-content: space-between; }
 aside footer [aria-pressed]:not(:hover) { background: none; }
 
 button:not(.primary, .ghost, .plain) { border-color: transparent; background: #24403f; }
-button:not(.primary, .ghost, .plain, :disabled):hover { background: #315553; }
+button:not(.primary, .ghost, .plain, [aria-disabled="true"]):hover { background: #315553; }
 
 dialog { background: #152c2d; color: #f1ead8; }
 dialog header { display: flex; align-items: center; justify-content: space-between; gap: 1rem; }

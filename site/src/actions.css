@@ -1,4 +1,5 @@
 .actions { display: grid; gap: 0.5rem; }
+.seat { display: grid; }
 .main { height: 3rem; font-family: var(--font-heading); font-size: 1.35rem; font-weight: 700; }
 .others { display: flex; gap: 0.5rem; }
 .others button { flex: 1 1 auto; gap: 0.3rem; padding-inline: 0.4rem; font-size: 0.85rem; }

@@ -4,34 +4,51 @@ import ./game
 import ./replay
 import ./words
 
-pub view Actions() {
-  live is_clean = game.attempt.trails.is_empty()
+pub const main_button = "main-button"
 
+// A button that's disabled loses the focus. So these are only marked as disabled, and each move
+// refuses for itself.
+pub view Actions() {
   <section class="actions" aria-label="Play">
-    if game.is_solved {
-      <button class="main primary" on.click={game.open_next()}>"Next sheet"</button>
-    } else {
-      <button
-        class="main"
-        class.primary={not game.is_spoiled}
-        disabled={not game.can_throw}
-        on.click={game.release()}
-      >
-        "Throw"
-      </button>
-    }
+    <Seat id={main_button}>
+      if game.is_solved {
+        <button id={main_button} class="main primary" on.click={game.open_next()}>
+          "Next sheet"
+        </button>
+      } else {
+        <button
+          id={main_button}
+          class="main"
+          class.primary={not game.is_spoiled}
+          aria-disabled={not game.can_throw}
+          on.click={game.release()}
+        >
+          "Throw"
+        </button>
+      }
+    </Seat>
     <div class="others">
-      <button class.primary={game.is_spoiled} disabled={@is_clean} on.click={game.take_back()}>
+      <button
+        class.primary={game.is_spoiled}
+        aria-disabled={game.attempt.trails.is_empty()}
+        on.click={game.take_back()}
+      >
         <Icon name={icons.undo_2}/>"Take back"
       </button>
-      <button disabled={@is_clean and game.attempt.is_unaided} on.click={game.start_over()}>
+      <button aria-disabled={not game.can_start_over} on.click={game.start_over()}>
         <Icon name={icons.eraser}/>"Start over"
       </button>
-      <button disabled={not game.can_throw} on.click={game.give_hint()}>
+      <button aria-disabled={not game.can_throw} on.click={game.give_hint()}>
         <Icon name={icons.lightbulb}/>"Hint"
       </button>
     </div>
   </section>
+}
+
+// A place for buttons that replace each other, and share an id. It gets the focus from the one that
+// goes, and passes it on. One button with two labels would take both halves of a double click.
+view Seat(id: Str, children: view()) {
+  <div class="seat" tabindex="-1" on.focus={Window.focus(id)}>children()</div>
 }
 
 pub view Report() {

@@ -107,3 +107,11 @@ test "Enter on Throw does nothing while the die rolls, and throws again once it 
   wait_for_rest(tab)
   expect heading(tab)[1] == "2 throws · par 2" and tags(tab) == ["A 22/17"]
 }
+
+test "a button that keeps the focus while it's disabled does nothing" {
+  tab = open_sheet(1)
+  tab.type("Speed", "20")
+  before = tab.screen()
+  tab.press_in(each("Take back", "Start over", "Go back a sheet"), "enter")
+  expect tab.screen() == before
+}

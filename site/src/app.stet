@@ -1,7 +1,7 @@
 import icons { Icon }
 import widgets/floating { Placement }
 import widgets/tooltips
-import ./actions { Actions, Report }
+import ./actions { Actions, Report, main_button }
 import ./dials { Dials }
 import ./game
 import ./help { Help }
@@ -40,7 +40,8 @@ view Page() {
         <h1>"The Inky Die"</h1>
         <p>"Every face that lands flat prints its pips. Stamp each box’s total exactly."</p>
       </header>
-      <div class="setup">
+      // This gets the focus when the result takes the place of a control that had it.
+      <div class="setup" tabindex="-1" on.focus={if game.is_solved { Window.focus(main_button) }}>
         if game.is_solved {
           <Outcome/>
         } else {
@@ -77,7 +78,7 @@ view SheetBar() {
     <button
       class="icon ghost"
       aria-label="Go back a sheet"
-      disabled={game.number == 1}
+      aria-disabled={game.number == 1}
       on.click={game.open(game.number - 1)}
     >
       <Icon name={icons.arrow_left}/>

@@ -23,6 +23,7 @@ pub live is_solved = not replay.is_rolling and @attempt.verdict() == :solved
 pub live is_spoiled = not replay.is_rolling and @attempt.verdict() == :spoiled
 pub live can_throw = not replay.is_rolling and @attempt.verdict() == :unfinished
 pub live is_aiming = @can_throw and not replay.is_showing
+pub live can_start_over = not (@attempt.trails.is_empty() and @attempt.is_unaided)
 
 // The pencil would only hide the fresh prints of a throw that hasn't been changed since.
 live shows_pencil = @is_aiming and @attempt.trails.last()?.throw != hand.throw
@@ -61,7 +62,7 @@ pub fn take_back() {
 }
 
 pub fn start_over() {
-  if not is_up_to_date() { return }
+  if not @can_start_over or not is_up_to_date() { return }
   lay_out(Attempt(@puzzle.sheet))
   save()
 }
