@@ -59,6 +59,7 @@ pub fn take_back() {
   @notice = "Taken back. It had printed {words.faces(trail.prints)}."
   replay.stop()
   save()
+  hand.set_up(trail.throw)
 }
 
 pub fn start_over() {

@@ -1,7 +1,7 @@
 import test_tabs { css, wait }
 import ./playing {
-  aim_at_fourth_sheet, awards, heading, held, open_game, open_sheet, readings, report,
-  solve_first_sheet, tags, throw_die,
+  aim_at_fourth_sheet, awards, heading, held, open_game, open_sheet, readings, report, first_set_up,
+  set_up, solve_first_sheet, tags, throw_die, wait_for_rest,
 }
 
 with test_tabs
@@ -64,6 +64,30 @@ test "a second throw adds to the first, which a reload has kept" {
   tab.click("Tip forward")
   throw_die(tab)
   expect report(tab).ends_with("Box A has 6 + 5 + 5 + 1 = 17, just right.")
+}
+
+test "taking back restores the set-up of each throw that it lifts" {
+  tab = open_sheet(4)
+  aim_at_fourth_sheet(tab)
+  throw_die(tab)
+  tab.click("Turn clockwise")
+  tab.type("Speed", "20")
+  tab.type("Tumble", "12")
+  tab.click("Throw")
+  match each("rolls", "rests", "is reloaded") {
+    "rests" => wait_for_rest(tab)
+    "is reloaded" => tab.reload()
+    else => {}
+  }
+
+  expect report(tab) == "Rolling…" or tags(tab) == ["A 21/17"]
+  tab.type("Speed", "30")
+  tab.click("Take back")
+  expect tags(tab) == ["A 11/17"]
+  expect set_up(tab)
+    == "1 on top, 3 facing you, 5 on the right: 21 left, straight, 20, 12 forward, none"
+  tab.click("Take back")
+  expect tags(tab) == ["A 0/17"] and set_up(tab) == first_set_up
 }
 
 test "a print in a hatched box spoils the sheet" {

@@ -28,6 +28,16 @@ pub fn forecast(tab: BrowserTab) -> Text {
 pub fn held(tab: BrowserTab) -> Text { tab.attribute(css(".turner canvas"), "aria-label") else "" }
 pub fn readings(tab: BrowserTab) -> List<Text> { tab.texts(css(".dials .reading")) }
 
+// How the die is held, and the five dials.
+pub fn set_up(tab: BrowserTab) -> Text { "{held(tab)}: {readings(tab).join(", ")}" }
+
+pub const usual_set_up =
+  "1 on top, 2 facing you, 3 on the right: middle, straight, 16, 6 forward, none"
+
+// This is what aim_at_fourth_sheet makes of the usual one.
+pub const first_set_up =
+  "1 on top, 2 facing you, 3 on the right: 21 left, straight, 16, 8 forward, none"
+
 pub fn heading(tab: BrowserTab) -> List<Text> { tab.texts(css(".sheet-bar hgroup > *")) }
 pub fn awards(tab: BrowserTab) -> List<Text> { tab.texts(css(".earned")) }
 

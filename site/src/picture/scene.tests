@@ -41,8 +41,8 @@ test "the pencil shows the first face only, and the ink shows them all" with tes
   throw_die(tab)
   wait(2s)
   expect trail_at(tab, 2.0) == [4, 1, 3, 6]
-  tab.type("Place", "45")
   tab.click("Take back")
+  tab.type("Place", "45")
   expect trail_at(tab, 2.0) == [0, 0, 0, 0]
 }
 
