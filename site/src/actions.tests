@@ -22,7 +22,7 @@ test "a reload after a hint doesn't give its star back" {
   tab = open_sheet(1)
   tab.click("Hint")
   tab.reload()
-  solve_first_sheet(tab)
+  throw_die(tab)
   expect awards(tab) == ["Every total exact", "Within the par of 1"]
   tab.click("Sheets")
   expect tab.is_visible("2 of 36 stars")

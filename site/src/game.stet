@@ -66,13 +66,13 @@ pub fn start_over() {
   if not @can_start_over or not is_up_to_date() { return }
   lay_out(Attempt(@puzzle.sheet))
   save()
+  hand.set_up(Throw {})
 }
 
 fn lay_out(next: Attempt) {
   @attempt = next
   @notice = none
   replay.stop()
-  hand.set_up(Throw {})
 }
 
 pub fn give_hint() {
@@ -108,6 +108,7 @@ pub fn open(wanted: Int) {
   if chosen == @number { return }
   @number = chosen
   lay_out(saved.attempt_at(chosen, @puzzle.sheet))
+  hand.resume()
   saved.keep_place(chosen)
 }
 
@@ -118,10 +119,9 @@ pub fn catch_up() {
   if latest == @attempt { return }
 
   // Starting over there wins back the third star, so it has to put away a hint that was given here.
-  if latest.is_unaided and not @attempt.is_unaided { return lay_out(latest) }
-  @attempt = latest
-  @notice = none
-  replay.stop()
+  has_star_back = latest.is_unaided and not @attempt.is_unaided
+  lay_out(latest)
+  if has_star_back { hand.resume() }
 }
 
 // News of another tab's save can come late, so each move looks for itself. One that was meant for

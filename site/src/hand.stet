@@ -1,16 +1,18 @@
 // The throw that the player is setting up.
 import ./die { Grip, Turn }
 import ./drag { Drag }
+import ./game
 import ./ink
 import ./physics
 import ./picture/camera { Point }
 import ./picture/pencil { Forecast }
 import ./pose { upright }
+import ./saved
 import ./throw { Dial, Throw }
 
 const seconds_to_turn = 0.22
 
-pub var throw = Throw {}
+pub var throw = saved.set_up_at(saved.last_opened)
 var held: Drag? = none
 
 live path = physics.path(@throw)
@@ -27,11 +29,27 @@ var swing_progress = 1.0
 pub live swing = @swing_start.toward(upright, 1.0 - (1.0 - @swing_progress).powi(2))
 pub live pose = @swing.carried_by(physics.in_hand(@throw))
 
-pub fn set(dial: Dial, setting: Int) { @throw.set(dial, setting) }
+pub fn set(dial: Dial, setting: Int) {
+  @throw.set(dial, setting)
+  save()
+}
 
-pub fn turn(quarter: Turn) { hold(@throw.grip.turned(quarter)) }
+pub fn turn(quarter: Turn) {
+  hold(@throw.grip.turned(quarter))
+  save()
+}
 
 pub fn set_up(wanted: Throw) {
+  pick_up(wanted)
+  save()
+}
+
+// Goes back to the set-up that was left on this sheet.
+pub fn resume() { pick_up(saved.set_up_at(game.number)) }
+
+fn save() { saved.keep_set_up(game.number, game.attempt, @throw) }
+
+fn pick_up(wanted: Throw) {
   hold(wanted.grip)
   @throw = wanted
   @held = none
@@ -44,7 +62,10 @@ pub fn grab(pointer: Int, pixel: Point) {
 }
 
 pub fn drag_to(pointer: Int, pixel: Point) {
-  if @held is some(held) and held.pointer == pointer { held.follow(edit @throw, pixel) }
+  if @held is some(held) and held.pointer == pointer {
+    held.follow(edit @throw, pixel)
+    save()
+  }
 }
 
 pub fn let_go(pointer: Int) {
@@ -56,7 +77,10 @@ pub fn lose(pointer: Int) {
 }
 
 pub fn cancel_drag() {
-  if @held.take() is some(held) { held.undo(edit @throw) }
+  if @held.take() is some(held) {
+    held.undo(edit @throw)
+    save()
+  }
 }
 
 fn hold(grip: Grip) {

@@ -51,7 +51,13 @@ pub fn Progress.last_solved(self) -> Int {
   @records.keys().filter(n => @best_stars(n) > 0).max() else 0
 }
 
+pub fn Progress.is_unaided_at(self, number: Int) -> Bool {
+  @records.get(number)?.is_unaided else true
+}
+
 pub fn Progress.attempt_at(self, number: Int, sheet: Sheet) -> Attempt {
+  claim result.is_unaided == @is_unaided_at(number)
+
   record = @records.get(number) else return Attempt(sheet)
   Attempt.resumed(sheet, record.throws, record.is_unaided)
 }

@@ -3,8 +3,8 @@
 import random
 import test_tabs { BrowserTab, css, wait }
 import ./playing {
-  aim_at_fourth_sheet, awards, follow_the_hints, heading, held, open_game, open_sheet, readings,
-  report, solve_first_sheet, tags, throw_die,
+  aim_at_fourth_sheet, set_up, usual_set_up, awards, follow_the_hints, heading, held, open_game,
+  open_sheet, readings, report, solve_first_sheet, tags, throw_die,
 }
 
 with test_tabs
@@ -100,13 +100,15 @@ fn expect_to_follow_the_rules(steps: [Step]) {
     play(tabs[in_use], step)
     model.take_step(step)
     if step == :hint and model.has_hint() { holds_hint[in_use] = true }
+
+    // A tab that opens the sheet again may be given the other's set-up.
+    if step is :reload | :look_away and holds_hint.has(true) { holds_hint[in_use] = true }
     for index, tab in tabs {
       expect_to_show(tab, model)
 
       // Whenever the star for using no hint comes back, what a hint set up has to go.
       if holds_hint[index] and model.is_unaided {
-        expect readings(tab) == ["middle", "straight", "16", "6 forward", "none"]
-        expect held(tab) == "1 on top, 2 facing you, 3 on the right"
+        expect set_up(tab) == usual_set_up
         holds_hint[index] = false
       }
     }
