@@ -5,6 +5,7 @@ import ./replay
 import ./words
 
 pub const main_button = "main-button"
+const start_over_button = "start-over-button"
 
 // A button that's disabled loses the focus. So these are only marked as disabled, and each move
 // refuses for itself.
@@ -35,9 +36,21 @@ pub view Actions() {
       >
         <Icon name={icons.undo_2}/>"Take back"
       </button>
-      <button aria-disabled={not game.can_start_over} on.click={game.start_over()}>
-        <Icon name={icons.eraser}/>"Start over"
-      </button>
+      <Seat id={start_over_button}>
+        if game.can_undo {
+          <button id={start_over_button} on.click={game.undo_start_over()}>
+            <Icon name={icons.archive_restore}/>"Undo"
+          </button>
+        } else {
+          <button
+            id={start_over_button}
+            aria-disabled={not game.can_start_over}
+            on.click={game.start_over()}
+          >
+            <Icon name={icons.eraser}/>"Start over"
+          </button>
+        }
+      </Seat>
       <button aria-disabled={not game.can_throw} on.click={game.give_hint()}>
         <Icon name={icons.lightbulb}/>"Hint"
       </button>
@@ -55,6 +68,8 @@ pub view Report() {
   <p class="report" role="status">
     if replay.is_rolling {
       "Rolling…"
+    } else if game.can_undo {
+      "Started over. Undo (U) brings back your throws and your set-up."
     } else {
       {game.notice else words.about_last_throw(game.attempt) else game.puzzle.advice}
       if game.is_spoiled { <strong>" Take it back, and try again."</strong> }

@@ -1,7 +1,7 @@
 import test_tabs { wait }
 import ./playing {
   aim_at_fourth_sheet, awards, follow_the_hints, heading, solve_first_sheet, held, open_sheet,
-  readings, report, tags, throw_die, wait_for_rest,
+  readings, report, tags, set_up, throw_die, usual_set_up, wait_for_rest,
 }
 
 with test_tabs
@@ -33,6 +33,44 @@ test "starting over puts away what a hint set up" {
   tab.click("Hint")
   tab.click("Start over")
   expect readings(tab) == ["middle", "straight", "16", "6 forward", "none"]
+}
+
+test "undoing Start over brings back the throws and the set-up, and loses the third star again" {
+  tab = open_sheet(4)
+  aim_at_fourth_sheet(tab)
+  throw_die(tab)
+  tab.click("Hint")
+  tab.click("Start over")
+  expect tags(tab) == ["A 0/17"] and set_up(tab) == usual_set_up
+  expect report(tab) == "Started over. Undo (U) brings back your throws and your set-up."
+
+  // Setting up a throw doesn't end the offer.
+  tab.type("Speed", "30")
+  if each(false, true) { tab.click("Undo") } else { tab.press("u") }
+  if each(false, true) { tab.reload() }
+  expect tags(tab) == ["A 11/17"] and held(tab).starts_with("3 on top, 5 facing you")
+  throw_die(tab)
+  expect tags(tab) == ["A 17/17"] and awards(tab) == ["Every total exact", "Within the par of 2"]
+}
+
+test "a reload after Start over has the usual set-up, and no offer to undo" {
+  tab = open_sheet(1)
+  follow_the_hints(tab)
+  tab.click("Start over")
+  expect tab.is_visible("Undo")
+  tab.reload()
+  tab.press("u")
+  expect set_up(tab) == usual_set_up and not tab.is_visible("Undo")
+}
+
+test "a double click on Start over doesn't undo it, and one on Undo doesn't start over" {
+  tab = open_sheet(1)
+  throw_die(tab)
+  tab.double_click("Start over")
+  expect tags(tab) == ["A 0/4"]
+  wait(1s)
+  tab.double_click("Undo")
+  expect tags(tab) == ["A 5/4"]
 }
 
 test "what a hint said goes when the sheet does" {

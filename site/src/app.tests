@@ -84,10 +84,23 @@ test "no run of presses breaks the page" {
   open_game().run_random_steps(150)
 }
 
-// Whatever has gone from the page, its place is taken by the button that leads on.
+// Start over and Undo take each other's place. The main button takes that of anything else that
+// goes.
 fn expect_focus_on(tab: BrowserTab, control: Str) {
-  heirs: List<Text> = [control, "Next sheet", "Throw"]
+  heirs: List<Text> = match control {
+    "Start over" | "Undo" => ["Start over", "Undo"]
+    else => [control, "Next sheet", "Throw"]
+  }
+
   expect tab.is_focused(heirs.first_where(heir => tab.is_visible(heir)) else panic("it has none"))
+}
+
+test "Undo passes on the focus, whatever ends its offer" {
+  tab = open_game()
+  tab.press("h")
+  tab.click("Start over")
+  tab.press_in("Undo", each("enter", "u", "t", "h"))
+  expect tab.is_focused("Start over")
 }
 
 test "after any move, the focus is on the control that had it, or on the one in its place" {

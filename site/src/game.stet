@@ -18,6 +18,12 @@ pub var attempt = saved.attempt_at(@number, @puzzle.sheet)
 // This is shown in place of the report on the last throw.
 pub var notice: Text? = none
 
+// What Start over cleared away, for as long as that can be undone, and how many moves had been saved
+// on the sheet by then.
+data Cleared { attempt: Attempt, throw: Throw, moves: Int }
+var cleared: Cleared? = none
+pub live can_undo = @cleared is not none
+
 pub live prints = @attempt.prints_until(replay.frame)
 pub live is_solved = not replay.is_rolling and @attempt.verdict() == :solved
 pub live is_spoiled = not replay.is_rolling and @attempt.verdict() == :spoiled
@@ -64,13 +70,24 @@ pub fn take_back() {
 
 pub fn start_over() {
   if not @can_start_over or not is_up_to_date() { return }
+  (attempt_before, throw) = (@attempt, hand.throw)
   lay_out(Attempt(@puzzle.sheet))
   save()
   hand.set_up(Throw {})
+  @cleared = Cleared { attempt: attempt_before, throw, moves: saved.moves_on(@number) }
+}
+
+pub fn undo_start_over() {
+  before = @cleared else return
+  if not is_up_to_date() { return }
+  lay_out(before.attempt)
+  save()
+  hand.set_up(before.throw)
 }
 
 fn lay_out(next: Attempt) {
   @attempt = next
+  @cleared = none
   @notice = none
   replay.stop()
 }
@@ -115,6 +132,7 @@ pub fn open(wanted: Int) {
 // Another tab may have moved on this sheet. If this one didn't follow, its next save would wipe out
 // the other's throws, and give back the star that a hint there had cost.
 pub fn catch_up() {
+  if @cleared?.moves != saved.moves_on(@number) { @cleared = none }
   latest = saved.attempt_at(@number, @puzzle.sheet)
   if latest == @attempt { return }
 
@@ -127,13 +145,16 @@ pub fn catch_up() {
 // News of another tab's save can come late, so each move looks for itself. One that was meant for
 // a sheet which has since changed could undo throws that the player hasn't seen.
 fn is_up_to_date() -> Bool {
-  shown = @attempt
+  shown = (@attempt, @can_undo)
   saved.read_again()  // If there's news, this calls catch_up.
-  if @attempt == shown { return true }
+  if (@attempt, @can_undo) == shown { return true }
   @notice = "Another tab had changed this sheet, so that move wasn’t made."
   false
 }
 
 pub fn open_next() { open(@number.checked_add(1) else 1) }
 
-fn save() { saved.keep_attempt(@number, @attempt, @puzzle.par()) }
+fn save() {
+  @cleared = none
+  saved.keep_attempt(@number, @attempt, @puzzle.par())
+}

@@ -6,7 +6,7 @@ import ./game
 import ./hand
 import ./replay
 
-pub type Move = turn(Turn) | throw | skip | take_back | hint | next_sheet | cancel_drag
+pub type Move = turn(Turn) | throw | skip | take_back | undo | hint | next_sheet | cancel_drag
 
 // As a constant, this would stop the proof of app.stet's claim, which can't check its keys.
 pub fn commands() -> List<Command<Move>> {
@@ -20,6 +20,7 @@ pub fn commands() -> List<Command<Move>> {
     Command { id: :throw, label: "Throw", keys: "t" },
     Command { id: :skip, label: "Skip to the end of a throw", keys: "f" },
     Command { id: :take_back, label: "Take back", keys: "z" },
+    Command { id: :undo, label: "Undo Start over", keys: "u" },
     Command { id: :hint, label: "Hint", keys: "h" },
     Command { id: :next_sheet, label: "Next sheet, once solved", keys: "n" },
     Command { id: :cancel_drag, label: "Cancel a drag", keys: "escape" },
@@ -41,6 +42,7 @@ pub fn press(event: KeyEvent) {
     :throw => game.release()
     :skip => replay.stop()
     :take_back => game.take_back()
+    :undo => game.undo_start_over()
     :hint => game.give_hint()
     :next_sheet => if game.is_solved { game.open_next() }
     :cancel_drag => hand.cancel_drag()

@@ -4,8 +4,8 @@ import ./picture/camera
 import ./pose { Vector }
 
 // A low frame rate makes a throw quick to test, and without sound it needs no real browser.
-pub fn open_game() -> BrowserTab {
-  tab = open_tab("/")
+pub fn open_game(browser: Str = "tab") -> BrowserTab {
+  tab = open_tab("/", browser: browser)
   tab.set_frame_rate(5)
   tab.store(:local, "muted", "true")
   tab
@@ -28,8 +28,10 @@ pub fn forecast(tab: BrowserTab) -> Text {
 pub fn held(tab: BrowserTab) -> Text { tab.attribute(css(".turner canvas"), "aria-label") else "" }
 pub fn readings(tab: BrowserTab) -> List<Text> { tab.texts(css(".dials .reading")) }
 
-// How the die is held, and the five dials.
-pub fn set_up(tab: BrowserTab) -> Text { "{held(tab)}: {readings(tab).join(", ")}" }
+// How the die is held, and the five dials. A solved sheet shows neither.
+pub fn set_up(tab: BrowserTab) -> Text? {
+  if tab.is_visible("Next sheet") { none } else { "{held(tab)}: {readings(tab).join(", ")}" }
+}
 
 pub const usual_set_up =
   "1 on top, 2 facing you, 3 on the right: middle, straight, 16, 6 forward, none"
@@ -41,8 +43,8 @@ pub const first_set_up =
 pub fn heading(tab: BrowserTab) -> List<Text> { tab.texts(css(".sheet-bar hgroup > *")) }
 pub fn awards(tab: BrowserTab) -> List<Text> { tab.texts(css(".earned")) }
 
-pub fn open_sheet(number: Int) -> BrowserTab {
-  tab = open_game()
+pub fn open_sheet(number: Int, browser: Str = "tab") -> BrowserTab {
+  tab = open_game(browser)
   for _ in 1..number { tab.click("Go on a sheet") }
   tab
 }

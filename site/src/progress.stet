@@ -5,8 +5,9 @@ import ./setter { SheetNumber }
 import ./sheet { Sheet }
 import ./throw { Throw }
 
-// The attempt that was left on a sheet, and the most stars that any has earned there.
-data Record { throws: List<Throw> = [], is_unaided: Bool = true, best: Stars = 0 }
+// The attempt that was left on a sheet, and the most stars that any has earned there. The count of
+// moves shows that a tab has played here, even if it has left the sheet as it found it.
+data Record { throws: List<Throw> = [], is_unaided: Bool = true, best: Stars = 0, moves: Int = 0 }
 pub Record is Json
 
 pub type Progress { pub readonly number: SheetNumber = 1, records: Map<Int, Record> = Map() }
@@ -51,6 +52,8 @@ pub fn Progress.last_solved(self) -> Int {
   @records.keys().filter(n => @best_stars(n) > 0).max() else 0
 }
 
+pub fn Progress.moves_on(self, number: Int) -> Int { @records.get(number)?.moves else 0 }
+
 pub fn Progress.is_unaided_at(self, number: Int) -> Bool {
   @records.get(number)?.is_unaided else true
 }
@@ -71,6 +74,7 @@ pub fn Progress.keep_place(edit self, number: SheetNumber) {
 pub fn Progress.keep_attempt(edit self, number: Int, attempt: Attempt, par: Int) {
   claim if @attempt_at(number, attempt.sheet) returns resumed { resumed == attempt }
   claim @best_stars(number) == max(old @best_stars(number), attempt.stars(par))
+  claim @moves_on(number) != old @moves_on(number)
   claim every other: Int {
     other == number or @records.get(other) == old @records.get(other)
   }
@@ -78,6 +82,13 @@ pub fn Progress.keep_attempt(edit self, number: Int, attempt: Attempt, par: Int)
   claim @number == old @number
 
   best = max(attempt.stars(par), @best_stars(number))
-  @records[number] = Record { throws: attempt.throws(), is_unaided: attempt.is_unaided, best }
+  moves = @moves_on(number) +% 1
+  @records[number] = Record {
+    throws: attempt.throws(),
+    is_unaided: attempt.is_unaided,
+    best,
+    moves,
+  }
+
   proof resumes_as_it_was_left(attempt)
 }

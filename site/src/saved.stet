@@ -19,6 +19,8 @@ pub live last_solved = @slot.value.last_solved()
 
 pub fn best_stars(number: Int) -> Stars { @slot.value.best_stars(number) }
 
+pub fn moves_on(number: Int) -> Int { @slot.value.moves_on(number) }
+
 pub fn attempt_at(number: Int, sheet: Sheet) -> Attempt { @slot.value.attempt_at(number, sheet) }
 
 pub fn set_up_at(number: Int) -> Throw {

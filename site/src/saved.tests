@@ -15,7 +15,7 @@ table Toss | pips: Int | top: Int | near: Int | place: Int {
   miss     | 0         | 1        | 2         | 40
 }
 
-type Step = throw(Toss) | take_back | hint | start_over | reload | look_away | change_tab
+type Step = throw(Toss) | take_back | hint | start_over | undo | reload | look_away | change_tab
 
 data Model { throws: List<Int> = [], is_unaided: Bool = true, best: Int = 0 }
 
@@ -34,7 +34,7 @@ fn Model.take_step(edit self, step: Step) {
     :take_back => self = Model { ..self, throws: @throws[..@throws.size - 1], is_unaided: false }
     :hint => if @has_hint() { @is_unaided = false }
     :start_over => self = Model { best: @best }
-    :reload | :look_away | :change_tab => {}
+    :undo | :reload | :look_away | :change_tab => {}
   }
 
   @best = max(@best, @stars())
@@ -45,7 +45,7 @@ fn Model.allows(self, step: Step) -> Bool {
     :throw(_) | :hint => @missing() > 0
     :take_back => not @throws.is_empty()
     :start_over => not @throws.is_empty() or not @is_unaided
-    :reload | :look_away | :change_tab => true
+    :undo | :reload | :look_away | :change_tab => true
   }
 }
 
@@ -68,6 +68,7 @@ fn play(tab: BrowserTab, step: Step) {
     :take_back => tab.click("Take back")
     :hint => tab.click("Hint")
     :start_over => tab.click("Start over")
+    :undo => tab.press("u")
     :reload => tab.reload()
     :look_away => {
       tab.click("Go on a sheet")
@@ -87,24 +88,42 @@ fn expect_to_show(tab: BrowserTab, model: Model) {
     ("Take back", :take_back),
     ("Start over", :start_over),
   ] {
-    expect tab.is_enabled(button) == model.allows(step)
+    expect (tab.is_visible(button) and tab.is_enabled(button)) == model.allows(step)
   }
 }
 
 fn expect_to_follow_the_rules(steps: [Step]) {
   tabs = [open_sheet(4), open_game()]
   var model = Model {}, in_use = 0, holds_hint = [false, false]
+
+  // This is the tab that offers to undo Start over, with the attempt and the set-up that it had.
+  var offer: (Int, Model, Text?)? = none
   for step in steps {
     if not model.allows(step) { continue }
     if step == :change_tab { in_use = 1 - in_use }
+    before = (in_use, model, set_up(tabs[in_use]))
     play(tabs[in_use], step)
     model.take_step(step)
+    if step == :undo and offer is some((owner, cleared, cleared_set_up)) and owner == in_use {
+      expect set_up(tabs[in_use]) == cleared_set_up
+      model = cleared
+      holds_hint[in_use] = not model.is_unaided
+    }
+
+    match step {
+      :start_over => offer = before
+      :throw(_) | :hint => offer = none
+      :undo | :reload | :look_away => if offer?.0 == in_use { offer = none }
+      :take_back | :change_tab => {}
+    }
+
     if step == :hint and model.has_hint() { holds_hint[in_use] = true }
 
     // A tab that opens the sheet again may be given the other's set-up.
     if step is :reload | :look_away and holds_hint.has(true) { holds_hint[in_use] = true }
     for index, tab in tabs {
       expect_to_show(tab, model)
+      expect tab.is_visible("Undo") == (offer?.0 == index)
 
       // Whenever the star for using no hint comes back, what a hint set up has to go.
       if holds_hint[index] and model.is_unaided {
@@ -124,7 +143,8 @@ test "a long run of moves, reloads and changes of tab follows the rules" {
   set_time_limit(5m)
   var rng = random.new(each(0..4))
   throws = Toss.all.map(toss => Step.throw(toss))
-  choices = throws + throws + [:take_back, :hint, :start_over, :reload, :look_away, :change_tab]
+  choices =
+    throws + throws + [:take_back, :hint, :start_over, :undo, :reload, :look_away, :change_tab]
   expect_to_follow_the_rules(List.filled_by(40, _ => choices[rng.below(choices.size)]))
 }
 
@@ -147,6 +167,24 @@ test "a hint is put away with its attempt, whatever comes between and whichever 
   hints: List<Step> = each([:hint], [:throw(:eleven), :hint, :hint])
   between: List<Step> = each([], [:change_tab], [:change_tab, :throw(:miss)], [:change_tab, :hint])
   expect_to_follow_the_rules(hints + between + [Step.start_over])
+}
+
+test "Undo gives back the attempt that was there, until a throw, a hint or leaving ends the offer" {
+  set_time_limit(5m)
+  opening: List<Step> = each([:throw(:eleven)], [:hint], [:throw(:eleven), :throw(:six)])
+  between: List<Step> = each(
+    [],
+    [:throw(:miss)],
+    [:hint],
+    [:reload],
+    [:look_away],
+    [:change_tab],
+    [:change_tab, :reload, :look_away, :change_tab],
+    [:change_tab, :throw(:miss), :change_tab],
+    [:change_tab, :hint, :start_over, :change_tab],
+  )
+
+  expect_to_follow_the_rules(opening + [Step.start_over] + between + [Step.undo, :undo])
 }
 
 test "a hint in one tab costs the star in another" {
@@ -228,6 +266,27 @@ test "a move on a sheet that's out of date isn't made, and the tab catches up" {
   tab.reload()
   expect_to_show(tab, model)
   expect (tab.stored(:local, "progress") else "").contains(`"is_unaided":` + "{model.is_unaided}")
+}
+
+test "Undo is refused after moves that this tab hasn't heard of, even if the sheet is clean again" {
+  // Another browser makes the same moves as this one, and then some more.
+  (tab, elsewhere) = (open_sheet(4), open_sheet(4, browser: "other"))
+  for step in [Step.throw(:eleven), :start_over] {
+    play(tab, step)
+    play(elsewhere, step)
+  }
+
+  var model = Model {}
+  theirs: List<Step> = each([:hint], [:throw(:six)], [:hint, :start_over])
+  for step in theirs {
+    play(elsewhere, step)
+    model.take_step(step)
+  }
+
+  tab.store(:local, "progress", elsewhere.stored(:local, "progress"), is_heard: false)
+  tab.click("Undo")
+  expect_to_show(tab, model)
+  expect report(tab) == "Another tab had changed this sheet, so that move wasn’t made."
 }
 
 test "starting over in another tab doesn't leave a hint's throw ready to win three stars" {
