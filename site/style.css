@@ -55,6 +55,9 @@ aside footer [aria-pressed]:not(:hover) { background: none; }
 button:not(.primary, .ghost, .plain) { border-color: transparent; background: #24403f; }
 button:not(.primary, .ghost, .plain, [aria-disabled="true"]):hover { background: #315553; }
 
+/* At the foot of a phone, a warning would cover Throw. */
+.toasts { --toasts-inset: 0.5rem 0.5rem auto auto; }
+
 dialog { background: #152c2d; color: #f1ead8; }
 dialog header { display: flex; align-items: center; justify-content: space-between; gap: 1rem; }
 dialog h2 { margin: 0; font: 700 1.6rem var(--font-heading); }

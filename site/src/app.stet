@@ -1,5 +1,6 @@
 import icons { Icon }
 import widgets/floating { Placement }
+import widgets/toasts
 import widgets/tooltips
 import ./actions { Actions, Report, main_button }
 import ./dials { Dials }
@@ -69,6 +70,7 @@ view Page() {
     </aside>
     if @overlay == :sheets { <Shelf on.close={@overlay = none}/> }
     if @overlay == :help { <Help on.close={@overlay = none}/> }
+    <toasts.ToastList/>
     <tooltips.Tooltips placement={Placement { side: :top, align: :center }} delay={700ms}/>
   </main>
 }

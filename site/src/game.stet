@@ -18,8 +18,8 @@ pub var attempt = saved.attempt_at(@number, @puzzle.sheet)
 // This is shown in place of the report on the last throw.
 pub var notice: Text? = none
 
-// What Start over cleared away, for as long as that can be undone, and how many moves had been saved
-// on the sheet by then.
+// What Start over cleared away, for as long as that can be undone, and how many moves had been
+// saved on the sheet by then.
 data Cleared { attempt: Attempt, throw: Throw, moves: Int }
 var cleared: Cleared? = none
 pub live can_undo = @cleared is not none

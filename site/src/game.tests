@@ -1,7 +1,7 @@
 import test_tabs { css, wait }
 import ./playing {
   aim_at_fourth_sheet, awards, heading, held, open_game, open_sheet, readings, report, first_set_up,
-  set_up, solve_first_sheet, tags, throw_die, wait_for_rest,
+  set_up, solve_first_sheet, tags, throw_die, wait_for_rest, warnings,
 }
 
 with test_tabs
@@ -140,4 +140,49 @@ test "progress that isn't JSON is set aside, and not written over" {
   tab.reload()
   throw_die(tab)
   expect tab.stored(:local, "progress.unread") == `{"records": [[1, {"best": 3`
+}
+
+test "progress that isn't JSON starts the game afresh, and the page says so until the next save" {
+  tab = open_game()
+  expect warnings(tab) == ""
+  solve_first_sheet(tab)
+  tab.store(:local, "progress", each("oops", "", `{"records": [[1, {"best": 3`))
+  expect warnings(tab) == "" and awards(tab).size == 3  // An open page still has it all.
+  tab.reload()
+  wait(1m)
+  expect warnings(tab) == "Your saved progress couldn’t be read, so the game has started afresh."
+  tab.click("Sheets")
+  expect tab.is_visible("0 of 36 stars")
+  tab.press("escape")
+  throw_die(tab)
+  tab.reload()
+  expect warnings(tab) == "" and heading(tab)[1] == "1 throw · par 1"
+}
+
+test "the page says that another sheet's throws or stars were damaged, before it saves over them" {
+  tab = open_game()
+  damaged = `{"records": [[2, ` + each(`{"throws": [{"speed": 41}]}`, `{"best": 4}`) + `]]}`
+  tab.store(:local, "progress", damaged, is_heard: false)
+  match each("reload", "throw", "go on") {
+    "reload" => tab.reload()
+    "throw" => throw_die(tab)
+    else => tab.click("Go on a sheet")
+  }
+
+  expect warnings(tab)
+    == "Some of your saved throws or stars couldn’t be read, and have been left out."
+  tab.press("t")
+  tab.reload()
+  expect warnings(tab) == ""
+}
+
+test "saved throws that follow a spoiled sheet are reported as that sheet opens" {
+  tab = open_sheet(2)
+  tab.store(:local, "progress", `{"number": 2, "records": [[1, {"throws": [{}, {}]}]]}`)
+  tab.reload()
+  expect warnings(tab) == ""
+  tab.click("Go back a sheet")
+  expect heading(tab)[1] == "1 throw · par 1"
+  expect warnings(tab)
+    == "Some of this sheet’s saved throws couldn’t be read, and have been left out."
 }

@@ -14,6 +14,9 @@ pub fn open_game(browser: Str = "tab") -> BrowserTab {
 pub fn report(tab: BrowserTab) -> Text { tab.texts(css(".report")).join("") }
 pub fn tags(tab: BrowserTab) -> List<Text> { tab.texts(css(".tag")) }
 
+// What the toasts say, without their buttons.
+pub fn warnings(tab: BrowserTab) -> Text { tab.texts(css(".toast")).join(" ").replace(" ×", "") }
+
 pub fn wait_for_rest(tab: BrowserTab) { expect becomes_true(8s, () => report(tab) != "Rolling…") }
 
 pub fn throw_die(tab: BrowserTab) {

@@ -33,6 +33,13 @@ pub fn Progress.read(text: Str) -> Progress? {
   Progress { number: doc.at("number").decode<SheetNumber>() catch _ { 1 }, records }
 }
 
+// What's saved, less the sheet that was open, whose loss costs the player nothing.
+data Earned { records: Map<Int, Record> = Map() }
+Earned is Json
+
+// Whether reading this text has to leave out any throws or stars.
+pub fn is_damaged(text: Str) -> Bool { json.try_decode<Earned>(text) is none }
+
 fn salvaged(record: json.Node) -> Record {
   record.decode<Record>() catch _ {
     Record { best: record.at("best").decode<Stars>() catch _ { 0 } }
@@ -53,6 +60,8 @@ pub fn Progress.last_solved(self) -> Int {
 }
 
 pub fn Progress.moves_on(self, number: Int) -> Int { @records.get(number)?.moves else 0 }
+
+pub fn Progress.throws_on(self, number: Int) -> Int { @records.get(number)?.throws.size else 0 }
 
 pub fn Progress.is_unaided_at(self, number: Int) -> Bool {
   @records.get(number)?.is_unaided else true

@@ -2,6 +2,7 @@ fn read_back(text: Str) -> Progress { Progress.read(text) else panic("it's JSON"
 
 test "progress reads back as it was written" (progress: Progress) {
   expect Progress.read(json.encode(progress)) == progress
+  expect not is_damaged(json.encode(progress))
 }
 
 test "one damaged entry leaves every other as it was" {
@@ -18,18 +19,24 @@ test "one damaged entry leaves every other as it was" {
   )
 
   entries = ["[1, {json.encode(sound)}]", entry, "[9, {json.encode(sound)}]"]
-  progress = read_back(`{"number": 9, "records": [` + entries.join(", ") + `]}`)
-  expect progress.number == 9
+  text = `{"number": 9, "records": [` + entries.join(", ") + `]}`
+  progress = read_back(text)
+  expect is_damaged(text) and progress.number == 9
   expect progress.records.get(1) == sound and progress.records.get(9) == sound
   expect (progress.records.get(2) else Record {}) == Record { best: stars_left }
 }
 
 test "a damaged sheet number opens the first sheet, and keeps the stars" {
-  progress =
-    read_back(`{"number": ` + each("0", "null", "2.5") + `, "records": [[4, {"best": 2}]]}`)
-  expect progress.number == 1 and progress.best_stars(4) == 2
+  text = `{"number": ` + each("0", "null", "2.5") + `, "records": [[4, {"best": 2}]]}`
+  progress = read_back(text)
+  expect progress.number == 1 and progress.best_stars(4) == 2 and not is_damaged(text)
 }
 
 test "JSON of any other shape is no progress" {
-  expect read_back(each("[]", "3", `{"records": {"1": 3}}`)) == Progress()
+  text = each("[]", "3", "null", `{"records": {"1": 3}}`)
+  expect read_back(text) == Progress() and is_damaged(text)
+}
+
+test "two records of one sheet are damage, since one of them is lost" {
+  expect is_damaged(`{"records": [[1, {"best": 3}], [1, {}]]}`)
 }

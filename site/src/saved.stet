@@ -1,5 +1,6 @@
 // Keeps the player's progress in the browser.
 import storage
+import widgets/toasts
 import ./attempt { Attempt, Stars }
 import ./game
 import ./progress { Progress }
@@ -8,8 +9,10 @@ import ./setter { SheetNumber }
 import ./sheet { Sheet }
 import ./throw { Throw }
 
+const progress_key = "progress"
+
 live slot =
-  storage.slot("progress", Progress(), from_text: Progress.read, on.outside_change: game.catch_up())
+  storage.slot(progress_key, Progress(), from_text: Progress.read, on.outside_change: take_news())
 
 // A dial saves many times a second. In the same slot, that could write over another tab's move.
 live set_up_slot = storage.slot("set-ups", SetUps())
@@ -38,3 +41,34 @@ pub fn keep_attempt(number: Int, attempt: Attempt, par: Int) {
 pub fn keep_set_up(number: Int, attempt: Attempt, throw: Throw) {
   @set_up_slot.change(it => it.keep(number, throw, attempt.is_unaided))
 }
+
+fn take_news() {
+  check_text()
+  game.catch_up()
+}
+
+task check_on_opening {
+  if @slot.is_unreadable {
+    warn("Your saved progress couldn’t be read, so the game has started afresh.")
+  } else {
+    check_text()
+  }
+}
+
+// The next save writes out just what could be read, so this has to be said before then.
+fn check_text() {
+  if Storage.get(:local, progress_key) is some(text) and progress.is_damaged(text) {
+    warn("Some of your saved throws or stars couldn’t be read, and have been left out.")
+  }
+}
+
+// Damage can also leave throws that read well, but come after their sheet was solved or spoiled.
+task check_sheet {
+  restart on game.number
+
+  if @slot.value.throws_on(game.number) > game.attempt.trails.size {
+    warn("Some of this sheet’s saved throws couldn’t be read, and have been left out.")
+  }
+}
+
+fn warn(text: Str) { toasts.show(text, kind: :error, duration: 0s) }
