@@ -58,7 +58,7 @@ test "the pencil follows all five dials, and the throw bears it out" {
 
 test "the rolling order warns that a hop skips a face, as this throw's does" {
   tab = open_game()
-  expect tab.has_text(css(".order"), "skips any that it hops over")
+  expect tab.has_text(css(".order"), "A hop skips a face.")
   for i, face in [6, 5, 1, 2] {
     expect tab.attribute(css(".order li:nth-child({i + 1}) svg"), "aria-label") == "{face}"
   }
@@ -67,6 +67,29 @@ test "the rolling order warns that a hop skips a face, as this throw's does" {
   tab.type("Tumble", "14")
   throw_die(tab)
   expect report(tab).starts_with("Printed 5, 2, 6, 5, 1, 2, 6, 5.")
+}
+
+test "the strip marks the face that prints first, unless that's a side face" {
+  tab = open_game()
+  (tumble, twist, marked, printed) = each(
+    ("6", "0", "5", "5"),
+    ("8", "0", "1", "1"),
+    ("0", "0", "6", "6"),
+    ("12", "8", "2", "2"),
+    ("8", "20", "", "3"),
+  )
+
+  tab.type("Tumble", tumble)
+  tab.type("Twist", twist)
+  if marked == "" {
+    expect tab.count(css(".order .first")) == 0
+  } else {
+    expect tab.attribute(css(".order .first svg"), "aria-label") == marked
+    expect tab.texts(css(".order .first")) == ["first"]
+  }
+
+  throw_die(tab)
+  expect report(tab).starts_with("Printed {printed}")
 }
 
 test "each slider sets its own dial, and reads it out" {

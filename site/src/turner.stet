@@ -10,6 +10,8 @@ import ./picture/cube
 import ./picture/shapes { Pen }
 
 pub view Turner() {
+  live first_face = hand.forecast.prints.first()?.face
+
   <section class="turner" aria-label="Starting position">
     <div class="pad">
       <TurnButton turn={:counterclockwise}><Icon name={icons.rotate_ccw}/></TurnButton>
@@ -22,11 +24,14 @@ pub view Turner() {
     </div>
     <div class="order">
       <h2>"Turn the die"</h2>
-      <p>
-        "Rolling straight ahead, it prints these, round and round, but skips any that it hops over."
-      </p>
+      <p>"It rolls in this order. A hop skips a face."</p>
       <ol>
-        for i, face in hand.throw.grip.rolling_order() key i { <li><SmallFace face={face}/></li> }
+        for i, face in hand.throw.grip.rolling_order() key i {
+          <li class.first={face == @first_face}>
+            <SmallFace face={face}/>
+            if face == @first_face { <small>"first"</small> }
+          </li>
+        }
       </ol>
     </div>
   </section>
