@@ -21,8 +21,8 @@ pub view Help(on.close) {
         </p>
         <p>
           "There’s no luck in it, since the same throw always leaves the same prints. The pencil "
-          "shows where they’ll be, and gives away the first face. Turning the die changes the faces, "
-          "but never the path."
+          "shows where they’ll be, with the letter of the box that each counts in, and gives away the "
+          "first face. Turning the die changes the faces, but never the path."
         </p>
         <ul>
           <li><b>"Place"</b> " is where it starts. Drag the die to slide it."</li>

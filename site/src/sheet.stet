@@ -81,6 +81,14 @@ pub fn Sheet.of(boxes: [Box]) -> Sheet? {
   Sheet { boxes }
 }
 
+// The place in the list of the box that a print with this center counts in.
+pub fn Sheet.box_at(self, center: Spot) -> Int? {
+  claim every index, box in @boxes { (result == index) == box.contains(center) }
+  claim if result is some(index) { 0 <= index < @boxes.size }
+
+  @boxes.find_where(box => box.contains(center))
+}
+
 // No print is ever counted in two boxes, even if its center is on the line between them.
 pub proof fn counts_once(sheet: Sheet, print: Print, one: Int, other: Int) {
   require 0 <= one < other < sheet.boxes.size

@@ -24,7 +24,7 @@ pub view Turner() {
     </div>
     <div class="order">
       <h2>"Turn the die"</h2>
-      <p>"It rolls in this order. A hop skips a face."</p>
+      <p>"It rolls in this order." <br/> "A hop skips a face."</p>
       <ol>
         for i, face in hand.throw.grip.rolling_order() key i {
           <li class.first={face == @first_face}>

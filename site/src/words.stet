@@ -42,7 +42,7 @@ pub fn about_last_throw(attempt: Attempt) -> Text? {
 // Says what the pencil shows, for someone who can't see it.
 pub fn about_forecast(sheet: Sheet, prints: [Print]) -> Text {
   first = prints.first() else return "The sheet"
-  places = prints.map(print => match sheet.boxes.find_where(box => box.contains(print.center)) {
+  places = prints.map(print => match sheet.box_at(print.center) {
     some(index) => "box {letter(index)}"
     none => "no box"
   })

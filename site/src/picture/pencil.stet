@@ -3,6 +3,8 @@ import browser
 import vectors { vec3 }
 import ../ink { Print }
 import ../pose { Pose, Vector }
+import ../sheet { Sheet }
+import ../words
 import ./camera { on_paper, over_table }
 import ./marks
 import ./shapes { Pen }
@@ -16,10 +18,11 @@ pub data Forecast {
   arrow: (Vector, Vector)? = none,
 }
 
-pub fn draw(pen: Pen, forecast: Forecast) {
+pub fn draw(pen: Pen, forecast: Forecast, sheet: Sheet) {
   if forecast.arrow is some((tail, tip)) { draw_arrow(pen, tail, tip) }
   if forecast.prints.first() is some(first) { draw_flight(pen, forecast.path[..first.frame]) }
   draw_landings(pen, forecast.prints)
+  for (letter, middle) in letters(forecast.prints, sheet) { draw_letter(pen, letter, middle) }
 }
 
 fn draw_arrow(pen: Pen, tail: Vector, tip: Vector) {
@@ -58,6 +61,27 @@ fn draw_landings(pen: Pen, prints: [Print]) {
 
     draw_center(pen, print)
   }
+}
+
+// Each mark that counts has its box's letter, on the side that's toward the middle of that box.
+// It's beside the cross, or at the edge of the first mark, which is full of pips.
+fn letters(prints: [Print], sheet: Sheet) -> List<(Text, Vector)> {
+  var found = List<(Text, Vector)>()
+  for order, print in prints {
+    index = sheet.box_at(print.center) else continue
+    box = sheet.boxes[index]
+    side = if 2 * print.center.x < box.left + box.right { 1.0 } else { -1.0 }
+    offset = side * (if order == 0 { 0.72 } else { 0.37 })
+    found.push((words.letter(index), on_paper(print.center) + vec3(offset, 0.0, 0.0)))
+  }
+
+  found
+}
+
+fn draw_letter(pen: Pen, letter: Str, middle: Vector) {
+  shapes.fill(pen, over_table, shapes.Plane.flat(middle).disc(0.27), "white")
+  shapes.stroke(pen, graphite, 2.0)
+  shapes.write(pen, over_table, letter, middle, :mark)
 }
 
 // The cross marks the point that decides which box a print is in.

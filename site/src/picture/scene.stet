@@ -26,7 +26,7 @@ pub fn draw(pen: Pen, scene: Scene) {
   prints = scene.attempt.prints_until(scene.frame)
   for box in scene.attempt.sheet.boxes { paper.draw_box(pen, box, prints) }
   draw_trails(pen, scene.attempt, scene.frame)
-  pencil.draw(pen, scene.forecast)
+  pencil.draw(pen, scene.forecast, scene.attempt.sheet)
   cube.draw_shadow(pen, over_table, scene.die.pose)
   cube.draw(pen, over_table, scene.die.pose, scene.die.grip, scene.die.ink)
 }

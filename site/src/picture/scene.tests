@@ -46,6 +46,28 @@ test "the pencil shows the first face only, and the ink shows them all" with tes
   expect trail_at(tab, 2.0) == [0, 0, 0, 0]
 }
 
+// Only a mark's letter is drawn in orange.
+fn has_letter(tab: BrowserTab, center: Vector) -> Bool {
+  List
+    .filled_by(25, i => color_at(tab, center + vec3(0.04 * F64(i), 0.0, 0.0)))
+    .any(color => color.r > color.b + 90)
+}
+
+test "the pencil marks that count show a letter, and the others don't" with test_tabs {
+  tab = open_sheet(4)
+  aim_at_fourth_sheet(tab)
+  centers = ink.prints_of(Throw { place: -21, tumble: 8 }).map(print => on_paper(print.center))
+  expect centers.map(center => has_letter(tab, center - vec3(0.96, 0.0, 0.0)))
+    == [false, false, true, true]
+}
+
+test "the first pencil mark shows its letter, and all its pips" with test_tabs {
+  tab = open_game()
+  tab.type("Place", "-10")
+  for _ in 0..3 { tab.click("Tip forward") }
+  expect has_letter(tab, vec3(-1.0, 2.23, 0.0)) and trail_at(tab, -1.0) == [6, 0, 0, 0]
+}
+
 test "no print is drawn before the die has made it" with test_tabs {
   tab = open_sheet(3)
   tab.click("Throw")
