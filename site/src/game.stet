@@ -5,6 +5,7 @@ import ./hand
 import ./picture/marks
 import ./picture/pencil { Forecast }
 import ./picture/scene { Die, Scene }
+import ./picture/tags
 import ./replay
 import ./saved
 import ./setter { SheetNumber }
@@ -13,6 +14,7 @@ import ./words
 
 pub var number: SheetNumber = saved.last_opened
 pub live puzzle = setter.numbered(@number)
+pub live box_tags = tags.place(@puzzle.sheet)
 pub var attempt = saved.attempt_at(@number, @puzzle.sheet)
 
 // This is shown in place of the report on the last throw.
@@ -40,6 +42,7 @@ pub live ink = Text(marks.ink_color(@attempt.trails.size - (if replay.is_showing
 pub live scene = Scene {
   attempt: @attempt,
   notes: if @is_solved { [] } else { @puzzle.notes },
+  tags: @box_tags,
   frame: replay.frame,
   die: Die { pose: replay.pose(hand.pose), grip: shown_grip(), ink: @ink },
   forecast: if @shows_pencil { hand.forecast } else { Forecast {} },

@@ -12,11 +12,10 @@ canvas.aiming { cursor: crosshair; }
   gap: 0.25em;
   margin: 0;
   padding: 0 0.35em;
-  translate: -0.25em -55%;
   border-radius: 0.35em;
   background: #4a3d2c;
   color: #fff;
-  font-size: clamp(9px, 1.5cqw, 17px);
+  font-size: min(clamp(10px, 1.7cqw, 17px), 2.9cqw);  /* picture/tags.stet leaves room for 2.9. */
   font-weight: 700;
   font-variant-numeric: tabular-nums;
   line-height: 1.3;

@@ -3,12 +3,11 @@ import browser
 import icons { Icon }
 import ./game
 import ./hand
-import ./ink { Spot }
-import ./picture/camera { Point, on_paper, over_table }
+import ./picture/camera { Point }
 import ./picture/scene
 import ./picture/shapes { Pen }
+import ./picture/tags { Tag }
 import ./replay
-import ./sheet { Box }
 import ./words
 
 fn pixel_of(event: PointerEvent) -> Point {
@@ -53,30 +52,33 @@ pub view Tabletop() {
       on.pointerup={hand.let_go(event.id)}
       on.pointercancel={hand.lose(event.id)}
     ></canvas>
-    <ul class="tags" aria-label="Boxes">
-      for index, box in game.attempt.sheet.boxes key index { <Tag index={index} box={box}/> }
-    </ul>
     if game.is_solved { <p class="stamp" aria-hidden="true">"Exact"</p> }
+    <ul class="tags" aria-label="Boxes">
+      for index, tag in game.box_tags key index { <Total index={index} tag={tag}/> }
+    </ul>
   </div>
 }
 
-view Tag(index: Int, box: Box) {
-  live corner = over_table.project(on_paper(Spot { x: box.left, y: box.far }))
-  live standing = box.standing(game.prints)
+// A tag is often smaller than its room, so it shrinks toward the knot of its string.
+view Total(index: Int, tag: Tag) {
+  live box = tag.box
+  live standing = @box.standing(game.prints)
+  live inset = tag.knot - tag.room.corner
 
   <li
     class="tag {@standing.name}"
-    class.clean={box.target == 0}
-    style.left="{100.0 * @corner.x / F64(camera.width)}%"
-    style.top="{100.0 * @corner.y / F64(camera.height)}%"
+    class.clean={@box.target == 0}
+    style.left="{100.0 * tag.knot.x / F64(camera.width)}%"
+    style.top="{100.0 * tag.knot.y / F64(camera.height)}%"
+    style.translate="{-100.0 * @inset.x / tag.room.size.x}% {-100.0 * @inset.y / tag.room.size.y}%"
   >
     <b>"{words.letter(index)} "</b>
-    if box.target == 0 and @standing == :exact {
+    if @box.target == 0 and @standing == :exact {
       "keep clean"
     } else {
-      "{box.total(game.prints)}/{box.target}"
+      "{@box.total(game.prints)}/{@box.target}"
     }
     if @standing == :over { <Icon name={icons.x}/> }
-    if @standing == :exact and box.target > 0 { <Icon name={icons.check}/> }
+    if @standing == :exact and @box.target > 0 { <Icon name={icons.check}/> }
   </li>
 }

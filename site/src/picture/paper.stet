@@ -4,8 +4,10 @@ import vectors { vec3 }
 import ../ink { Print, Spot }
 import ../pose { Vector }
 import ../sheet { Box, Standing, paper_far, paper_left, paper_near, paper_right }
+import ../words
 import ./camera { on_paper, over_table }
 import ./shapes { Pen, Plane }
+import ./tags { Tag }
 
 const whole_sheet = Box {
   left: paper_left,
@@ -72,6 +74,15 @@ pub fn draw_box(pen: Pen, box: Box, prints: [Print]) {
   if box.total(prints) > 0 { return }
   middle = corners(box)[0].mix(corners(box)[2], 0.5)
   shapes.write(pen, over_table, "{box.target}", middle, :target)
+}
+
+// A box's letter and its tag's string say whose total is whose. The ink goes on top of both.
+pub fn draw_label(pen: Pen, index: Int, tag: Tag) {
+  corner = on_paper(Spot { x: tag.box.left + 30, y: tag.box.far - 32 })
+  shapes.write(pen, over_table, words.letter(index), corner, :corner)
+  pen.begin_path()
+  shapes.trace(pen, over_table, [over_table.point_at(tag.knot, 0.0), on_paper(tag.pin)])
+  shapes.stroke(pen, "#8a7350", 4.0)
 }
 
 fn draw_clean_box(pen: Pen, box: Box, standing: Standing) {

@@ -10,11 +10,19 @@ import ./marks
 import ./paper
 import ./pencil { Forecast }
 import ./shapes { Pen }
+import ./tags { Tag }
 
 pub data Die { pose: Pose, grip: Grip, ink: Text }
 
 // The frame is how far the attempt's last throw has got.
-pub data Scene { attempt: Attempt, notes: List<Note>, frame: Int, die: Die, forecast: Forecast }
+pub data Scene {
+  attempt: Attempt,
+  notes: List<Note>,
+  tags: List<Tag>,
+  frame: Int,
+  die: Die,
+  forecast: Forecast,
+}
 
 pub fn draw(pen: Pen, scene: Scene) {
   pen.clear_rect(0, 0, camera.width, camera.height)
@@ -25,6 +33,7 @@ pub fn draw(pen: Pen, scene: Scene) {
 
   prints = scene.attempt.prints_until(scene.frame)
   for box in scene.attempt.sheet.boxes { paper.draw_box(pen, box, prints) }
+  for index, tag in scene.tags { paper.draw_label(pen, index, tag) }
   draw_trails(pen, scene.attempt, scene.frame)
   pencil.draw(pen, scene.forecast, scene.attempt.sheet)
   cube.draw_shadow(pen, over_table, scene.die.pose)

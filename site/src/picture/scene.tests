@@ -1,6 +1,7 @@
 // These read the canvas's pixels, to see that what's drawn is what's counted.
 import test_tabs { BrowserTab, TestColor, css, wait }
 import vectors { vec3 }
+import ../book
 import ../ink
 import ../physics
 import ../playing {
@@ -143,13 +144,18 @@ test "a print that counts is darker than one that doesn't" with test_tabs {
   expect color_at(tab, vec3(0.0, 2.23, 0.0)).r < 70 and color_at(tab, vec3(0.0, 3.23, 0.0)).r > 120
 }
 
-test "each tag is at the far left corner of its own box" with test_tabs {
+test "each box has a letter in its corner, and a string to its own tag" with test_tabs {
   tab = open_sheet(9)
-  canvas = tab.bounding_box(sheet_canvas())
-  for index, corner in [vec3(-4.0, 4.5, 0.0), vec3(-2.0, 6.5, 0.0), vec3(0.0, 8.5, 0.0)] {
-    tag = tab.bounding_boxes(css(".tag"))[index]
-    pixel = on_screen(tab, corner)
-    expect (tag.x - canvas.x - pixel.x).abs() < 12.0 and (tag.y - canvas.y - pixel.y).abs() < 12.0
+  for tag in tags.place(book.puzzles[8].sheet) {
+    string = List.filled_by(
+      5,
+      i => on_paper(tag.pin).mix(over_table.point_at(tag.knot, 0.0), 0.02 * F64(i)),
+    )
+    expect string.any(point => color_at(tab, point).b < 180)
+
+    corner = on_paper(ink.Spot { x: tag.box.left + 12, y: tag.box.far - 38 })
+    across = List.filled_by(18, i => corner + vec3(0.02 * F64(i), 0.0, 0.0))
+    expect across.any(point => color_at(tab, point).b < 180)
   }
 }
 

@@ -92,6 +92,7 @@ pub fn stroke(pen: Pen, color: Str, width: F64, dashes: [F64] = []) {
 pub table Lettering | size: F64 | style: Str | color: Str {
   target            | 1.1       | "bold"     | "rgb(74 61 44 / 0.2)"
   note              | 0.5       | "italic"   | "#6f6a62"
+  corner            | 0.5       | "bold"     | "rgb(74 61 44 / 0.55)"
   mark              | 0.52      | "bold"     | "#b3410a"
 }
 
