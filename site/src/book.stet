@@ -18,7 +18,11 @@ pub const puzzles: List<Puzzle> = [
     notes: [
       Note { text: "There’s no luck in this game.", at: Spot { x: 0, y: 920 } },
       Note { text: "Turn the die, read the pencil, and throw.", at: Spot { x: 0, y: 820 } },
-      Note { text: "it will land here →", at: Spot { x: -270, y: 420 } },
+      Note {
+        text: "it will land here ↑",
+        at: Spot { x: -190, y: 118 },
+        landing: Spot { x: 0, y: 223 },
+      },
       Note { text: "← this wants a 4", at: Spot { x: 345, y: 220 } },
     ],
   ),

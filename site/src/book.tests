@@ -19,3 +19,12 @@ test "a throw up the right line of the fourth sheet's box puts nothing in it" {
   expect attempt.sheet.boxes[0].right == -90
   expect attempt.sheet.boxes[0].total(attempt.prints()) == 0
 }
+
+test "the first sheet's note points up at the first print, and goes when that moves" {
+  note = puzzles[0].notes.first_where(note => note.text == "it will land here ↑")
+    else panic("it has no such note")
+  prints = ink.prints_of(Throw {})
+  expect note.is_true_of(prints) and 0 < prints[0].center.y - note.at.y < 120
+  expect note.is_true_of(ink.prints_of(puzzles[0].solution[0]))
+  expect not note.is_true_of(ink.prints_of(each(Throw { speed: 4 }, Throw { place: 20 })))
+}

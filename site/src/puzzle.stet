@@ -3,8 +3,13 @@ import ./ink { Print, Spot }
 import ./sheet { Box, Sheet }
 import ./throw { Throw }
 
-// Words that are penciled on the paper, centered on a spot.
-pub data Note { text: Text, at: Spot }
+// Words that are penciled on the paper, centered on a spot. Those that point to where the die lands
+// are only true while its first print is there.
+pub data Note { text: Text, at: Spot, landing: Spot? = none }
+
+pub fn Note.is_true_of(self, forecast: [Print]) -> Bool {
+  @landing is none or @landing == forecast.first()?.center
+}
 
 pub data Puzzle { name: Text, advice: Text, sheet: Sheet, solution: List<Throw>, notes: List<Note> }
 

@@ -27,7 +27,7 @@ pub data Scene {
 pub fn draw(pen: Pen, scene: Scene) {
   pen.clear_rect(0, 0, camera.width, camera.height)
   paper.draw(pen)
-  for note in scene.notes {
+  for note in scene.notes.filter(note => note.is_true_of(scene.forecast.prints)) {
     shapes.write(pen, over_table, note.text, on_paper(note.at), :note)
   }
 
