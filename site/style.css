@@ -62,19 +62,19 @@ dialog { background: #152c2d; color: #f1ead8; }
 dialog header { display: flex; align-items: center; justify-content: space-between; gap: 1rem; }
 dialog h2 { margin: 0; font: 700 1.6rem var(--font-heading); }
 
-/* On a phone, the table stays at the top while the controls scroll under it. */
+/* On a phone the title goes below the controls. If they still don't fit, they scroll under the table. */
 @media (max-width: 47rem) and (orientation: portrait), (max-width: 35rem) {
   main { display: flex; flex-direction: column; background: #0f2122; }
   aside { display: contents; }
   aside > * { margin: 0.4rem 1rem; }
-  aside > header { order: -1; text-align: center; }
+  aside > header { order: 2; text-align: center; }
   aside > header p { display: none; }
   h1 { font-size: 1.25rem; }
   .stage { padding: 0.4rem 0.25rem; font-size: 0.85rem; }
   .stage .table { width: min(100%, 60dvh); }
   .sheet-bar h2 { font-size: 1.1rem; }
   .setup { gap: 0; min-height: 0; }
-  aside > footer { order: 1; margin-bottom: 1rem; }
+  aside > footer { order: 1; }
 
   @media (min-height: 40rem) {
     .stage { position: sticky; top: 0; z-index: 1; }

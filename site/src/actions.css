@@ -21,4 +21,9 @@
   .main { height: auto; min-height: 2.9rem; padding-inline: 0.5rem; font-size: 1.15rem; }
   .others { gap: 0.3rem; }
   .others button { flex-direction: column; gap: 0.1rem; height: auto; font-size: 0.72rem; }
+
+  /* However long the report is, it can't push a dial out of sight. */
+  @media (min-height: 46rem) {
+    .report { height: 5lh; align-content: center; overflow-y: auto; }
+  }
 }

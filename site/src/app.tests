@@ -1,4 +1,4 @@
-import test_tabs { BrowserTab, css, open_tab, wait }
+import test_tabs { BrowserTab, css, open_blank_tab, open_tab, wait }
 import ./playing {
   open_game, open_sheet, report, sheet_canvas, solve_first_sheet, tags, throw_die, wait_for_rest,
 }
@@ -77,6 +77,33 @@ test "the page fits a phone, with the table and the Throw button both in view" {
   expect not tab.overflows_horizontally(css("html"))
   (sheet, button) = (tab.bounding_box(sheet_canvas()), tab.bounding_box("Throw"))
   expect sheet.y + sheet.height < button.y and button.y + button.height <= 700.0
+}
+
+test "at 360 by 740 the paper, the turning buttons, the dials and Throw are all in sight" {
+  set_time_limit(2m)
+  tab = open_blank_tab()
+  if each(false, true) { tab.add_touch_screen() }
+  tab.resize(360, 740)
+  tab.visit("/")
+  if each(false, true) {
+    // This throw reaches five boxes, which makes for a long report.
+    record = `{"throws": [{"place": -50, "aim": 34, "speed": 22, "tumble": 14}]}`
+    tab.store(:local, "progress", `{"number": 12, "records": [[12, ` + record + `]]}`)
+    tab.reload()
+    expect report(tab).split_text("Box").list().size > 5
+  }
+
+  // The paper is as large as it was before the controls had to fit.
+  expect tab.bounding_box(sheet_canvas()).width >= 352.0
+  expect not tab.overflows_horizontally(css("html"))
+  var bottom = 0.0
+  for (part, count) in [(".table", 1), (".pad button", 6), (".dials input", 5), (".actions", 1)] {
+    boxes = tab.bounding_boxes(css(part))
+    expect boxes.size == count and boxes.all(box => box.y >= bottom and box.height >= 24.0)
+    bottom = boxes.map(box => box.y + box.height).max() else 0.0
+  }
+
+  expect bottom <= 740.0
 }
 
 test "no run of presses breaks the page" {

@@ -2,3 +2,7 @@
 label { font-weight: 600; }
 input { width: 100%; height: 1.75rem; margin: 0; }
 .reading { color: var(--soft); font-size: 0.85rem; font-variant-numeric: tabular-nums; text-align: end; white-space: nowrap; }
+
+@media (max-width: 47rem) and (orientation: portrait), (max-width: 35rem) {
+  .dials { row-gap: 0; }
+}

@@ -14,3 +14,17 @@ li { height: 2.7rem; margin: 0; }
 li svg { display: block; width: 1.65rem; border-radius: 0.3rem; background: #f7efdc; fill: #22303f; }
 .first svg { background: var(--gold); }
 .first small { display: block; color: var(--gold); font-size: 0.75rem; font-weight: 700; line-height: 1.4; text-align: center; }
+
+/* On a phone the buttons sit beside the die, in the two rows that their keys are in. */
+@media (max-width: 47rem) and (orientation: portrait), (max-width: 35rem) {
+  .turner { justify-content: space-between; gap: 0.5rem; }
+  .pad { grid-template: repeat(2, 2.45rem) / minmax(0, 5rem) repeat(3, 2.45rem); }
+  .pad canvas { grid-area: 1 / 1 / span 2; height: auto; }
+  .pad .back { grid-area: 2 / 3; }
+  .pad .clockwise, .pad .counterclockwise { translate: none; }
+  h2 { font-size: 0.9rem; line-height: 1.2; }
+  p { margin: 0 0 0.2rem; font-size: 0.75rem; line-height: 1.25; }
+  ol { gap: 0.2rem; }
+  li { height: 2.5rem; }
+  li svg { width: 1.5rem; }
+}
