@@ -25,6 +25,16 @@ claim never uses Puzzle.hint except [game.give_hint]
 // Every move looks for another tab's before it's saved, and is dropped if it finds one.
 claim before saved.keep_attempt(_, _, _) { game.is_up_to_date returned true }
 
+// Only these moves save an attempt. So setting up a throw can't change a saved print, total or
+// star.
+claim never uses saved.keep_attempt except [
+  game.release,
+  game.take_back,
+  game.start_over,
+  game.undo_start_over,
+  game.give_hint,
+]
+
 type Overlay = sheets | help
 
 var overlay: Overlay? = none
