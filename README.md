@@ -12,17 +12,18 @@ It's written in Stet, whose pages are experimental. It has only been tried in Ch
 
 ## How to play
 
-1. **Turn the die** with the buttons around it, or with Q, W, E, A, S and D. That changes the faces
-   that print, and never the path.
+1. **Turn the die** with the buttons by it, or with Q, W, E, A, S and D. That changes the faces
+   that print, and never the path. The strip marks the face that will print first.
 2. **Set up the throw** with the sliders. You can also drag the die to place it, and drag on the
-   paper to set its aim and speed. The pencil shows where the prints will be, but only the first
-   one's face.
+   paper to set its aim and speed. The pencil shows where the prints will be, and the letter of
+   the box that each counts in, but only the first one's face.
 3. **Throw** (T), and press the table or F to skip to the end. If a box is left short, add the
-   missing pips with another throw. If one goes over, take the throw back (Z).
+   missing pips with another throw. If one goes over, take the throw back (Z), or start over, which
+   you can undo (U).
 
 A sheet has three stars: for solving it, for doing so within par, and for using no hint and taking
 nothing back since you last started it over. Par is the number of throws that its setter used, and
-some can be beaten. Your browser keeps your stars, and the throws on each sheet.
+some can be beaten. Your browser keeps your stars, and the throws and the set-up on each sheet.
 
 ## Its rules
 
@@ -53,6 +54,12 @@ These are proved, by `stet prove`, of every call that returns. Each says where i
   Keeping one never lowers a sheet's best result, or touches another sheet (progress.stet). Writing
   that to the browser and reading it back are only tested, as is saving after each of the other moves.
   No move is saved without a look for another tab's (app.stet). That the look finds it is only tested.
+- **A kept set-up comes back as it was left,** and keeping one touches no other sheet's. One that
+  was kept after the third star was lost, as every hint's is, is never given to an attempt that has
+  that star (set_ups.stet). That the page keeps each change, and tells that code truly whether the
+  star was lost, is only tested.
+- **Setting up a throw saves no attempt.** Only Throw, Take back, Start over, Undo and Hint do, which
+  the compiler checks (app.stet). That set-ups are stored apart from the progress is only tested.
 - **There's a hint just when some of the setter's throws, each made once, would finish the sheet.**
   It's one of those throws, and it never takes a box over its total (puzzle.stet). That it adds any
   pips, and that following the hints goes all the way, are only tested.
@@ -74,8 +81,12 @@ These are only tested:
   200 sheets, 20 later ones and the prints of 1,000 throws.
 - That the canvas, the pencil, the tags and the report show what was counted. The tests read the
   pips back from the canvas's pixels.
-- The controls, dragging and keys, and that the frame rate doesn't change a throw.
-- Saving, damaged progress and play in two tabs. saved.tests compares the page with a plain model.
+- That every tag finds a place where it can hide nothing that counts: on the first 40 sheets, and
+  as the browser lays out four of them at five sizes. That the controls fit at 360 by 740.
+- The controls, dragging, keys and focus, and that the frame rate doesn't change a throw.
+- That Take back restores a set-up, that Undo gives back the attempt, and when its offer ends.
+- Saving, damaged progress and what's said of it, and play in two tabs. saved.tests compares the
+  page with a plain model.
 
 The tests play with the sound on, but nothing checks how it sounds.
 
@@ -117,7 +128,20 @@ The tests play with the sound on, but nothing checks how it sounds.
   that costs no star.
 - If one sheet's saved attempt is damaged, that sheet starts clean. Its stars stay if they can still
   be read, and so does all that's saved on the other sheets. If the saved text isn't JSON at all, the
-  game starts afresh with no stars, and sets that text aside as `progress.unread`.
+  game starts afresh with no stars, and sets that text aside as `progress.unread`. The warning stays
+  until it's dismissed, and comes again at each reload until a save has replaced the damage.
+- Set-ups are saved apart from the progress, so they outlast damage to it, unless they were made
+  after a hint or a take-back. If the set-ups themselves can't be read, every sheet has the usual
+  one, and nothing is said.
+- Undo takes the place of Start over, in the tab that started over. Setting up a throw doesn't end
+  the offer, and Undo replaces that set-up too.
+- A press on the table within half a second of one that skipped a throw doesn't aim.
+- A button that's disabled keeps the focus. If a sheet is solved while a dial or a turning button has
+  the focus, it passes to Next sheet.
+- A tag hangs outside the boxes, on a string to its own, and stays put. It can cover a print or a
+  pencil mark that counts for nothing.
+- Sheet 1's note on where the die will land shows only while the first pencil mark is there.
+- On a phone, a report of more than five lines scrolls, and Sheets and How to play are below Throw.
 - Tabs that show the same sheet share one attempt. A move in a tab that hasn't yet heard of another's
   isn't made: the tab catches up, and says so. A reload opens the sheet that any tab opened last.
 - A browser that's killed can lose its last minute of play.
@@ -129,7 +153,7 @@ It's all in site/src.
 | Files | What they have |
 |-|-|
 | die, throw, pose, physics, ink | The die, its flight and its prints |
-| sheet, attempt, puzzle, book, setter, progress | The boxes, the scoring, the sheets and what's kept |
+| sheet, attempt, puzzle, book, setter, progress, set_ups | The boxes, the scoring, the sheets and what's kept |
 | game, hand, drag, replay, saved, sound, keys | The page's state, and what changes it |
 | picture/ | Drawing in perspective on a 2D canvas |
 | app, words and the rest | The views, and what they say |
@@ -138,6 +162,7 @@ Saved games hold throws and not prints, and the sheets' solutions are throws too
 physics.stet, ink.stet or setter.stet can change the games that players have saved. released.tests
 fails if it changes one of the sheets or throws that it pins.
 
-The page uses Stet's look, icons, dialog, shortcuts and tooltips. It leaves out extra/gestures, since
-nothing pans or zooms, and extra/undo, since taking back only drops the last of a list of throws. It
-leaves out toasts too, since a report has to stay up while you plan the next throw.
+The page uses Stet's look, icons, dialog, shortcuts and tooltips, and a toast to warn of damage. It
+leaves out extra/gestures, since nothing pans or zooms, and extra/undo, since taking back only drops
+the last of a list of throws, and Undo has only one step. The report and the offer to undo aren't
+toasts, since they have to stay up while you plan the next throw, and go when it's made.
