@@ -73,7 +73,7 @@ dialog h2 { margin: 0; font: 700 1.6rem var(--font-heading); }
   .stage { padding: 0.4rem 0.25rem; font-size: 0.85rem; }
   .stage .table { width: min(100%, 60dvh); }
   .sheet-bar h2 { font-size: 1.1rem; }
-  .setup { gap: 0; min-height: 0; }
+  .setup { gap: 0; min-height: 14.8rem; }
   aside > footer { order: 1; }
 
   @media (min-height: 40rem) {

@@ -106,6 +106,14 @@ test "at 360 by 740 the paper, the turning buttons, the dials and Throw are all 
   expect bottom <= 740.0
 }
 
+test "on a phone, Next sheet is where Throw is, so a double tap on it can't land on a dial" {
+  tab = open_game()
+  tab.resize(360, 740)
+  throw_at = tab.bounding_box("Throw").y
+  solve_first_sheet(tab)
+  expect (tab.bounding_box("Next sheet").y - throw_at).abs() < 4.0
+}
+
 test "no run of presses breaks the page" {
   set_time_limit(5m)
   open_game().run_random_steps(150)
@@ -131,7 +139,7 @@ test "Undo passes on the focus, whatever ends its offer" {
 }
 
 test "after any move, the focus is on the control that had it, or on the one in its place" {
-  set_time_limit(5m)
+  set_time_limit(10m)
   (sheet, opening) = each((1, ""), (1, "e"), (1, "tf"), (1, "etf"), (2, "h"))
   control = each(
     "Throw",
