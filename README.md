@@ -20,6 +20,9 @@ It's written in Stet, whose pages are experimental. It has only been tried in Ch
 3. **Throw** (T), and press the table or F to skip to the end. If a box is left short, add the
    missing pips with another throw. If one goes over, take the throw back (Z), or start over, which
    you can undo (U).
+4. **Ask for a hint** (H), whatever you've thrown. The first press says what the next throw should
+   add to each box, highlights those boxes, and counts the throws that it takes from here. The
+   second sets the dials, and the third turns the die.
 
 A sheet has three stars: for solving it, for doing so within par, and for using no hint and taking
 nothing back since you last started it over. Par is the number of throws that its setter used, and
@@ -104,6 +107,22 @@ The tests play with the sound on, but nothing checks how it sounds.
   With two tabs, either's may be kept. Setting up a throw never changes a print, a total or a star.
 - **A hint's set-up is never on the dials of an attempt that has its third star,** unless the player
   sets it again by hand.
+- **A hint comes from a way to finish,** which is a list of throws that makes every total exact, on
+  top of the player's. Each of them adds pips to some box. Where some of the setter's throws would
+  do, it's the first of those. On sheets 1 to 40 there's always one. If none is found on a later
+  sheet, the page says so, and that costs no star.
+- **A way is short, if not the shortest.** After one scoring throw of the player's own, nine in ten
+  take at most par plus one. The same play always gets the same hints, on any machine.
+- **Following the hints never spoils a sheet, and solves it in no more throws than the count said.**
+  Any throw that adds the same pips to the same boxes follows a hint, and lowers the next count,
+  even after a reload or in another tab.
+- **A hint's first step costs the third star,** and nothing of a hint shows on an attempt that has
+  it. The second step is skipped if the dials are already right.
+- **A hint's words and highlights stay** until a throw, Take back or Start over on that sheet in any
+  tab, a change of sheet, or a reload. Undo doesn't bring them back. The same things drop a hint
+  that hasn't come yet, and that costs no star.
+- **A hint comes within two seconds.** If it takes over half a second, the page says that it's
+  thinking, and stays usable.
 - **Take back restores the set-up** of the throw that it lifts.
 - **Start over doesn't ask first, and can be undone.** That gives back exactly the attempt and the
   set-up that were there, so a lost third star is lost again. The offer ends with a throw or a hint
@@ -124,8 +143,6 @@ The tests play with the sound on, but nothing checks how it sounds.
 - A solved or spoiled sheet takes no more throws, until one is taken back.
 - The die is a simulated rigid body, but not a realistic one. It's much harder to stop turning than
   a solid cube, and its ink damps its wobble. Otherwise it would seldom leave a trail.
-- A hint follows the setter's own throws. If your prints don't fit with those, it says so, and
-  that costs no star.
 - If one sheet's saved attempt is damaged, that sheet starts clean. Its stars stay if they can still
   be read, and so does all that's saved on the other sheets. If the saved text isn't JSON at all, the
   game starts afresh with no stars, and sets that text aside as `progress.unread`. The warning stays
