@@ -70,7 +70,7 @@ proof fn counts_among(box: Box, throws: [Throw], at: Int) {
 }
 
 // The grid that boxes are chosen from.
-fn cells() -> List<Box> {
+pub fn cells() -> List<Box> {
   var grid = List<Box>()
   for near in 200..1000 by 200 {
     for left in -500..500 by 200 {
