@@ -96,6 +96,22 @@ pub proof fn counts_once(sheet: Sheet, print: Print, one: Int, other: Int) {
   claim sheet.boxes[one].total([print]) == 0 or sheet.boxes[other].total([print]) == 0
 }
 
+// What these prints add to each box.
+pub fn Sheet.totals(self, prints: [Print]) -> List<Int> {
+  claim result.size == @boxes.size
+  claim every index, box in @boxes { result[index] == box.pips_in(prints) }
+
+  @boxes.map(box => box.total(prints))
+}
+
+// What each box still asks for.
+pub fn Sheet.missing(self, prints: [Print]) -> List<Int> {
+  claim result.size == @boxes.size
+  claim every index, box in @boxes { result[index] == box.target - box.pips_in(prints) }
+
+  @boxes.map(box => box.target - box.total(prints))
+}
+
 pub type Verdict = unfinished | solved | spoiled
 
 pub fn Sheet.verdict(self, prints: [Print]) -> Verdict {
