@@ -6,8 +6,11 @@ import ./playing {
 
 with test_tabs
 
-test "a hint sets the dials, a second turns the die, and they cost a star" {
+test "a hint says what to add, then sets the dials, then turns the die, and costs a star" {
   tab = open_sheet(3)
+  tab.click("Hint")
+  expect report(tab) == "Add 3 to A and 4 to B. It takes 1 throw from here, which is within par."
+  expect set_up(tab) == usual_set_up
   tab.click("Hint")
   expect readings(tab) == ["25 left", "straight", "20", "8 forward", "none"]
   expect held(tab) == "1 on top, 2 facing you, 3 on the right"
@@ -22,7 +25,7 @@ test "a reload after a hint doesn't give its star back" {
   tab = open_sheet(1)
   tab.click("Hint")
   tab.reload()
-  throw_die(tab)
+  solve_first_sheet(tab)
   expect awards(tab) == ["Every total exact", "Within the par of 1"]
   tab.click("Sheets")
   expect tab.is_visible("2 of 36 stars")
@@ -30,7 +33,7 @@ test "a reload after a hint doesn't give its star back" {
 
 test "starting over puts away what a hint set up" {
   tab = open_sheet(3)
-  tab.click("Hint")
+  follow_the_hints(tab)
   tab.click("Start over")
   expect readings(tab) == ["middle", "straight", "16", "6 forward", "none"]
 }
@@ -39,7 +42,7 @@ test "undoing Start over brings back the throws and the set-up, and loses the th
   tab = open_sheet(4)
   aim_at_fourth_sheet(tab)
   throw_die(tab)
-  tab.click("Hint")
+  follow_the_hints(tab)
   tab.click("Start over")
   expect tags(tab) == ["A 0/17"] and set_up(tab) == usual_set_up
   expect report(tab) == "Started over. Undo (U) brings back your throws and your set-up."
@@ -75,8 +78,8 @@ test "a double click on Start over doesn't undo it, and one on Undo doesn't star
 
 test "what a hint said goes when the sheet does" {
   tab = open_sheet(1)
-  tab.click("Hint")
-  expect report(tab) == "The die is turned, and ready to throw."
+  tab.double_click("Hint")
+  expect report(tab).ends_with("within par. The die is turned, and ready to throw.")
   tab.click("Go on a sheet")
   expect report(tab).starts_with("Prints in one box add up.")
 }

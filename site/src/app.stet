@@ -6,9 +6,9 @@ import ./actions { Actions, Report, main_button }
 import ./dials { Dials }
 import ./game
 import ./help { Help }
+import ./hint
 import ./keys
 import ./outcome { Outcome }
-import ./puzzle { Puzzle }
 import ./saved
 import ./shelf { Shelf }
 import ./sound
@@ -20,7 +20,7 @@ claim before game.show_hint(_) {
   any saved.keep_attempt(_, attempt, _) returned _ { not attempt.is_unaided }
 }
 
-claim never uses Puzzle.hint except [game.give_hint]
+claim never uses hint.find_quickly except [game.give_hint]
 
 // Every move looks for another tab's before it's saved, and is dropped if it finds one.
 claim before saved.keep_attempt(_, _, _) { game.is_up_to_date returned true }

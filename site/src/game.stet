@@ -2,10 +2,12 @@
 import ./attempt { Attempt }
 import ./die { Grip }
 import ./hand
+import ./hint { Hint }
 import ./picture/marks
 import ./picture/pencil { Forecast }
 import ./picture/scene { Die, Scene }
 import ./picture/tags
+import ./play { Play }
 import ./replay
 import ./saved
 import ./setter { SheetNumber }
@@ -15,7 +17,9 @@ import ./words
 pub var number: SheetNumber = saved.last_opened
 pub live puzzle = setter.numbered(@number)
 pub live box_tags = tags.place(@puzzle.sheet)
-pub var attempt = saved.attempt_at(@number, @puzzle.sheet)
+var play = Play(saved.attempt_at(@number, @puzzle.sheet))
+pub live attempt = @play.attempt
+pub live shown_hint = @play.hint
 
 // This is shown in place of the report on the last throw.
 pub var notice: Text? = none
@@ -55,7 +59,7 @@ fn shown_grip() -> Grip {
 }
 
 pub fn release() {
-  if replay.is_rolling or not is_up_to_date() or not @attempt.release(hand.throw) { return }
+  if replay.is_rolling or not is_up_to_date() or not @play.release(hand.throw) { return }
   replay.start(@attempt.trails[@attempt.trails.size - 1], @attempt.verdict() == :solved)
   @notice = none
   save()
@@ -64,7 +68,7 @@ pub fn release() {
 // Taking back a throw that's still rolling stops it too.
 pub fn take_back() {
   if not is_up_to_date() { return }
-  trail = @attempt.take_back() else return
+  trail = @play.take_back() else return
   @notice = "Taken back. It had printed {words.faces(trail.prints)}."
   replay.stop()
   save()
@@ -89,7 +93,7 @@ pub fn undo_start_over() {
 }
 
 fn lay_out(next: Attempt) {
-  @attempt = next
+  @play = Play(next)
   @cleared = none
   @notice = none
   replay.stop()
@@ -97,18 +101,24 @@ fn lay_out(next: Attempt) {
 
 pub fn give_hint() {
   if not @can_throw or not is_up_to_date() { return }
-  throw = @puzzle.hint(@attempt.prints()) else {
+  take_step(@shown_hint else hint.find_quickly(@puzzle, @puzzle.sheet.missing(@attempt.prints())))
+}
+
+// A hint's first step is only its words and highlights, which leave the whole throw to the player.
+fn take_step(found: Hint?) {
+  given = found else {
     @notice =
       "There’s no hint from here, though there may be a way. Take back a throw, and ask again."
     return
   }
 
-  @attempt.note_hint()
+  is_first = @shown_hint is none
+  @play.give(given)
   save()
-  show_hint(throw)
+  if is_first { @notice = none } else { show_hint(given.throw) }
 }
 
-// A hint first sets the dials, which leaves the turning to the player, and then turns the die too.
+// The next sets the dials, which leaves the turning to the player, and the last turns the die too.
 fn show_hint(throw: Throw) {
   dials_only = Throw { ..throw, grip: hand.throw.grip }
   if hand.throw == dials_only {
@@ -159,5 +169,5 @@ pub fn open_next() { open(@number.checked_add(1) else 1) }
 
 fn save() {
   @cleared = none
-  saved.keep_attempt(@number, @attempt, @puzzle.par())
+  saved.keep_attempt(@number, @play.attempt, @puzzle.par())
 }

@@ -45,14 +45,53 @@ test "the hints solve a clean sheet in par, with no search" {
   expect find_quickly(puzzle, puzzle.sheet.missing([]))?.throw == puzzle.solution[0]
 }
 
+// This is how Hint chose its throw when it knew only the setter's.
+fn old_hint(puzzle: Puzzle, prints: [Print]) -> Throw? {
+  trails = puzzle.solution.map(ink.prints_of)
+  for choice in 1..(1 << trails.size) {
+    chosen = List.filled_by(trails.size, i => i).filter(i => (choice >> i) & 1 == 1)
+    if puzzle.sheet.verdict(prints + chosen.flat_map(i => trails[i])) == :solved {
+      return puzzle.solution[chosen[0]]
+    }
+  }
+
+  none
+}
+
 test "wherever the setter's throws would finish, the hint is the one that it always was" {
   set_time_limit(2m)
   puzzle = setter.numbered(each(1..=40))
   for made in 0..(1 << puzzle.par()) - 1 {
     throws = List.filled_by(puzzle.par(), i => i).filter(i => (made >> i) & 1 == 1)
     prints = throws.flat_map(i => ink.prints_of(puzzle.solution[i]))
-    expect find(puzzle, puzzle.sheet.missing(prints))?.throw == puzzle.hint(prints)
+    expect find(puzzle, puzzle.sheet.missing(prints))?.throw == old_hint(puzzle, prints)
   }
+}
+
+test "following the hints solves a sheet in par, whichever of the setter's throws came first" {
+  set_time_limit(2m)
+  puzzle = setter.numbered(each(1..=20))
+  for throw in puzzle.solution { expect follow(puzzle, [throw]) == puzzle.par() - 1 }
+}
+
+test "a hint follows a throw of the player's own that had the same effect as the setter's" {
+  puzzle = setter.numbered(4)
+  own = Throw { ..puzzle.solution[0], place: -25 }
+  expect find(puzzle, puzzle.sheet.missing(ink.prints_of(own)))?.throw == puzzle.solution[1]
+}
+
+test "after any throw, the setter's hints lead all the way or aren't offered" (own: Throw) {
+  set_time_limit(2m)
+  puzzle = setter.numbered(each(4, 9, 12))
+  var attempt = Attempt.resumed(puzzle.sheet, [own], true)
+  if old_hint(puzzle, attempt.prints()) is none { return }
+  while attempt.verdict() == :unfinished {
+    expect attempt.trails.size <= puzzle.par()
+    hint = find_quickly(puzzle, puzzle.sheet.missing(attempt.prints()))
+    expect attempt.release(hint?.throw else panic("the hints ran out"))
+  }
+
+  expect attempt.verdict() == :solved
 }
 
 test "on each of sheets 1 to 40, nine ways in ten take at most par plus one, after a scoring throw" {

@@ -19,7 +19,7 @@ test "a sheet can be played from the keyboard, even with a slider in focus" {
   tab.focus("Speed")
   for key in ["n", "t", "t"] { tab.press(key) }
   expect heading(tab) == ["1. First impression", "1 throw · par 1"]
-  for key in ["z", "h", "t"] { tab.press(key) }
+  for key in ["z", "h", "h", "t"] { tab.press(key) }
   wait_for_rest(tab)
   expect report(tab).ends_with("just right.")
   tab.press("n")
@@ -32,6 +32,8 @@ test "T and H do nothing while the die is rolling, and H gives a hint once it ha
   for key in ["t", "h"] { tab.press(key) }
   wait_for_rest(tab)
   expect heading(tab)[1] == "1 throw · par 1" and readings(tab)[0] == "middle"
+  tab.press("h")
+  expect readings(tab)[0] == "middle"
   tab.press("h")
   expect readings(tab)[0] == "25 left"
 }

@@ -52,15 +52,27 @@ pub fn open_sheet(number: Int, browser: Str = "tab") -> BrowserTab {
   tab
 }
 
+pub fn hold(tab: BrowserTab, top: Int, near: Int) {
+  for tip in ["Tip forward", "Tip left"] {
+    for _ in 0..4 {
+      if not held(tab).starts_with("{top} on top") { tab.click(tip) }
+    }
+  }
+
+  while not held(tab).contains("{near} facing you") { tab.click("Turn clockwise") }
+}
+
 pub fn solve_first_sheet(tab: BrowserTab) {
   tab.click("Turn clockwise")
   throw_die(tab)
 }
 
 pub fn follow_the_hints(tab: BrowserTab) {
-  tab.click("Hint")
-  tab.click("Hint")
+  for _ in 0..3 { tab.click("Hint") }
 }
+
+// What a hint's first step said, for as long as that shows.
+pub fn hint_words(tab: BrowserTab) -> Text { tab.texts(css(".report b")).join("") }
 
 // This is a throw that puts 6 and 5 in the box on sheet 4.
 pub fn aim_at_fourth_sheet(tab: BrowserTab) {

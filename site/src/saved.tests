@@ -3,7 +3,7 @@
 import random
 import test_tabs { BrowserTab, css, wait }
 import ./playing {
-  aim_at_fourth_sheet, set_up, usual_set_up, awards, follow_the_hints, heading, held, open_game,
+  aim_at_fourth_sheet, set_up, usual_set_up, awards, follow_the_hints, heading, hold, open_game,
   open_sheet, readings, report, solve_first_sheet, tags, throw_die,
 }
 
@@ -50,13 +50,7 @@ fn Model.allows(self, step: Step) -> Bool {
 }
 
 fn make_throw(tab: BrowserTab, toss: Toss) {
-  for tip in ["Tip forward", "Tip left"] {
-    for _ in 0..4 {
-      if not held(tab).starts_with("{toss.top} on top") { tab.click(tip) }
-    }
-  }
-
-  while not held(tab).contains("{toss.near} facing you") { tab.click("Turn clockwise") }
+  hold(tab, toss.top, toss.near)
   aim_at_fourth_sheet(tab)
   tab.type("Place", "{toss.place}")
   throw_die(tab)

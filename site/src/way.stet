@@ -43,7 +43,12 @@ pub fn by_setter(sheet: Sheet, solution: [Trail], missing: [Int]) -> List<Trail>
 }
 
 // The search only proposes each throw. The physics decides what it adds.
-pub fn by_search(sheet: Sheet, solution: [Trail], choices: [Candidate], missing: [Int]) -> List<Trail>? {
+pub fn by_search(
+  sheet: Sheet,
+  solution: [Trail],
+  choices: [Candidate],
+  missing: [Int],
+) -> List<Trail>? {
   if by_setter(sheet, solution, missing) is some(way) { return way }
   next = Trail(try search.first_throw(choices, missing))
   [next] + try by_search(sheet, solution, choices, try left_after(sheet, missing, next))

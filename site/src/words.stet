@@ -1,5 +1,6 @@
 // What the page says about boxes and throws.
 import ./attempt { Attempt }
+import ./hint { Hint }
 import ./ink { Print }
 import ./sheet { Box, Sheet }
 import ./throw { Dial }
@@ -37,6 +38,20 @@ pub fn about_last_throw(attempt: Attempt) -> Text? {
 
   if sentences.size == 1 { sentences.push("Nothing landed in a box.") }
   sentences.join(" ")
+}
+
+// Says what the next throw should add, and how many it takes on top of those that have been made.
+pub fn about_hint(hint: Hint, made: Int, par: Int) -> Text {
+  var parts = List<Text>()
+  for index, pips in hint.pips {
+    if pips > 0 { parts.push("{pips} to {letter(index)}") }
+  }
+
+  last = parts.pop() else panic("a hint always adds some pips")
+  additions = if parts.is_empty() { last } else { "{parts.join(", ")} and {last}" }
+  count = hint.count.with_noun("throw", "throws")
+  standing = if made + hint.count <= par { "within" } else { "over" }
+  "Add {additions}. It takes {count} from here, which is {standing} par."
 }
 
 // Says what the pencil shows, for someone who can't see it.
