@@ -30,6 +30,9 @@ data Cleared { attempt: Attempt, throw: Throw, moves: Int }
 var cleared: Cleared? = none
 pub live can_undo = @cleared is not none
 
+// How many moves had been saved on the sheet when Hint was last pressed.
+var moves_at_hint = 0
+
 pub live prints = @attempt.prints_until(replay.frame)
 pub live is_solved = not replay.is_rolling and @attempt.verdict() == :solved
 pub live is_spoiled = not replay.is_rolling and @attempt.verdict() == :spoiled
@@ -101,6 +104,7 @@ fn lay_out(next: Attempt) {
 
 pub fn give_hint() {
   if not @can_throw or not is_up_to_date() { return }
+  @moves_at_hint = saved.moves_on(@number)
   take_step(@shown_hint else hint.find_quickly(@puzzle, @puzzle.sheet.missing(@attempt.prints())))
 }
 
@@ -115,7 +119,11 @@ fn take_step(found: Hint?) {
   is_first = @shown_hint is none
   @play.give(given)
   save()
-  if is_first { @notice = none } else { show_hint(given.throw) }
+  if not is_first { return show_hint(given.throw) }
+  @notice = none
+
+  // The set-up is kept as being this attempt's, so that it goes if another tab starts over.
+  hand.save()
 }
 
 // The next sets the dials, which leaves the turning to the player, and the last turns the die too.
@@ -146,6 +154,7 @@ pub fn open(wanted: Int) {
 // the other's throws, and give back the star that a hint there had cost.
 pub fn catch_up() {
   if @cleared?.moves != saved.moves_on(@number) { @cleared = none }
+  if @moves_at_hint != saved.moves_on(@number) { @play.put_hint_away() }
   latest = saved.attempt_at(@number, @puzzle.sheet)
   if latest == @attempt { return }
 

@@ -47,7 +47,7 @@ pub fn set_up(wanted: Throw) {
 // Goes back to the set-up that was left on this sheet.
 pub fn resume() { pick_up(saved.set_up_at(game.number)) }
 
-fn save() { saved.keep_set_up(game.number, game.attempt, @throw) }
+pub fn save() { saved.keep_set_up(game.number, game.attempt, @throw) }
 
 fn pick_up(wanted: Throw) {
   hold(wanted.grip)

@@ -30,6 +30,12 @@ pub fn Play.take_back(edit self) -> Trail? {
   trail
 }
 
+pub fn Play.put_hint_away(edit self) {
+  claim @hint is none and identical(@attempt, old @attempt)
+
+  @hint = none
+}
+
 pub fn Play.give(edit self, given: Hint) {
   claim @hint == given and identical(@attempt.trails, old @attempt.trails)
 

@@ -6,7 +6,8 @@ import ./sheet { Sheet }
 import ./throw { Throw }
 
 // The attempt that was left on a sheet, and the most stars that any has earned there. The count of
-// moves shows that a tab has played here, even if it has left the sheet as it found it.
+// moves shows that a tab has played here, even if it has left the sheet as it found it. It leaves
+// out hints, so that asking for one in one tab doesn't put away another's.
 data Record { throws: List<Throw> = [], is_unaided: Bool = true, best: Stars = 0, moves: Int = 0 }
 pub Record is Json
 
@@ -61,7 +62,7 @@ pub fn Progress.last_solved(self) -> Int {
 
 pub fn Progress.moves_on(self, number: Int) -> Int { @records.get(number)?.moves else 0 }
 
-pub fn Progress.throws_on(self, number: Int) -> Int { @records.get(number)?.throws.size else 0 }
+pub fn Progress.throws_on(self, number: Int) -> List<Throw> { @records.get(number)?.throws else [] }
 
 pub fn Progress.is_unaided_at(self, number: Int) -> Bool {
   @records.get(number)?.is_unaided else true
@@ -83,7 +84,8 @@ pub fn Progress.keep_place(edit self, number: SheetNumber) {
 pub fn Progress.keep_attempt(edit self, number: Int, attempt: Attempt, par: Int) {
   claim if @attempt_at(number, attempt.sheet) returns resumed { resumed == attempt }
   claim @best_stars(number) == max(old @best_stars(number), attempt.stars(par))
-  claim @moves_on(number) != old @moves_on(number)
+  claim (@moves_on(number) != old @moves_on(number))
+    == (attempt.is_unaided or attempt.throws() != old @throws_on(number))
   claim every other: Int {
     other == number or @records.get(other) == old @records.get(other)
   }
@@ -91,7 +93,8 @@ pub fn Progress.keep_attempt(edit self, number: Int, attempt: Attempt, par: Int)
   claim @number == old @number
 
   best = max(attempt.stars(par), @best_stars(number))
-  moves = @moves_on(number) +% 1
+  is_hint = not attempt.is_unaided and attempt.throws() == @throws_on(number)
+  moves = @moves_on(number) +% (if is_hint { 0 } else { 1 })
   @records[number] = Record {
     throws: attempt.throws(),
     is_unaided: attempt.is_unaided,

@@ -66,7 +66,7 @@ fn check_text() {
 task check_sheet {
   restart on game.number
 
-  if @slot.value.throws_on(game.number) > game.attempt.trails.size {
+  if @slot.value.throws_on(game.number).size > game.attempt.trails.size {
     warn("Some of this sheet’s saved throws couldn’t be read, and have been left out.")
   }
 }

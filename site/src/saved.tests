@@ -3,8 +3,8 @@
 import random
 import test_tabs { BrowserTab, css, wait }
 import ./playing {
-  aim_at_fourth_sheet, set_up, usual_set_up, awards, follow_the_hints, heading, hold, open_game,
-  open_sheet, readings, report, solve_first_sheet, tags, throw_die,
+  aim_at_fourth_sheet, set_up, usual_set_up, awards, follow_the_hints, heading, hint_words, hold,
+  open_game, open_sheet, readings, report, solve_first_sheet, tags, throw_die,
 }
 
 with test_tabs
@@ -88,7 +88,7 @@ fn expect_to_show(tab: BrowserTab, model: Model) {
 
 fn expect_to_follow_the_rules(steps: [Step]) {
   tabs = [open_sheet(4), open_game()]
-  var model = Model {}, in_use = 0, holds_hint = [false, false]
+  var model = Model {}, in_use = 0, holds_hint = [false, false], shows_words = [false, false]
 
   // This is the tab that offers to undo Start over, with the attempt and the set-up that it had.
   var offer: (Int, Model, Text?)? = none
@@ -111,6 +111,13 @@ fn expect_to_follow_the_rules(steps: [Step]) {
       :take_back | :change_tab => {}
     }
 
+    match step {
+      :hint => shows_words[in_use] = model.has_hint()
+      :throw(_) | :take_back | :start_over => shows_words = [false, false]
+      :reload | :look_away => shows_words[in_use] = false
+      :undo | :change_tab => {}
+    }
+
     if step == :hint and model.has_hint() { holds_hint[in_use] = true }
 
     // A tab that opens the sheet again may be given the other's set-up.
@@ -118,6 +125,7 @@ fn expect_to_follow_the_rules(steps: [Step]) {
     for index, tab in tabs {
       expect_to_show(tab, model)
       expect tab.is_visible("Undo") == (offer?.0 == index)
+      expect (hint_words(tab) != "") == shows_words[index]
 
       // Whenever the star for using no hint comes back, what a hint set up has to go.
       if holds_hint[index] and model.is_unaided {
@@ -137,8 +145,9 @@ test "a long run of moves, reloads and changes of tab follows the rules" {
   set_time_limit(5m)
   var rng = random.new(each(0..4))
   throws = Toss.all.map(toss => Step.throw(toss))
-  choices =
-    throws + throws + [:take_back, :hint, :start_over, :undo, :reload, :look_away, :change_tab]
+  choices = throws
+    + throws
+    + [:take_back, :hint, :hint, :start_over, :undo, :reload, :look_away, :change_tab]
   expect_to_follow_the_rules(List.filled_by(40, _ => choices[rng.below(choices.size)]))
 }
 
@@ -158,14 +167,15 @@ test "each way to win or lose a star outlasts an interruption after every move" 
 
 test "a hint is put away with its attempt, whatever comes between and whichever tab starts over" {
   set_time_limit(5m)
-  hints: List<Step> = each([:hint], [:throw(:eleven), :hint, :hint])
+  hints: List<Step> =
+    each([:throw(:miss), :hint], [:hint, :hint], [:throw(:eleven), :hint, :hint, :hint])
   between: List<Step> = each([], [:change_tab], [:change_tab, :throw(:miss)], [:change_tab, :hint])
-  expect_to_follow_the_rules(hints + between + [Step.start_over])
+  expect_to_follow_the_rules(hints + between + [Step.start_over, :undo])
 }
 
 test "Undo gives back the attempt that was there, until a throw, a hint or leaving ends the offer" {
   set_time_limit(5m)
-  opening: List<Step> = each([:throw(:eleven)], [:hint], [:throw(:eleven), :throw(:six)])
+  opening: List<Step> = each([:throw(:eleven)], [:hint, :hint], [:throw(:eleven), :throw(:six)])
   between: List<Step> = each(
     [],
     [:throw(:miss)],
@@ -281,6 +291,25 @@ test "Undo is refused after moves that this tab hasn't heard of, even if the she
   tab.click("Undo")
   expect_to_show(tab, model)
   expect report(tab) == "Another tab had changed this sheet, so that move wasn’t made."
+}
+
+test "moves that this tab hears of late put its hint away, even if they leave the sheet as it was" {
+  (tab, elsewhere) = (open_sheet(4), open_sheet(4, browser: "other"))
+  for each_tab in [tab, elsewhere] { play(each_tab, :hint) }
+  theirs: List<Step> = each([:throw(:six), :take_back], [:start_over, :undo], [:start_over, :hint])
+  for step in theirs { play(elsewhere, step) }
+  is_heard = each(false, true)
+  tab.store(:local, "progress", elsewhere.stored(:local, "progress"), is_heard: is_heard)
+  expect (hint_words(tab) == "") == is_heard
+  tab.click("Hint")
+  expect hint_words(tab).starts_with("Add 11 to A.") and set_up(tab) == usual_set_up
+}
+
+test "play on another sheet in another tab leaves a hint showing" {
+  (first, second) = (open_game(), open_sheet(2))
+  first.click("Hint")
+  throw_die(second)
+  expect hint_words(first).starts_with("Add 4 to A.")
 }
 
 test "starting over in another tab doesn't leave a hint's throw ready to win three stars" {
