@@ -107,7 +107,8 @@ test "on each of sheets 1 to 40, nine ways in ten take at most par plus one, aft
   expect ways.count(trails => trails.size <= puzzle.par() + 1) >= 18
 }
 
-test "on sheet 7, a 2 in the middle box leaves a way in two, by a throw that hops" {
+test "a way is as short as a hop can make it" {
+  expect find(setter.numbered(4), [7])?.count == 1
   expect find(setter.numbered(7), [0, 1, 1, 6])?.count == 2
 }
 

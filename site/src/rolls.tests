@@ -1,5 +1,5 @@
-// The mixes that the table lists, with the plainest first.
-fn mixes() -> List<Throw> {
+// The table begins with an even spread of mixes, and has the plainest first.
+fn spread() -> List<Throw> {
   var throws = List<Throw>()
   for twist in [0, 4, -4, 10, -10, 17, -17] {
     for tumble in [8, 4, 0, 14, 20, -14] {
@@ -7,8 +7,16 @@ fn mixes() -> List<Throw> {
     }
   }
 
-  // These hop over a face early on. Without them, sheet 7 often takes a throw more.
-  throws + [Throw { speed: 14, tumble: 14, twist: 5 }, Throw { speed: 14, tumble: 14, twist: -5 }]
+  throws
+}
+
+// Only a hop puts opposite faces side by side, and hops are too rare for a spread to find them.
+test "after its spread, the table has the mixes that hop over just one face" {
+  expect all[..spread().size].map(roll => roll.throw) == spread()
+  for roll in all[spread().size..] {
+    sides = roll.slaps.map(slap => slap.side)
+    expect List.filled_by(sides.size - 1, at => sides[at + 1] == die.opposite(sides[at])).has(true)
+  }
 }
 
 fn line_for(throw: Throw) -> Text {
@@ -18,7 +26,7 @@ fn line_for(throw: Throw) -> Text {
 
 test "the table has just what the physics prints" {
   set_time_limit(2m)
-  expect lines.lines().map(line => Text(line)) == mixes().map(line_for)
+  expect lines.lines().map(line => Text(line)) == all.map(roll => line_for(roll.throw))
 }
 
 test "a roll that's aimed and placed prints where the table says, within its leeway" {

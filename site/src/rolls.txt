@@ -418,5 +418,158 @@
 32 -14 -17  1 113 359  5 212 374  6 311 390
 36 -14 -17  1 111 421  5 210 437  6 309 453
 40 -14 -17  1 109 493  5 208 507  6 307 520
-14 14 5  1 32 244  6 87 422  5 118 516  1 150 610  2 182 704  6 214 799
+1 15 -1  5 -3 5  2 -26 195  6 -36 293  5 -46 391  1 -57 491  2 -67 590
+1 15 1  5 2 5  2 25 195  6 35 293  5 45 391  1 56 491  2 66 590
+2 15 -1  5 -3 16  2 -27 206  6 -37 304  5 -47 403  1 -57 502  2 -67 602
+2 15 1  5 2 16  2 26 206  6 36 304  5 46 403  1 56 502  2 66 602
+3 15 -1  5 -3 27  2 -27 217  6 -37 315  5 -47 414  1 -58 513  2 -68 613
+3 15 1  5 2 27  2 26 217  6 36 315  5 46 414  1 57 513  2 67 613
+4 15 -1  5 -3 39  2 -27 228  6 -38 326  5 -48 425  1 -58 524  2 -69 624
+4 15 1  5 2 39  2 26 228  6 37 326  5 47 425  1 57 524  2 68 624
+5 15 -1  5 -3 50  2 -28 240  6 -38 338  5 -49 436  1 -60 535  2 -71 635
+5 15 1  5 2 50  2 27 240  6 37 338  5 48 436  1 59 535  2 70 635
+6 14 -1  5 -3 65  2 -13 250  6 -17 347  5 -20 445  1 -22 545  2 -24 644  6 -27 744
+6 14 1  5 2 65  2 12 250  6 16 347  5 19 445  1 21 545  2 23 644  6 26 744
+6 15 -1  5 -3 61  2 -28 252  6 -38 349  5 -49 448  1 -59 547  2 -70 646
+6 15 1  5 2 61  2 27 252  6 37 349  5 48 448  1 58 547  2 69 646
+7 14 -1  5 -3 76  2 -14 260  6 -18 357  5 -21 455  1 -23 554  2 -26 654  6 -28 754
+7 14 1  5 2 76  2 13 260  6 17 357  5 20 455  1 22 554  2 25 654  6 27 754
+7 15 -1  5 -3 73  2 -28 263  6 -38 361  5 -48 459  1 -58 558  2 -69 658
+7 15 1  5 2 73  2 27 263  6 37 361  5 47 459  1 57 558  2 68 658
+8 14 -1  5 -3 88  2 -13 271  6 -17 367  5 -20 465  1 -22 564  2 -24 664  6 -26 764
+8 14 1  5 2 88  2 12 271  6 16 367  5 19 465  1 21 564  2 23 664  6 25 764
+8 15 -1  5 -3 84  2 -29 274  6 -38 372  5 -48 471  1 -58 570  2 -68 670
+8 15 1  5 2 84  2 28 274  6 37 372  5 47 471  1 57 570  2 67 670
+9 14 -1  5 -2 99  2 -13 282  6 -17 377  5 -20 475  1 -22 574  2 -24 674  6 -26 774
+9 14 1  5 1 99  2 12 282  6 16 377  5 19 475  1 21 574  2 23 674  6 25 774
+9 15 -1  5 -3 95  2 -29 285  6 -38 383  5 -46 482  1 -55 581  2 -64 681
+9 15 1  5 2 95  2 28 285  6 37 383  5 45 482  1 54 581  2 63 681
+10 14 -1  5 -2 110  2 -13 292  6 -17 388  5 -20 486  1 -21 585  2 -23 685  6 -25 784
+10 14 1  5 1 110  2 12 292  6 16 388  5 19 486  1 20 585  2 22 685  6 24 784
+10 15 -1  5 -3 107  2 -29 296  6 -38 394  5 -46 493  1 -54 592  2 -62 692
+10 15 1  5 2 107  2 28 296  6 37 394  5 45 493  1 53 592  2 61 692
+11 14 -1  5 -2 121  2 -15 301  6 -18 397  5 -21 495  1 -22 594  2 -24 693  6 -26 793
+11 14 1  5 1 121  2 14 301  6 17 397  5 20 495  1 21 594  2 23 693  6 25 793
+11 15 -1  5 -3 118  2 -29 307  6 -38 404  5 -47 503  1 -55 602  2 -63 702
+11 15 1  5 2 118  2 28 307  6 37 404  5 46 503  1 54 602  2 62 702
+12 14 -1  5 -2 133  2 -15 312  6 -18 409  5 -19 506  1 -20 605  2 -22 705  6 -23 804  5 -25 904
+12 14 1  5 1 133  2 14 312  6 17 409  5 18 506  1 19 605  2 21 705  6 22 804  5 24 904
+12 15 -1  5 -3 129  2 -30 318  6 -39 415  5 -48 514  1 -56 613  2 -65 712  6 -73 812
+12 15 1  5 2 129  2 29 318  6 38 415  5 47 514  1 55 613  2 64 712  6 72 812
+12 20 -7  6 -77 390  1 -155 569  2 -196 659  6 -238 749  5 -279 840  1 -321 931
+12 20 7  6 76 390  1 154 569  2 195 659  6 237 749  5 278 840  1 320 931
+13 14 -5  1 -33 232  6 -88 411  5 -116 505  1 -145 600  2 -174 695  6 -203 790
+13 14 -1  5 -2 143  2 -16 322  6 -19 418  5 -21 516  1 -23 614  2 -26 714  6 -28 814  5 -31 913
+13 14 1  5 1 143  2 15 322  6 18 418  5 20 516  1 22 614  2 25 714  6 27 814  5 30 913
+13 14 5  1 32 232  6 87 411  5 115 505  1 144 600  2 173 695  6 202 790
+13 15 -1  5 -3 141  2 -31 328  6 -41 426  5 -50 524  1 -59 623  2 -68 723  6 -78 822
+13 15 1  5 2 141  2 30 328  6 40 426  5 49 524  1 58 623  2 67 723  6 77 822
 14 14 -5  1 -33 244  6 -88 422  5 -119 516  1 -151 610  2 -183 704  6 -215 799
+14 14 5  1 32 244  6 87 422  5 118 516  1 150 610  2 182 704  6 214 799
+14 15 -1  5 -3 152  2 -31 339  6 -42 436  5 -51 535  1 -61 634  2 -71 733  6 -80 832
+14 15 1  5 2 152  2 30 339  6 41 436  5 50 535  1 60 634  2 70 733  6 79 832
+15 14 -5  1 -33 255  6 -87 433  5 -117 526  1 -148 620  2 -179 715  6 -211 810
+15 14 5  1 32 255  6 86 433  5 116 526  1 147 620  2 178 715  6 210 810
+15 15 -1  5 -3 163  2 -32 350  6 -43 447  5 -53 545  1 -63 644  2 -74 743  6 -84 842
+15 15 1  5 2 163  2 31 350  6 42 447  5 52 545  1 62 644  2 73 743  6 83 842
+16 14 -3  1 -28 267  6 -44 451  5 -54 548  1 -66 646  2 -77 745  6 -89 844  5 -100 943
+16 14 3  1 27 267  6 43 451  5 53 548  1 65 646  2 76 745  6 88 844  5 99 943
+16 15 -1  5 -3 175  2 -33 361  6 -45 458  5 -55 556  1 -66 654  2 -77 754  6 -88 853
+16 15 1  5 2 175  2 32 361  6 44 458  5 54 556  1 65 654  2 76 754  6 87 853
+17 14 0  5 0 188  2 0 364  6 0 460  5 0 558  1 0 657  2 0 757  6 0 857
+17 15 -1  5 -3 186  2 -34 372  6 -46 468  5 -58 566  1 -69 664  2 -81 763  6 -92 863
+17 15 1  5 2 186  2 33 372  6 45 468  5 57 566  1 68 664  2 80 763  6 91 863
+18 15 -1  5 -3 198  2 -35 384  6 -48 479  5 -60 577  1 -73 675  2 -85 774  6 -98 873
+18 15 1  5 2 198  2 34 384  6 47 479  5 59 577  1 72 675  2 84 774  6 97 873
+19 13 -4  1 -33 308  6 -62 494  5 -76 591  1 -90 689  2 -104 788  6 -117 887
+19 13 -3  1 -28 308  6 -45 495  5 -56 592  1 -67 690  2 -78 789  6 -90 888  5 -101 987
+19 13 3  1 27 308  6 44 495  5 55 592  1 66 690  2 77 789  6 89 888  5 100 987
+19 13 4  1 32 308  6 61 494  5 75 591  1 89 689  2 103 788  6 116 887
+19 14 0  5 0 211  2 0 386  6 0 480  5 0 577  1 0 676  2 0 776  6 0 875  5 0 975
+19 15 -1  5 -3 209  2 -36 397  6 -47 494  5 -57 592  1 -66 691  2 -76 790  6 -85 889
+19 15 1  5 2 209  2 35 397  6 46 494  5 56 592  1 65 691  2 75 790  6 84 889
+20 12 -6  1 -47 325  6 -110 505  5 -142 599  1 -174 693  2 -207 787  6 -240 881
+20 12 6  1 46 325  6 109 505  5 141 599  1 173 693  2 206 787  6 239 881
+20 13 -3  1 -29 320  6 -46 507  5 -56 604  1 -67 702  2 -79 801  6 -90 900  5 -102 999
+20 13 3  1 28 320  6 45 507  5 55 604  1 66 702  2 78 801  6 89 900  5 101 999
+20 15 -1  5 -3 220  2 -37 406  6 -44 506  5 -48 604  1 -53 704  2 -58 804
+20 15 1  5 2 220  2 36 406  6 43 506  5 47 604  1 52 704  2 57 804
+20 20 -5  2 -39 393  5 -91 568  1 -120 657  2 -150 751  6 -180 846  5 -211 941  1 -241 1036
+20 20 5  2 38 393  5 90 568  1 119 657  2 149 751  6 179 846  5 210 941  1 240 1036
+21 13 -3  1 -30 332  6 -41 520  5 -45 617  1 -49 716  2 -53 816  6 -56 916  5 -60 1015
+21 13 3  1 29 332  6 40 520  5 44 617  1 48 716  2 52 816  6 55 916  5 59 1015
+21 14 0  5 0 233  2 0 409  6 0 502  5 0 599  1 0 698  2 0 797  6 0 897  5 0 997
+21 15 -1  5 -3 232  2 -38 418  6 -44 517  5 -49 616  1 -53 716  2 -58 815  6 -62 915
+21 15 1  5 2 232  2 37 418  6 43 517  5 48 616  1 52 716  2 57 815  6 61 915
+21 20 -5  2 -38 405  5 -90 579  1 -120 668  2 -152 760  6 -185 854  5 -218 948  1 -250 1043
+21 20 5  2 37 405  5 89 579  1 119 668  2 151 760  6 184 854  5 217 948  1 249 1043
+22 14 0  5 0 245  2 0 422  6 0 515  5 0 612  1 0 711  2 0 811  6 0 910  5 0 1010
+22 15 -1  5 -3 243  2 -39 431  6 -47 529  5 -53 628  1 -60 727  2 -66 827  6 -73 926
+22 15 1  5 2 243  2 38 431  6 46 529  5 52 628  1 59 727  2 65 827  6 72 926
+23 14 0  5 0 256  2 0 435  6 0 527  5 0 625  1 0 725  2 0 824  6 0 924
+23 15 -1  5 -3 255  2 -41 443  6 -50 541  5 -58 640  1 -65 739  2 -73 838  6 -81 938
+23 15 0  5 0 252  2 0 433  6 0 531  5 0 630  1 0 730  2 0 830
+23 15 1  5 2 255  2 40 443  6 49 541  5 57 640  1 64 739  2 72 838  6 80 938
+24 12 -4  1 -37 374  6 -55 562  5 -63 660  1 -71 759  2 -79 859  6 -87 958
+24 12 4  1 36 374  6 54 562  5 62 660  1 70 759  2 78 859  6 86 958
+24 15 -1  5 -3 266  2 -43 457  6 -53 553  5 -64 651  1 -76 750  2 -87 850  6 -98 949
+24 15 0  5 0 263  2 0 444  6 0 543  5 0 642  1 0 742  2 0 842
+24 15 1  5 2 266  2 42 457  6 52 553  5 63 651  1 75 750  2 86 850  6 97 949
+25 12 -4  1 -36 385  6 -52 573  5 -60 671  1 -67 769  2 -74 869  6 -80 968
+25 12 4  1 35 385  6 51 573  5 59 671  1 66 769  2 73 869  6 79 968
+25 15 -1  5 -3 277  2 -43 469  6 -54 566  5 -65 664  1 -76 763  2 -87 862  6 -99 961
+25 15 0  5 0 274  2 0 456  6 0 553  5 0 653  1 0 752  2 0 852
+25 15 1  5 2 277  2 42 469  6 53 566  5 64 664  1 75 763  2 86 862  6 98 961
+25 20 -5  2 -37 455  5 -74 638  1 -101 733  2 -131 828  6 -160 923  5 -189 1018
+25 20 5  2 36 455  5 73 638  1 100 733  2 130 828  6 159 923  5 188 1018
+26 14 0  5 0 290  2 0 471  6 0 563  5 0 661  1 0 760  2 0 859  6 0 959  5 0 1059
+26 15 -1  5 -3 289  2 -45 481  6 -55 579  5 -66 676  1 -77 775  2 -88 874  6 -100 973
+26 15 0  5 0 286  2 0 468  6 0 565  5 0 664  1 0 764  2 0 864  6 0 964
+26 15 1  5 2 289  2 44 481  6 54 579  5 65 676  1 76 775  2 87 874  6 99 973
+26 20 -5  2 -36 467  5 -73 656  1 -100 751  2 -127 846  6 -154 942  5 -181 1038
+26 20 5  2 35 467  5 72 656  1 99 751  2 126 846  6 153 942  5 180 1038
+27 15 -1  5 -3 300  2 -45 494  6 -55 592  5 -65 689  1 -75 788  2 -85 887  6 -95 987
+27 15 0  5 0 297  2 0 479  6 0 577  5 0 676  1 0 775  2 0 875  6 0 975
+27 15 1  5 2 300  2 44 494  6 54 592  5 64 689  1 74 788  2 84 887  6 94 987
+28 11 -5  1 -44 427  6 -71 613  5 -84 711  1 -97 809  2 -110 908  6 -122 1007
+28 11 5  1 43 427  6 70 613  5 83 711  1 96 809  2 109 908  6 121 1007
+28 15 0  5 0 308  2 0 491  6 0 588  5 0 687  1 0 786  2 0 886  6 0 986
+29 15 0  5 0 319  2 0 503  6 0 600  5 0 698  1 0 798  2 0 897  6 0 997
+30 15 0  5 0 331  2 0 515  6 0 612  5 0 710  1 0 810  2 0 909  6 0 1009
+30 18 -8  6 -57 599  1 -117 782  2 -149 875  6 -181 970  5 -212 1064  1 -244 1159
+30 18 8  6 56 599  1 116 782  2 148 875  6 180 970  5 211 1064  1 243 1159
+31 15 0  5 0 342  2 0 526  6 0 623  5 0 721  1 0 821  2 0 920  6 0 1020
+31 18 -8  6 -54 609  1 -114 794  2 -146 887  6 -178 981  5 -210 1075  1 -243 1170
+31 18 8  6 53 609  1 113 794  2 145 887  6 177 981  5 209 1075  1 242 1170
+31 19 -6  2 -34 525  5 -91 699  1 -130 791  2 -169 882  6 -208 974  5 -247 1066
+31 19 6  2 33 525  5 90 699  1 129 791  2 168 882  6 207 974  5 246 1066
+32 15 0  5 0 353  2 0 539  6 0 635  5 0 733  1 0 832  2 0 932  6 0 1032
+32 18 -8  6 -52 620  1 -107 803  2 -137 897  6 -166 992  5 -195 1088  1 -225 1183
+32 18 8  6 51 620  1 106 803  2 136 897  6 165 992  5 194 1088  1 224 1183
+32 19 -6  2 -33 538  5 -92 705  1 -136 794  2 -179 884  6 -223 973  5 -267 1063
+32 19 -5  2 -38 539  5 -58 733  1 -76 830  2 -96 927  6 -115 1025  5 -135 1123  1 -155 1220
+32 19 5  2 37 539  5 57 733  1 75 830  2 95 927  6 114 1025  5 134 1123  1 154 1220
+32 19 6  2 32 538  5 91 705  1 135 794  2 178 884  6 222 973  5 266 1063
+33 15 0  5 0 364  2 0 550  6 0 646  5 0 744  1 0 843  2 0 943  6 0 1042
+33 18 -7  6 -61 627  1 -109 810  2 -133 905  6 -156 1002  5 -180 1098  1 -203 1195
+33 18 -6  2 -37 548  5 -88 720  1 -117 811  2 -145 904  6 -173 999  5 -202 1094  1 -230 1190  2 -259 1286
+33 18 6  2 36 548  5 87 720  1 116 811  2 144 904  6 172 999  5 201 1094  1 229 1190  2 258 1286
+33 18 7  6 60 627  1 108 810  2 132 905  6 155 1002  5 179 1098  1 202 1195
+34 15 0  5 0 376  2 0 562  6 0 657  5 0 755  1 0 854  2 0 953  6 0 1053  5 0 1153
+34 18 -6  2 -36 560  5 -86 731  1 -115 821  2 -143 914  6 -170 1009  5 -198 1105  1 -226 1201  2 -253 1297
+34 18 6  2 35 560  5 85 731  1 114 821  2 142 914  6 169 1009  5 197 1105  1 225 1201  2 252 1297
+35 15 0  5 0 387  2 0 574  6 0 669  5 0 766  1 0 865  2 0 965  6 0 1065  5 0 1165
+35 18 -6  2 -35 572  5 -86 741  1 -115 831  2 -144 923  6 -175 1016  5 -205 1111  1 -236 1206  2 -266 1301
+35 18 6  2 34 572  5 85 741  1 114 831  2 143 923  6 174 1016  5 204 1111  1 235 1206  2 265 1301
+36 15 0  5 0 398  2 0 586  6 0 681  5 0 778  1 0 876  2 0 976  6 0 1075  5 0 1175
+37 11 -10  2 -94 604  5 -196 773  1 -251 856  2 -306 939  6 -361 1022
+37 11 10  2 93 604  5 195 773  1 250 856  2 305 939  6 360 1022
+37 15 0  5 0 409  2 0 599  6 0 693  5 0 792  1 0 891  2 0 991  6 0 1091
+38 11 -10  2 -93 617  5 -192 787  1 -245 870  2 -299 954  6 -353 1038
+38 11 10  2 92 617  5 191 787  1 244 870  2 298 954  6 352 1038
+38 15 0  5 0 421  2 0 612  6 0 706  5 0 805  1 0 904  2 0 1004  6 0 1103
+38 18 -6  2 -34 610  5 -78 788  1 -105 881  2 -134 976  6 -162 1071  5 -191 1166  1 -220 1262
+38 18 6  2 33 610  5 77 788  1 104 881  2 133 976  6 161 1071  5 190 1166  1 219 1262
+39 15 0  5 0 432  2 0 623  6 0 717  5 0 815  1 0 915  2 0 1014  6 0 1114
+39 18 -6  2 -34 622  5 -77 806  1 -105 899  2 -134 993  6 -163 1088  5 -193 1184  1 -222 1279
+39 18 6  2 33 622  5 76 806  1 104 899  2 133 993  6 162 1088  5 192 1184  1 221 1279
