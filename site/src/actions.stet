@@ -70,6 +70,8 @@ pub view Report() {
       "Rolling…"
     } else if game.can_undo {
       "Started over. Undo (U) brings back your throws and your set-up."
+    } else if game.is_thinking {
+      "Thinking…"
     } else if game.shown_hint is some(hint) {
       <b>{words.about_hint(hint, game.attempt.trails.size, game.puzzle.par())}</b>
       if game.notice is some(notice) { " {notice}" }

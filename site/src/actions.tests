@@ -84,21 +84,6 @@ test "what a hint said goes when the sheet does" {
   expect report(tab).starts_with("Prints in one box add up.")
 }
 
-test "a hint that can't be given says so, and changes nothing" {
-  tab = open_sheet(4)
-  aim_at_fourth_sheet(tab)
-  tab.click("Tip back")
-  throw_die(tab)
-  tab.type("Speed", "3")
-  tab.click("Hint")
-  expect report(tab).starts_with("There’s no hint from here") and readings(tab)[2] == "3"
-
-  // It has cost no star, even once the next move has saved the attempt.
-  tab.type("Place", "50")
-  throw_die(tab)
-  expect (tab.stored(:local, "progress") else "").contains(`"is_unaided":true`)
-}
-
 test "the report names each box that the last throw reached, and no other" {
   tab = open_sheet(9)
   follow_the_hints(tab)

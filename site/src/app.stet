@@ -21,6 +21,7 @@ claim before game.show_hint(_) {
 }
 
 claim never uses hint.find_quickly except [game.give_hint]
+claim never uses hint.find except [game.think]
 
 // Every move looks for another tab's before it's saved, and is dropped if it finds one.
 claim before saved.keep_attempt(_, _, _) { game.is_up_to_date returned true }
@@ -33,6 +34,7 @@ claim never uses saved.keep_attempt except [
   game.start_over,
   game.undo_start_over,
   game.give_hint,
+  game.think,
 ]
 
 type Overlay = sheets | help

@@ -1,4 +1,5 @@
 // The sheet that's being played, and the moves that can be made on it.
+import worker
 import ./attempt { Attempt }
 import ./die { Grip }
 import ./hand
@@ -20,6 +21,7 @@ pub live box_tags = tags.place(@puzzle.sheet)
 var play = Play(saved.attempt_at(@number, @puzzle.sheet))
 pub live attempt = @play.attempt
 pub live shown_hint = @play.hint
+pub live is_thinking = think.running
 
 // This is shown in place of the report on the last throw.
 pub var notice: Text? = none
@@ -103,19 +105,32 @@ fn lay_out(next: Attempt) {
 }
 
 pub fn give_hint() {
-  if not @can_throw or not is_up_to_date() { return }
+  if not @can_throw or not is_up_to_date() or @is_thinking { return }
   @moves_at_hint = saved.moves_on(@number)
-  take_step(@shown_hint else hint.find_quickly(@puzzle, @puzzle.sheet.missing(@attempt.prints())))
+  missing = @puzzle.sheet.missing(@attempt.prints())
+  known = @shown_hint else hint.find_quickly(@puzzle, missing)
+  if known is some(given) { take_step(given) } else { think(missing) }
+}
+
+// Whatever would put a hint away stops this, so the star is only lost if one comes.
+action think(missing: List<Int>) {
+  skip if running
+
+  // A page that has gone offline may not be able to load its worker.
+  asked = @puzzle
+  found = await worker.run(() => hint.find(asked, missing)) else hint.find(asked, missing)
+  if not is_up_to_date() or @moves_at_hint != saved.moves_on(@number) { return }
+  if found is some(given) { return take_step(given) }
+  @notice = "There’s no hint from here, though there may be a way. Take back a throw, and ask again."
+}
+
+fn put_hint_away() {
+  think.stop()
+  @play.put_hint_away()
 }
 
 // A hint's first step is only its words and highlights, which leave the whole throw to the player.
-fn take_step(found: Hint?) {
-  given = found else {
-    @notice =
-      "There’s no hint from here, though there may be a way. Take back a throw, and ask again."
-    return
-  }
-
+fn take_step(given: Hint) {
   is_first = @shown_hint is none
   @play.give(given)
   save()
@@ -144,6 +159,7 @@ fn show_hint(throw: Throw) {
 pub fn open(wanted: Int) {
   chosen = SheetNumber.of(wanted) else return
   if chosen == @number { return }
+  think.stop()
   @number = chosen
   lay_out(saved.attempt_at(chosen, @puzzle.sheet))
   hand.resume()
@@ -154,8 +170,11 @@ pub fn open(wanted: Int) {
 // the other's throws, and give back the star that a hint there had cost.
 pub fn catch_up() {
   if @cleared?.moves != saved.moves_on(@number) { @cleared = none }
-  if @moves_at_hint != saved.moves_on(@number) { @play.put_hint_away() }
   latest = saved.attempt_at(@number, @puzzle.sheet)
+  if @moves_at_hint != saved.moves_on(@number) or latest.trails != @attempt.trails {
+    put_hint_away()
+  }
+
   if latest == @attempt { return }
 
   // Starting over there wins back the third star, so it has to put away a hint that was given here.
@@ -177,6 +196,7 @@ fn is_up_to_date() -> Bool {
 pub fn open_next() { open(@number.checked_add(1) else 1) }
 
 fn save() {
+  think.stop()
   @cleared = none
   saved.keep_attempt(@number, @play.attempt, @puzzle.par())
 }

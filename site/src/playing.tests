@@ -67,8 +67,13 @@ pub fn solve_first_sheet(tab: BrowserTab) {
   throw_die(tab)
 }
 
+pub fn ask_for_hint(tab: BrowserTab) {
+  tab.click("Hint")
+  expect becomes_true(2s, () => report(tab) != "Thinking…")
+}
+
 pub fn follow_the_hints(tab: BrowserTab) {
-  for _ in 0..3 { tab.click("Hint") }
+  for _ in 0..3 { ask_for_hint(tab) }
 }
 
 // What a hint's first step said, for as long as that shows.

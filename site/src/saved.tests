@@ -3,8 +3,8 @@
 import random
 import test_tabs { BrowserTab, css, wait }
 import ./playing {
-  aim_at_fourth_sheet, set_up, usual_set_up, awards, follow_the_hints, heading, hint_words, hold,
-  open_game, open_sheet, readings, report, solve_first_sheet, tags, throw_die,
+  aim_at_fourth_sheet, ask_for_hint, set_up, usual_set_up, awards, follow_the_hints, heading,
+  hint_words, hold, open_game, open_sheet, readings, report, solve_first_sheet, tags, throw_die,
 }
 
 with test_tabs
@@ -21,8 +21,6 @@ data Model { throws: List<Int> = [], is_unaided: Bool = true, best: Int = 0 }
 
 fn Model.missing(self) -> Int { 17 - @throws.sum() }
 
-fn Model.has_hint(self) -> Bool { @missing() is 17 | 11 | 6 }
-
 fn Model.stars(self) -> Int {
   if @missing() != 0 { return 0 }
   1 + (if @throws.size <= 2 { 1 } else { 0 }) + (if @is_unaided { 1 } else { 0 })
@@ -32,7 +30,7 @@ fn Model.take_step(edit self, step: Step) {
   match step {
     :throw(toss) => @throws.push(toss.pips)
     :take_back => self = Model { ..self, throws: @throws[..@throws.size - 1], is_unaided: false }
-    :hint => if @has_hint() { @is_unaided = false }
+    :hint => @is_unaided = false
     :start_over => self = Model { best: @best }
     :undo | :reload | :look_away | :change_tab => {}
   }
@@ -60,7 +58,7 @@ fn play(tab: BrowserTab, step: Step) {
   match step {
     :throw(toss) => make_throw(tab, toss)
     :take_back => tab.click("Take back")
-    :hint => tab.click("Hint")
+    :hint => ask_for_hint(tab)
     :start_over => tab.click("Start over")
     :undo => tab.press("u")
     :reload => tab.reload()
@@ -112,13 +110,13 @@ fn expect_to_follow_the_rules(steps: [Step]) {
     }
 
     match step {
-      :hint => shows_words[in_use] = model.has_hint()
+      :hint => shows_words[in_use] = true
       :throw(_) | :take_back | :start_over => shows_words = [false, false]
       :reload | :look_away => shows_words[in_use] = false
       :undo | :change_tab => {}
     }
 
-    if step == :hint and model.has_hint() { holds_hint[in_use] = true }
+    if step == :hint { holds_hint[in_use] = true }
 
     // A tab that opens the sheet again may be given the other's set-up.
     if step is :reload | :look_away and holds_hint.has(true) { holds_hint[in_use] = true }
