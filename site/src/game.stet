@@ -52,6 +52,7 @@ pub live scene = Scene {
   attempt: @attempt,
   notes: if @is_solved { [] } else { @puzzle.notes },
   tags: @box_tags,
+  hint: @shown_hint,
   frame: replay.frame,
   die: Die { pose: replay.pose(hand.pose), grip: shown_grip(), ink: @ink },
   forecast: if @shows_pencil { hand.forecast } else { Forecast {} },

@@ -76,6 +76,17 @@ pub fn draw_box(pen: Pen, box: Box, prints: [Print]) {
   shapes.write(pen, over_table, "{box.target}", middle, :target)
 }
 
+// A highlighter's wash, with a frame inside the box's own for those who can't see the color. It
+// goes on before the ink and the pencil, and the large number shows through.
+pub fn highlight(pen: Pen, box: Box) {
+  pen.save()
+  shapes.fill(pen, over_table, corners(box), "rgb(255 214 10 / 0.3)")
+  pen.clip()
+  shapes.stroke(pen, "#f0a800", 26.0)
+  pen.restore()
+  shapes.stroke(pen, colors(:short).0, 5.0)
+}
+
 // A box's letter and its tag's string say whose total is whose. The ink goes on top of both.
 pub fn draw_label(pen: Pen, index: Int, tag: Tag) {
   corner = on_paper(Spot { x: tag.box.left + 30, y: tag.box.far - 32 })

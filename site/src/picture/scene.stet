@@ -2,6 +2,7 @@
 import browser
 import ../attempt { Attempt }
 import ../die { Grip }
+import ../hint { Hint }
 import ../pose { Pose }
 import ../puzzle { Note }
 import ./camera { on_paper, over_table }
@@ -19,6 +20,7 @@ pub data Scene {
   attempt: Attempt,
   notes: List<Note>,
   tags: List<Tag>,
+  hint: Hint?,
   frame: Int,
   die: Die,
   forecast: Forecast,
@@ -32,7 +34,11 @@ pub fn draw(pen: Pen, scene: Scene) {
   }
 
   prints = scene.attempt.prints_until(scene.frame)
-  for box in scene.attempt.sheet.boxes { paper.draw_box(pen, box, prints) }
+  for index, box in scene.attempt.sheet.boxes {
+    paper.draw_box(pen, box, prints)
+    if scene.hint is some(hint) and hint.pips[index] > 0 { paper.highlight(pen, box) }
+  }
+
   for index, tag in scene.tags { paper.draw_label(pen, index, tag) }
   draw_trails(pen, scene.attempt, scene.frame)
   pencil.draw(pen, scene.forecast, scene.attempt.sheet)

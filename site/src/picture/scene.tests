@@ -10,6 +10,7 @@ import ../playing {
 }
 import ../pose { Vector }
 import ../throw { Throw }
+import ../words
 
 fn color_at(tab: BrowserTab, point: Vector) -> TestColor {
   pixel = on_screen(tab, point)
@@ -127,6 +128,49 @@ test "a box is drawn where it counts, green when it's exact and red when it's ov
   solve_first_sheet(tab)
   expect color_at(tab, inside).g > color_at(tab, inside).r + 10
   expect color_at(tab, outside) == bare_paper
+}
+
+// The letters of the boxes that are yellow near their bottom right corners.
+fn highlighted(tab: BrowserTab, number: Int) -> Text {
+  var letters = ""
+  for index, box in book.puzzles[number - 1].sheet.boxes {
+    color = color_at(tab, on_paper(ink.Spot { x: box.right - 24, y: box.near + 24 }))
+    if color.r > color.b + 60 { letters.add(words.letter(index)) }
+  }
+
+  letters
+}
+
+test "just the boxes that a hint names are highlighted, for as long as its words show"
+    with test_tabs {
+  set_time_limit(2m)
+  tab = open_sheet(12)
+  expect highlighted(tab, 12) == ""
+  for _ in 0..3 {
+    tab.click("Hint")
+    expect highlighted(tab, 12) == "ADG"
+  }
+
+  tab.type("Place", "50")
+  expect highlighted(tab, 12) == "ADG"
+  tab.click(each("Throw", "Start over"))
+  expect highlighted(tab, 12) == ""
+}
+
+test "a highlight lies under the prints and the pencil marks" with test_tabs {
+  tab = open_sheet(4)
+  aim_at_fourth_sheet(tab)
+  throw_die(tab)
+  tab.type("Place", "-30")
+  tab.type("Speed", "38")
+  wait(2s)
+  inked = on_paper(ink.prints_of(Throw { place: -21, tumble: 8 })[3].center) + vec3(0.04, 0.04, 0.0)
+  penciled = on_paper(ink.prints_of(Throw { place: -30, speed: 38, tumble: 8 })[0].center)
+  expect book.puzzles[3].sheet.box_at(ink.spot_under(penciled)) == 0
+  pips = pips_at(tab, penciled)
+  tab.click("Hint")
+  expect highlighted(tab, 4) == "A" and pips_at(tab, penciled) == pips
+  expect color_at(tab, inked).r < 70 and color_at(tab, inked).b > 150
 }
 
 test "an earlier trail stays on the paper while the next throw rolls" with test_tabs {
