@@ -1,6 +1,7 @@
 import test_tabs { BrowserTab, css, open_blank_tab, open_tab, wait }
 import ./playing {
-  open_game, open_sheet, report, sheet_canvas, solve_first_sheet, tags, throw_die, wait_for_rest,
+  ask_for_hint, open_game, open_sheet, report, sheet_canvas, solve_first_sheet, tags, throw_die,
+  wait_for_rest,
 }
 
 with test_tabs
@@ -104,6 +105,19 @@ test "at 360 by 740 the paper, the turning buttons, the dials and Throw are all 
   }
 
   expect bottom <= 740.0
+}
+
+test "at 360 by 740 a long hint can be read whole, and moves no control" {
+  tab = open_sheet(12)
+  tab.resize(360, 740)
+  tab.type("Place", "-20")
+  throw_die(tab)
+  button = tab.bounding_box("Hint")
+  for _ in 0..2 { ask_for_hint(tab) }
+  expect report(tab).starts_with("Add 6 to B, 5 to E, 1 to F and 8 to I.")
+  (words, room) = (tab.bounding_box(css(".report b")), tab.bounding_box(css(".report")))
+  expect words.y >= room.y and words.y + words.height <= room.y + room.height
+  expect words.x >= 0.0 and words.x + words.width <= 360.0 and tab.bounding_box("Hint") == button
 }
 
 test "on a phone, Next sheet is where Throw is, so a double tap on it can't land on a dial" {

@@ -122,7 +122,8 @@ action think(missing: List<Int>) {
   found = await worker.run(() => hint.find(asked, missing)) else hint.find(asked, missing)
   if not is_up_to_date() or @moves_at_hint != saved.moves_on(@number) { return }
   if found is some(given) { return take_step(given) }
-  @notice = "There’s no hint from here, though there may be a way. Take back a throw, and ask again."
+  @notice =
+    "There’s no hint from here, though there may be a way. Take back a throw, and ask again."
 }
 
 fn put_hint_away() {

@@ -41,6 +41,12 @@ pub view Help(on.close) {
             " lands a tumbling die on a corner. A little bends the trail, and a lot can bring down the side faces."
           </li>
         </ul>
+        <p>
+          <b>"Hint"</b>
+          " works from whatever you’ve thrown, and costs the third star. The first press says what "
+          "to add to which boxes, and how many throws it takes from there. The second sets the dials, "
+          "and the third turns the die."
+        </p>
         <p>"Press the table to skip to the end of a throw."</p>
       </div>
       <shortcuts.Sheet commands={keys.commands()}/>
