@@ -9,17 +9,19 @@ import ./help { Help }
 import ./hint
 import ./keys
 import ./outcome { Outcome }
+import ./play { Play }
 import ./saved
 import ./shelf { Shelf }
 import ./sound
 import ./tabletop { Tabletop }
 import ./turner { Turner }
 
-// The page asks for a hint's lost star to be saved before it shows the hint. The save can fail.
+// The page asks for a hint's lost star to be saved before it sets the dials. The save can fail.
 claim before game.show_hint(_) {
   any saved.keep_attempt(_, attempt, _) returned _ { not attempt.is_unaided }
 }
 
+claim never uses Play.give except [game.take_step]
 claim never uses hint.find_quickly except [game.give_hint]
 claim never uses hint.find except [game.think]
 

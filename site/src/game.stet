@@ -133,6 +133,9 @@ fn put_hint_away() {
 
 // A hint's first step is only its words and highlights, which leave the whole throw to the player.
 fn take_step(given: Hint) {
+  // Those are drawn once this is over, by when it has asked for the lost star to be saved.
+  claim any saved.keep_attempt(_, attempt, _) returned _ { not attempt.is_unaided }
+
   is_first = @shown_hint is none
   @play.give(given)
   save()
@@ -198,7 +201,7 @@ fn is_up_to_date() -> Bool {
 pub fn open_next() { open(@number.checked_add(1) else 1) }
 
 fn save() {
-  think.stop()
   @cleared = none
   saved.keep_attempt(@number, @play.attempt, @puzzle.par())
+  think.stop()
 }

@@ -1,6 +1,6 @@
 import random
+import ./attempt { Attempt }
 import ./die { Turn }
-import ./ink { Print }
 import ./setter { SheetNumber }
 import ./sheet { Box }
 import ./throw { Dial }

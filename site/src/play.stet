@@ -37,7 +37,8 @@ pub fn Play.put_hint_away(edit self) {
 }
 
 pub fn Play.give(edit self, given: Hint) {
-  claim @hint == given and identical(@attempt.trails, old @attempt.trails)
+  claim @hint == given and not @attempt.is_unaided
+  claim identical(@attempt.trails, old @attempt.trails)
 
   @attempt.note_hint()
   @hint = given
