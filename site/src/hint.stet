@@ -57,11 +57,8 @@ pub proof fn following_counts_down(puzzle: Puzzle, before: [Print], hint: Hint, 
     if way.left_after(sheet, missing, trails[0]) is some(rest) {
       prove rest == sheet.missing(after)
       prove way.would_solve(sheet, rest, trails[1..])
-      prove every box in sheet.boxes { box.pips_in(after) <= box.target }
-      prove if trails.size == 1 {
-        every box in sheet.boxes { box.pips_in(after) == box.target }
-      }
 
+      // If the way has a second throw, that scores, so the sheet isn't solved yet.
       prove if trails.size > 1 { way.scores(sheet, trails[1]) }
       prove if trails.size > 1 {
         any box in sheet.boxes { box.pips_in(after) < box.target }

@@ -160,9 +160,7 @@ proof fn rest_would_solve(
   claim rest.all(pips => pips == 0)
     or any earlier in 1..choice { would_solve(sheet, rest, throws_in(solution, earlier)) }
 
-  spec trails = throws_in(solution, choice)
   rest_is_a_choice(solution, choice)
-  prove would_solve(sheet, rest, trails[1..])
   prove throws_in(solution, 0).size == 0
 }
 
