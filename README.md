@@ -50,9 +50,12 @@ These are proved, by `stet prove`, of every call that returns. Each says where i
   was held and the five dials, and its path on the dials alone (physics.stet). Throwing adds just
   those prints, and taking back removes just the last throw's (attempt.stet).
 - **An attempt earns just the stars that are described above,** and no move wins back the third
-  (attempt.stet). The page asks for that star's loss to be saved before it shows a hint (app.stet).
-  That proof relies on Stet's experimental model of a page. If the browser refuses the save, the
-  page says so, and a reload gives the star back. That starting over puts a hint away is only tested.
+  (attempt.stet). The page asks for that star's loss to be saved before it shows a hint (app.stet
+  and game.stet). That proof relies on Stet's experimental model of a page. If the browser refuses
+  the save, the page says so, and a reload gives the star back.
+- **An attempt that has its third star holds no hint,** and a throw or Take back puts one away
+  (play.stet). That the words and highlights are drawn from that hint alone is only tested, as is
+  everything else that puts one away.
 - **A kept attempt comes back exactly as it was left,** with the same throws, prints and stars.
   Keeping one never lowers a sheet's best result, or touches another sheet (progress.stet). Writing
   that to the browser and reading it back are only tested, as is saving after each of the other moves.
@@ -63,9 +66,13 @@ These are proved, by `stet prove`, of every call that returns. Each says where i
   star was lost, is only tested.
 - **Setting up a throw saves no attempt.** Only Throw, Take back, Start over, Undo and Hint do, which
   the compiler checks (app.stet). That set-ups are stored apart from the progress is only tested.
-- **There's a hint just when some of the setter's throws, each made once, would finish the sheet.**
-  It's one of those throws, and it never takes a box over its total (puzzle.stet). That it adds any
-  pips, and that following the hints goes all the way, are only tested.
+- **Following the hints never spoils a sheet, and solves it in just as many throws as the count
+  said.** A hint's throw adds the pips that it names, which are never none. After any throw that adds
+  those, the sheet is solved if the count was 1, and otherwise there's a next hint whose count is one
+  lower. A hint depends on nothing but the sheet and what each box is missing (hint.stet and
+  way.stet). That the page passes those in, and says and sets up what comes back, is only tested.
+- **If some of the setter's throws, each made once, would finish the sheet, there's a hint,** and it's
+  one of those throws (hint.stet). That there's one anywhere else is only tested.
 - **Every sheet that the die sets can be solved in par,** and isn't solved before the first throw
   (setter.stet). That setting one always ends is only tested: on the first 40, and a sample of the
   rest.
@@ -80,6 +87,12 @@ These are only tested:
 - That a die with no twist keeps to the rolling order that the page shows, at every speed and
   tumble. It skips a face for each square that it hops over, and runs backward as it rolls home.
 - That the twelve hand-set sheets can be solved in par.
+- That the search finds a way. On sheets 1 to 40, and in each cell that later sheets use, it can put
+  any one face in a box and nothing in the others, so no sheet is known to lack a hint.
+  site/test/no_way.sh tests what the page says if one does.
+- That ways are short, after 20 random scoring throws on each of sheets 1 to 40, and that the
+  setter's throws are hinted in the order that they always were.
+- A hint's three steps, its words and highlights, and the wait for it.
 - That sheets and throws mean what they did when players saved them. released.tests pins the first
   200 sheets, 20 later ones and the prints of 1,000 throws.
 - That the canvas, the pencil, the tags and the report show what was counted. The tests read the
@@ -91,7 +104,8 @@ These are only tested:
 - Saving, damaged progress and what's said of it, and play in two tabs. saved.tests compares the
   page with a plain model.
 
-The tests play with the sound on, but nothing checks how it sounds.
+The tests play with the sound on, but nothing checks how it sounds. Nor do they time a hint. Timed by
+hand in Chromium, a search on sheet 12 took about 0.2 seconds.
 
 ## What the owner has settled
 
@@ -143,6 +157,12 @@ The tests play with the sound on, but nothing checks how it sounds.
 - A solved or spoiled sheet takes no more throws, until one is taken back.
 - The die is a simulated rigid body, but not a realistic one. It's much harder to stop turning than
   a solid cube, and its ink damps its wobble. Otherwise it would seldom leave a trail.
+- The page says "Thinking…" from the moment that a search starts, and Hint does nothing more until it
+  ends. If the worker can't be loaded, as when the page has gone offline, the page searches by
+  itself, and is busy for that moment.
+- If a dial is moved after a hint has set it, the next press sets the dials again before it turns the
+  die. A hint in one tab costs the star in all of them, but its words show only where it was asked
+  for, and it doesn't put away or drop another tab's.
 - If one sheet's saved attempt is damaged, that sheet starts clean. Its stars stay if they can still
   be read, and so does all that's saved on the other sheets. If the saved text isn't JSON at all, the
   game starts afresh with no stars, and sets that text aside as `progress.unread`. The warning stays
@@ -171,13 +191,18 @@ It's all in site/src.
 |-|-|
 | die, throw, pose, physics, ink | The die, its flight and its prints |
 | sheet, attempt, puzzle, book, setter, progress, set_ups | The boxes, the scoring, the sheets and what's kept |
-| game, hand, drag, replay, saved, sound, keys | The page's state, and what changes it |
+| rolls, candidates, search, way, hint | Finding a way to finish, and the hint that it gives |
+| game, play, hand, drag, replay, saved, sound, keys | The page's state, and what changes it |
 | picture/ | Drawing in perspective on a 2D canvas |
 | app, words and the rest | The views, and what they say |
 
 Saved games hold throws and not prints, and the sheets' solutions are throws too. So a change to
 physics.stet, ink.stet or setter.stet can change the games that players have saved. released.tests
 fails if it changes one of the sheets or throws that it pins.
+
+The physics is too slow to search with, so the search uses rolls.txt, a table of what it prints for
+575 mixes of speed, tumble and twist. rolls.tests compares the two. The physics then checks each
+throw that the search proposes, so a mistake in the table could lose a hint, but not give a wrong one.
 
 The page uses Stet's look, icons, dialog, shortcuts and tooltips, and a toast to warn of damage. It
 leaves out extra/gestures, since nothing pans or zooms, and extra/undo, since taking back only drops

@@ -29,6 +29,14 @@ test "a hint finishes a sheet from a throw of the player's own" {
   expect tags(tab) == ["A 17/17"] and awards(tab) == ["Every total exact", "Within the par of 2"]
 }
 
+test "a hint that took a search replaces what was said before it" {
+  tab = open_at_ten()
+  throw_die(tab)
+  tab.click("Take back")
+  ask_for_hint(tab)
+  expect report(tab) == add_seven
+}
+
 test "a hint says when its way ends over par" {
   tab = open_sheet(4)
   aim_at_fourth_sheet(tab)
