@@ -2,6 +2,7 @@
 # The search finds a way on every sheet. So to see what the page does when it finds none, this tests
 # a copy of the game whose table of rolls is empty.
 set -e
+cd "$(dirname "$0")/../.."
 copy=$(mktemp -d)
 trap 'rm -rf "$copy"' EXIT
 mkdir "$copy/site"
