@@ -18,8 +18,9 @@ It's written in Stet, whose pages are experimental. It has only been tried in Ch
    paper to set its aim and speed. The pencil shows where the prints will be, and the letter of
    the box that each counts in, but only the first one's face.
 3. **Throw** (T), and press the table or F to skip to the end. If a box is left short, add the
-   missing pips with another throw. If one goes over, take the throw back (Z), or start over, which
-   you can undo (U).
+   missing pips with another throw. If one goes over, take the throw back (Z). Or start over,
+   which clears the sheet and sets up your first throw again, unless a hint set that up. You can
+   undo it (U).
 4. **Ask for a hint** (H), whatever you've thrown. The first press says what the next throw should
    add to each box, highlights those boxes, and counts the throws that it takes from here. The
    second sets the dials, and the third turns the die.
@@ -117,8 +118,8 @@ hand in Chromium, a search on sheet 12 took about 0.2 seconds.
 - **Two tabs that save within a few milliseconds can lose a move** and its stars, even on different
   sheets, since the browser has no lock on what's saved.
 - **Each sheet keeps its set-up,** which is how the die is held and the five dials, through a reload
-  and a visit to another sheet. One with none kept opens with the usual one, and Start over resets it.
-  With two tabs, either's may be kept. Setting up a throw never changes a print, a total or a star.
+  and a visit to another sheet. One with none kept opens with the usual one. With two tabs,
+  either's may be kept. Setting up a throw never changes a print, a total or a star.
 - **A hint's set-up is never on the dials of an attempt that has its third star,** unless the player
   sets it again by hand.
 - **A hint comes from a way to finish,** which is a list of throws that makes every total exact, on
@@ -138,6 +139,10 @@ hand in Chromium, a search on sheet 12 took about 0.2 seconds.
 - **A hint comes within two seconds.** If it takes over half a second, the page says that it's
   thinking, and stays usable.
 - **Take back restores the set-up** of the throw that it lifts.
+- **Start over sets up the first throw that it clears away,** and the report says so. It doesn't make
+  that throw. That's the earliest on the sheet, even if it scored nothing, is still rolling, or was
+  made before a reload or in another tab. With no throw on the sheet, the set-up stays as it is.
+- **Start over leaves a clean sheet with all three stars to be won,** and never lowers a best result.
 - **Start over doesn't ask first, and can be undone.** That gives back exactly the attempt and the
   set-up that were there, so a lost third star is lost again. The offer ends with a throw or a hint
   on that sheet in any tab, a change of sheet, or a reload.
@@ -145,6 +150,20 @@ hand in Chromium, a search on sheet 12 took about 0.2 seconds.
   JSON for stars.
 - **No tag hides a print or a pencil mark that counts,** and each such mark shows its box's letter.
 - **At 360 by 740,** the paper, the turning buttons, the dials and Throw fit without scrolling.
+
+## Where two of those rules clash
+
+Start over wins back the third star, so it can't also set up a hint's throw, or leave one on the
+dials. There the rule about hints wins: Start over gives the usual set-up, and the report says why.
+The owner hasn't yet ruled on this, or on where the line is drawn:
+
+- A set-up is a hint's if the second or third press of Hint made it, and all five dials are where
+  that left them, however the die is now held. With any dial elsewhere, even by one notch, it's the
+  player's own.
+- A throw is the player's own if they set it up before the hint, or from its words alone, even if
+  it's the very throw that the hint would give. Take back and Undo don't change whose a set-up is.
+- Games that were saved before this rule don't say who set up a throw. If such an attempt has lost
+  its third star, a set-up counts as a hint's when it has the dials of one of the setter's throws.
 
 ## Where the brief was silent
 
