@@ -2,11 +2,13 @@
 import ./ink { Print, Speck }
 import ./physics
 import ./sheet { Sheet, Verdict }
+import ./source { Source }
 import ./throw { Throw }
 
 // Only a throw can make a trail, so the same throw always has the same prints.
 pub type Trail {
   pub readonly throw: Throw,
+  pub readonly source: Source,
   pub readonly prints: List<Print>,
   pub readonly specks: List<Speck>,
 }
@@ -14,11 +16,16 @@ pub type Trail {
   claim ink.are_in_order(@prints)
   claim @specks == ink.specks_along(physics.path(@throw))
 
-pub fn Trail.new(throw: Throw) -> Trail {
-  claim result.throw == throw
+pub fn Trail.new(throw: Throw, source: Source = :player) -> Trail {
+  claim result.throw == throw and result.source == source
 
   path = physics.path(throw)
-  Trail { throw, prints: ink.prints_along(path, throw.grip), specks: ink.specks_along(path) }
+  Trail {
+    throw,
+    source,
+    prints: ink.prints_along(path, throw.grip),
+    specks: ink.specks_along(path),
+  }
 }
 
 pub proof fn identical_throws_print_alike(one: Trail, other: Trail) {
@@ -51,12 +58,20 @@ pub fn Attempt.new(sheet: Sheet) -> Attempt {
 }
 
 // Picks up a saved attempt by making its throws again.
-pub fn Attempt.resumed(sheet: Sheet, throws: [Throw], is_unaided: Bool) -> Attempt {
+pub fn Attempt.resumed(
+  sheet: Sheet,
+  throws: [Throw],
+  is_unaided: Bool,
+  sources: [Source] = [],
+) -> Attempt {
   claim identical(result.sheet, sheet) and result.is_unaided == is_unaided
 
   // They're made in order, and the only ones left out are those after the sheet was settled.
   claim result.trails.size <= throws.size and result.throws() == throws[..result.trails.size]
   claim result.trails.size == throws.size or result.verdict() != :unfinished
+  claim every at, trail in result.trails {
+    trail.source == (sources.get(at) else Source.assumed(is_unaided))
+  }
 
   // Throws whose prints add up to the totals can't spoil the sheet on the way.
   claim if every box in sheet.boxes { box.pips_in(throws.flat_map(ink.prints_of)) == box.target } {
@@ -68,8 +83,11 @@ pub fn Attempt.resumed(sheet: Sheet, throws: [Throw], is_unaided: Bool) -> Attem
     // Once one throw is refused so are the rest, so those that were made are always the first.
     invariant attempt.trails.size <= at and attempt.throws() == throws[..attempt.trails.size]
     invariant attempt.trails.size == at or attempt.verdict() != :unfinished
+    invariant every made, trail in attempt.trails {
+      trail.source == (sources.get(made) else Source.assumed(is_unaided))
+    }
 
-    _ = attempt.release(throw)
+    _ = attempt.release(throw, source: sources.get(at) else Source.assumed(is_unaided))
   }
 
   proof early_throws_add_no_more(sheet, throws, attempt.trails.size)
@@ -87,11 +105,21 @@ proof fn early_throws_add_no_more(sheet: Sheet, throws: [Throw], made: Int) {
 
 // Making an attempt's throws again gives back that very attempt.
 pub proof fn resumes_as_it_was_left(left: Attempt) {
-  claim if Attempt.resumed(left.sheet, left.throws(), left.is_unaided) returns resumed {
+  claim if Attempt.resumed(
+    left.sheet,
+    left.throws(),
+    left.is_unaided,
+    sources: left.sources(),
+  ) returns resumed {
     resumed == left
   }
 
-  if Attempt.resumed(left.sheet, left.throws(), left.is_unaided) returns resumed {
+  if Attempt.resumed(
+    left.sheet,
+    left.throws(),
+    left.is_unaided,
+    sources: left.sources(),
+  ) returns resumed {
     spec made = resumed.trails.size
 
     // The sheet was unfinished before each of the throws, so none of them is refused this time.
@@ -100,6 +128,8 @@ pub proof fn resumes_as_it_was_left(left: Attempt) {
 }
 
 pub fn Attempt.throws(self) -> List<Throw> { @trails.map(trail => trail.throw) }
+
+pub fn Attempt.sources(self) -> List<Source> { @trails.map(trail => trail.source) }
 
 pub fn Attempt.prints(self) -> List<Print> {
   claim result == @throws().flat_map(ink.prints_of)
@@ -115,14 +145,15 @@ pub fn Attempt.verdict(self) -> Verdict {
 }
 
 // Returns false if the sheet is solved or spoiled, since more ink could only do harm.
-pub fn Attempt.release(edit self, throw: Throw) -> Bool {
+pub fn Attempt.release(edit self, throw: Throw, source: Source = :player) -> Bool {
   claim result == (old @verdict() == :unfinished)
   claim if result { @prints() == old @prints() + ink.prints_of(throw) }
   claim if result { @throws() == old @throws() + [throw] } else { identical(self, old self) }
+  claim if result { @sources() == old @sources() + [source] }
   claim @is_unaided == old @is_unaided
 
   if @verdict() != :unfinished { return false }
-  @trails.push(Trail(throw))
+  @trails.push(Trail(throw, source: source))
   true
 }
 

@@ -54,3 +54,16 @@ test "an attempt is resumed with its throws in order, up to the one that settled
   expect resumed.is_unaided == is_unaided
   expect Attempt.resumed(sheet, [], is_unaided).verdict() == :unfinished
 }
+
+test "a throw keeps its source when it's resumed and taken back" {
+  (miss, hinted) = (Throw { place: 40 }, Source.hint(Throw {}))
+  var attempt =
+    Attempt.resumed(attempt_at(12).sheet, [miss, Throw {}], false, sources: [:player, hinted])
+  expect attempt.sources() == [Source.player, hinted]
+  expect attempt.take_back()?.source == hinted and attempt.sources() == [Source.player]
+}
+
+test "a throw that was saved with no source is the player's, unless there may have been a hint" {
+  (is_unaided, source) = each((true, Source.player), (false, Source.unrecorded))
+  expect Attempt.resumed(attempt_at(12).sheet, [Throw {}], is_unaided).sources() == [source]
+}

@@ -12,6 +12,7 @@ import ./play { Play }
 import ./replay
 import ./saved
 import ./setter { SheetNumber }
+import ./source { SetUp }
 import ./throw { Throw }
 import ./words
 
@@ -28,7 +29,7 @@ pub var notice: Text? = none
 
 // What Start over cleared away, for as long as that can be undone, and how many moves had been
 // saved on the sheet by then.
-data Cleared { attempt: Attempt, throw: Throw, moves: Int }
+data Cleared { attempt: Attempt, set_up: SetUp, moves: Int }
 var cleared: Cleared? = none
 pub live can_undo = @cleared is not none
 
@@ -65,7 +66,7 @@ fn shown_grip() -> Grip {
 }
 
 pub fn release() {
-  if replay.is_rolling or not is_up_to_date() or not @play.release(hand.throw) { return }
+  if replay.is_rolling or not is_up_to_date() or not @play.release(hand.current) { return }
   replay.start(@attempt.trails[@attempt.trails.size - 1], @attempt.verdict() == :solved)
   @notice = none
   save()
@@ -78,16 +79,16 @@ pub fn take_back() {
   @notice = "Taken back. It had printed {words.faces(trail.prints)}."
   replay.stop()
   save()
-  hand.set_up(trail.throw)
+  hand.set_up(SetUp { throw: trail.throw, source: trail.source })
 }
 
 pub fn start_over() {
   if not @can_start_over or not is_up_to_date() { return }
-  (attempt_before, throw) = (@attempt, hand.throw)
+  (attempt_before, set_up) = (@attempt, hand.current)
   lay_out(Attempt(@puzzle.sheet))
   save()
-  hand.set_up(Throw {})
-  @cleared = Cleared { attempt: attempt_before, throw, moves: saved.moves_on(@number) }
+  hand.set_up(SetUp {})
+  @cleared = Cleared { attempt: attempt_before, set_up, moves: saved.moves_on(@number) }
 }
 
 pub fn undo_start_over() {
@@ -95,7 +96,7 @@ pub fn undo_start_over() {
   if not is_up_to_date() { return }
   lay_out(before.attempt)
   save()
-  hand.set_up(before.throw)
+  hand.set_up(before.set_up)
 }
 
 fn lay_out(next: Attempt) {
@@ -150,10 +151,10 @@ fn take_step(given: Hint) {
 fn show_hint(throw: Throw) {
   dials_only = Throw { ..throw, grip: hand.throw.grip }
   if hand.throw == dials_only {
-    hand.set_up(throw)
+    hand.set_up(SetUp { throw, source: :hint(throw) })
     @notice = "The die is turned, and ready to throw."
   } else {
-    hand.set_up(dials_only)
+    hand.set_up(SetUp { throw: dials_only, source: :hint(throw) })
     @notice = "The dials are set. Work out how to hold the die, or ask again."
   }
 

@@ -8,11 +8,13 @@ import ./picture/camera { Point }
 import ./picture/pencil { Forecast }
 import ./pose { upright }
 import ./saved
-import ./throw { Dial, Throw }
+import ./source { SetUp }
+import ./throw { Dial }
 
 const seconds_to_turn = 0.22
 
-pub var throw = saved.set_up_at(saved.last_opened)
+pub var current = saved.set_up_at(saved.last_opened)
+pub live throw = @current.throw
 var held: Drag? = none
 
 live path = physics.path(@throw)
@@ -30,7 +32,7 @@ pub live swing = @swing_start.toward(upright, 1.0 - (1.0 - @swing_progress).powi
 pub live pose = @swing.carried_by(physics.in_hand(@throw))
 
 pub fn set(dial: Dial, setting: Int) {
-  @throw.set(dial, setting)
+  @current.throw.set(dial, setting)
   save()
 }
 
@@ -39,7 +41,7 @@ pub fn turn(quarter: Turn) {
   save()
 }
 
-pub fn set_up(wanted: Throw) {
+pub fn set_up(wanted: SetUp) {
   pick_up(wanted)
   save()
 }
@@ -47,11 +49,11 @@ pub fn set_up(wanted: Throw) {
 // Goes back to the set-up that was left on this sheet.
 pub fn resume() { pick_up(saved.set_up_at(game.number)) }
 
-pub fn save() { saved.keep_set_up(game.number, game.attempt, @throw) }
+pub fn save() { saved.keep_set_up(game.number, game.attempt, @current) }
 
-fn pick_up(wanted: Throw) {
-  hold(wanted.grip)
-  @throw = wanted
+fn pick_up(wanted: SetUp) {
+  hold(wanted.throw.grip)
+  @current = wanted
   @held = none
 }
 
@@ -63,7 +65,7 @@ pub fn grab(pointer: Int, pixel: Point) {
 
 pub fn drag_to(pointer: Int, pixel: Point) {
   if @held is some(held) and held.pointer == pointer {
-    held.follow(edit @throw, pixel)
+    held.follow(edit @current.throw, pixel)
     save()
   }
 }
@@ -78,7 +80,7 @@ pub fn lose(pointer: Int) {
 
 pub fn cancel_drag() {
   if @held.take() is some(held) {
-    held.undo(edit @throw)
+    held.undo(edit @current.throw)
     save()
   }
 }
@@ -86,7 +88,7 @@ pub fn cancel_drag() {
 fn hold(grip: Grip) {
   @swing_start = @swing.regripped(@throw.grip, grip)
   @swing_progress = 0.0
-  @throw.grip = grip
+  @current.throw.grip = grip
 }
 
 task swing_round {

@@ -1,7 +1,7 @@
 // The attempt that's on the table, and the hint that's showing on it.
 import ./attempt { Attempt, Trail }
 import ./hint { Hint }
-import ./throw { Throw }
+import ./source { SetUp }
 
 pub type Play { pub readonly attempt: Attempt, pub readonly hint: Hint? = none }
   // No hint's words or highlights show on an attempt that has its third star.
@@ -14,10 +14,10 @@ pub fn Play.new(attempt: Attempt) -> Play {
 }
 
 // Returns false if the sheet takes no more throws.
-pub fn Play.release(edit self, throw: Throw) -> Bool {
+pub fn Play.release(edit self, set_up: SetUp) -> Bool {
   claim if result { @hint is none } else { identical(self, old self) }
 
-  if not @attempt.release(throw) { return false }
+  if not @attempt.release(set_up.throw, source: set_up.source) { return false }
   @hint = none
   true
 }

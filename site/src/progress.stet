@@ -3,12 +3,20 @@ import json { Json }
 import ./attempt { Attempt, Stars, resumes_as_it_was_left }
 import ./setter { SheetNumber }
 import ./sheet { Sheet }
+import ./source { Source }
 import ./throw { Throw }
 
 // The attempt that was left on a sheet, and the most stars that any has earned there. The count of
 // moves shows that a tab has played here, even if it has left the sheet as it found it. It leaves
 // out hints, so that asking for one in one tab doesn't put away another's.
-data Record { throws: List<Throw> = [], is_unaided: Bool = true, best: Stars = 0, moves: Int = 0 }
+data Record {
+  throws: List<Throw> = [],
+  sources: List<Source> = [],
+  is_unaided: Bool = true,
+  best: Stars = 0,
+  moves: Int = 0,
+}
+
 pub Record is Json
 
 pub type Progress { pub readonly number: SheetNumber = 1, records: Map<Int, Record> = Map() }
@@ -72,7 +80,7 @@ pub fn Progress.attempt_at(self, number: Int, sheet: Sheet) -> Attempt {
   claim result.is_unaided == @is_unaided_at(number)
 
   record = @records.get(number) else return Attempt(sheet)
-  Attempt.resumed(sheet, record.throws, record.is_unaided)
+  Attempt.resumed(sheet, record.throws, record.is_unaided, sources: record.sources)
 }
 
 pub fn Progress.keep_place(edit self, number: SheetNumber) {
@@ -97,6 +105,7 @@ pub fn Progress.keep_attempt(edit self, number: Int, attempt: Attempt, par: Int)
   moves = @moves_on(number) +% (if is_hint { 0 } else { 1 })
   @records[number] = Record {
     throws: attempt.throws(),
+    sources: attempt.sources(),
     is_unaided: attempt.is_unaided,
     best,
     moves,

@@ -7,7 +7,7 @@ import ./progress { Progress }
 import ./set_ups { SetUps }
 import ./setter { SheetNumber }
 import ./sheet { Sheet }
-import ./throw { Throw }
+import ./source { SetUp }
 
 const progress_key = "progress"
 
@@ -26,7 +26,7 @@ pub fn moves_on(number: Int) -> Int { @slot.value.moves_on(number) }
 
 pub fn attempt_at(number: Int, sheet: Sheet) -> Attempt { @slot.value.attempt_at(number, sheet) }
 
-pub fn set_up_at(number: Int) -> Throw {
+pub fn set_up_at(number: Int) -> SetUp {
   @set_up_slot.value.at(number, @slot.value.is_unaided_at(number))
 }
 
@@ -38,8 +38,8 @@ pub fn keep_attempt(number: Int, attempt: Attempt, par: Int) {
   @slot.change(it => it.keep_attempt(number, attempt, par))
 }
 
-pub fn keep_set_up(number: Int, attempt: Attempt, throw: Throw) {
-  @set_up_slot.change(it => it.keep(number, throw, attempt.is_unaided))
+pub fn keep_set_up(number: Int, attempt: Attempt, set_up: SetUp) {
+  @set_up_slot.change(it => it.keep(number, set_up, attempt.is_unaided))
 }
 
 fn take_news() {

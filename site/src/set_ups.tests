@@ -96,3 +96,9 @@ test "a hint's set-up doesn't come back once its attempt has gone, however that 
 
   expect set_up(tab) == usual_set_up
 }
+
+test "a set-up that was saved with no source is the player's, unless there may have been a hint" {
+  (is_unaided, source) = each((true, Source.player), (false, Source.unrecorded))
+  text = `{"kept": [[4, {"throw": {"aim": 5}, "is_unaided": ` + "{is_unaided}" + `}]]}`
+  expect json.decode<SetUps>(text).at(4, false) == SetUp { throw: Throw { aim: 5 }, source }
+}
