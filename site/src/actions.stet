@@ -68,8 +68,8 @@ pub view Report() {
   <p class="report" role="status">
     if replay.is_rolling {
       "Rolling…"
-    } else if game.can_undo {
-      "Started over. Undo (U) brings back your throws and your set-up."
+    } else if game.restart_choice is some(choice) {
+      "{words.about_restart(choice)} Undo (U) brings back your throws and your set-up."
     } else if game.is_thinking {
       "Thinking…"
     } else if game.shown_hint is some(hint) {

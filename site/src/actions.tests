@@ -1,7 +1,7 @@
 import test_tabs { wait }
 import ./playing {
-  aim_at_fourth_sheet, awards, follow_the_hints, heading, solve_first_sheet, held, open_sheet,
-  readings, report, tags, set_up, throw_die, usual_set_up, wait_for_rest,
+  aim_at_fourth_sheet, awards, first_set_up, follow_the_hints, heading, solve_first_sheet, held,
+  open_sheet, readings, report, tags, set_up, throw_die, usual_set_up, wait_for_rest,
 }
 
 with test_tabs
@@ -44,8 +44,9 @@ test "undoing Start over brings back the throws and the set-up, and loses the th
   throw_die(tab)
   follow_the_hints(tab)
   tab.click("Start over")
-  expect tags(tab) == ["A 0/17"] and set_up(tab) == usual_set_up
-  expect report(tab) == "Started over. Undo (U) brings back your throws and your set-up."
+  expect tags(tab) == ["A 0/17"] and set_up(tab) == first_set_up
+  expect report(tab)
+    == "Started over, and set up your first throw. Undo (U) brings back your throws and your set-up."
 
   // Setting up a throw doesn't end the offer.
   tab.type("Speed", "30")

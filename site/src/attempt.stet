@@ -2,7 +2,7 @@
 import ./ink { Print, Speck }
 import ./physics
 import ./sheet { Sheet, Verdict }
-import ./source { Source }
+import ./source { SetUp, Source }
 import ./throw { Throw }
 
 // Only a throw can make a trail, so the same throw always has the same prints.
@@ -27,6 +27,8 @@ pub fn Trail.new(throw: Throw, source: Source = :player) -> Trail {
     specks: ink.specks_along(path),
   }
 }
+
+pub fn Trail.set_up(self) -> SetUp { SetUp { throw: @throw, source: @source } }
 
 pub proof fn identical_throws_print_alike(one: Trail, other: Trail) {
   claim if one.throw == other.throw { one.prints == other.prints }

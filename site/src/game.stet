@@ -10,6 +10,7 @@ import ./picture/scene { Die, Scene }
 import ./picture/tags
 import ./play { Play }
 import ./replay
+import ./restart { Choice, Restart }
 import ./saved
 import ./setter { SheetNumber }
 import ./source { SetUp }
@@ -27,11 +28,12 @@ pub live is_thinking = think.running
 // This is shown in place of the report on the last throw.
 pub var notice: Text? = none
 
-// What Start over cleared away, for as long as that can be undone, and how many moves had been
-// saved on the sheet by then.
-data Cleared { attempt: Attempt, set_up: SetUp, moves: Int }
+// What Start over cleared away, for as long as that can be undone, what it chose to set up, and how
+// many moves had been saved on the sheet by then.
+data Cleared { attempt: Attempt, set_up: SetUp, choice: Choice, moves: Int }
 var cleared: Cleared? = none
 pub live can_undo = @cleared is not none
+pub live restart_choice = @cleared?.choice
 
 // How many moves had been saved on the sheet when Hint was last pressed.
 var moves_at_hint = 0
@@ -79,16 +81,17 @@ pub fn take_back() {
   @notice = "Taken back. It had printed {words.faces(trail.prints)}."
   replay.stop()
   save()
-  hand.set_up(SetUp { throw: trail.throw, source: trail.source })
+  hand.set_up(trail.set_up())
 }
 
 pub fn start_over() {
   if not @can_start_over or not is_up_to_date() { return }
   (attempt_before, set_up) = (@attempt, hand.current)
+  Restart { throw, choice } = Restart(attempt_before, set_up, @puzzle.solution)
   lay_out(Attempt(@puzzle.sheet))
   save()
-  hand.set_up(SetUp {})
-  @cleared = Cleared { attempt: attempt_before, set_up, moves: saved.moves_on(@number) }
+  hand.set_up(SetUp { throw })
+  @cleared = Cleared { attempt: attempt_before, set_up, choice, moves: saved.moves_on(@number) }
 }
 
 pub fn undo_start_over() {

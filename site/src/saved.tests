@@ -47,16 +47,18 @@ fn Model.allows(self, step: Step) -> Bool {
   }
 }
 
-fn make_throw(tab: BrowserTab, toss: Toss) {
+fn set_up_toss(tab: BrowserTab, toss: Toss) {
   hold(tab, toss.top, toss.near)
   aim_at_fourth_sheet(tab)
   tab.type("Place", "{toss.place}")
-  throw_die(tab)
 }
 
 fn play(tab: BrowserTab, step: Step) {
   match step {
-    :throw(toss) => make_throw(tab, toss)
+    :throw(toss) => {
+      set_up_toss(tab, toss)
+      throw_die(tab)
+    }
     :take_back => tab.click("Take back")
     :hint => ask_for_hint(tab)
     :start_over => tab.click("Start over")
@@ -84,22 +86,74 @@ fn expect_to_show(tab: BrowserTab, model: Model) {
   }
 }
 
+// A set-up as the page shows it, and the dials that a hint last set on the way to it.
+data Hand { shown: Text = usual_set_up, hinted_dials: Text? = none }
+
+fn Hand.dials(self) -> Text { @shown.cut(':').1 else panic("a set-up ends with its dials") }
+
+fn shown_in(tab: BrowserTab) -> Text { set_up(tab) else panic("the sheet is solved") }
+
+// The set-up in each tab, those of the throws on the sheet, and the one that was saved last.
+data Hands { tabs: List<Hand> = [Hand {}, Hand {}], thrown: List<Hand> = [], kept: Hand = Hand {} }
+
+fn Hands.give(edit self, tab: Int, hand: Hand) {
+  @tabs[tab] = hand
+  @kept = hand
+}
+
+fn Hands.start_over(edit self, tab: Int) {
+  wanted = @thrown.first() else @tabs[tab]
+  @give(
+    tab,
+    if wanted.hinted_dials == wanted.dials() { Hand {} } else { Hand { shown: wanted.shown } },
+  )
+  @thrown = []
+}
+
 fn expect_to_follow_the_rules(steps: [Step]) {
   tabs = [open_sheet(4), open_game()]
-  var model = Model {}, in_use = 0, holds_hint = [false, false], shows_words = [false, false]
+  var model = Model {}, hands = Hands {}, in_use = 0, shows_words = [false, false]
 
-  // This is the tab that offers to undo Start over, with the attempt and the set-up that it had.
-  var offer: (Int, Model, Text?)? = none
+  // This is the tab that offers to undo Start over, with the attempt and the set-ups that it had.
+  var offer: (Int, Model, Hands)? = none
   for step in steps {
     if not model.allows(step) { continue }
     if step == :change_tab { in_use = 1 - in_use }
-    before = (in_use, model, set_up(tabs[in_use]))
-    play(tabs[in_use], step)
+    before = (in_use, model, hands)
+    if step is :throw(toss) {
+      set_up_toss(tabs[in_use], toss)
+      hands.give(in_use, Hand { ..hands.tabs[in_use], shown: shown_in(tabs[in_use]) })
+      throw_die(tabs[in_use])
+    } else {
+      play(tabs[in_use], step)
+    }
+
     model.take_step(step)
-    if step == :undo and offer is some((owner, cleared, cleared_set_up)) and owner == in_use {
-      expect set_up(tabs[in_use]) == cleared_set_up
-      model = cleared
-      holds_hint[in_use] = not model.is_unaided
+    match step {
+      :throw(_) => hands.thrown.push(hands.tabs[in_use])
+      :take_back => hands.give(in_use, hands.thrown.pop() else panic("there was a throw"))
+      :hint => {
+        var hand = copy hands.tabs[in_use]
+        if shows_words[in_use] {
+          hand.shown = shown_in(tabs[in_use])
+          hand.hinted_dials = hand.dials()
+        }
+
+        hands.give(in_use, hand)
+      }
+      :start_over => {
+        hands.start_over(in_use)
+
+        // Whenever the star for using no hint comes back, what a hint set up has to go.
+        if not before.1.is_unaided { hands.tabs[1 - in_use] = Hand {} }
+      }
+      :undo => if offer is some((owner, cleared, cleared_hands)) and owner == in_use {
+        model = cleared
+        hands.thrown = cleared_hands.thrown
+        hands.give(in_use, cleared_hands.tabs[in_use])
+      }
+      :reload | :look_away => hands.tabs[in_use] = hands.kept
+      :change_tab => {}
     }
 
     match step {
@@ -116,20 +170,11 @@ fn expect_to_follow_the_rules(steps: [Step]) {
       :undo | :change_tab => {}
     }
 
-    if step == :hint { holds_hint[in_use] = true }
-
-    // A tab that opens the sheet again may be given the other's set-up.
-    if step is :reload | :look_away and holds_hint.has(true) { holds_hint[in_use] = true }
     for index, tab in tabs {
       expect_to_show(tab, model)
       expect tab.is_visible("Undo") == (offer?.0 == index)
       expect (hint_words(tab) != "") == shows_words[index]
-
-      // Whenever the star for using no hint comes back, what a hint set up has to go.
-      if holds_hint[index] and model.is_unaided {
-        expect set_up(tab) == usual_set_up
-        holds_hint[index] = false
-      }
+      expect model.missing() == 0 or set_up(tab) == hands.tabs[index].shown
     }
   }
 

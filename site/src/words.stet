@@ -2,6 +2,7 @@
 import ./attempt { Attempt }
 import ./hint { Hint }
 import ./ink { Print }
+import ./restart { Choice }
 import ./sheet { Box, Sheet }
 import ./throw { Dial }
 
@@ -52,6 +53,12 @@ pub fn about_hint(hint: Hint, made: Int, par: Int) -> Text {
   count = hint.count.with_noun("throw", "throws")
   standing = if made + hint.count <= par { "within" } else { "over" }
   "Add {additions}. It takes {count} from here, which is {standing} par."
+}
+
+pub table about_restart(choice: Choice) -> Str {
+  :first_throw => "Started over, and set up your first throw."
+  :as_it_was => "Started over."
+  :usual => "Started over with the usual set-up, since a hint’s would cost the third star."
 }
 
 // Says what the pencil shows, for someone who can't see it.

@@ -1,0 +1,131 @@
+// The numbered cases are those of the ticket "Start over at my first throw".
+import test_tabs { BrowserTab, wait }
+import ./playing {
+  awards, forecast, heading, hold, open_game, open_sheet, readings, report, set_up, tags, throw_die,
+  usual_set_up,
+}
+
+with test_tabs
+
+const opening = "1 on top, 2 facing you, 3 on the right: 25 left, straight, 16, 8 forward, none"
+const offer = "Undo (U) brings back your throws and your set-up."
+const says_first_throw = "Started over, and set up your first throw. {offer}"
+
+fn set_up_opening(tab: BrowserTab) {
+  tab.type("Place", "-25")
+  tab.type("Tumble", "8")
+}
+
+fn make_opening() -> BrowserTab {
+  tab = open_sheet(4)
+  set_up_opening(tab)
+  throw_die(tab)
+  expect tags(tab) == ["A 11/17"]
+  tab
+}
+
+test "cases 1 and 2: Start over sets up the first throw, and the sheet keeps it" {
+  tab = make_opening()
+  hold(tab, 3, 6)
+  throw_die(tab)
+  expect tags(tab) == ["A 16/17"]
+  tab.click("Start over")
+  expect tags(tab) == ["A 0/17"] and heading(tab)[1] == "0 throws · par 2"
+  expect set_up(tab) == opening and report(tab) == says_first_throw
+  throw_die(tab)
+  expect tags(tab) == ["A 11/17"]
+  hold(tab, 3, 5)
+  throw_die(tab)
+  expect tags(tab) == ["A 17/17"] and awards(tab).size == 3
+
+  tab.reload()
+  tab.click("Start over")
+  expect set_up(tab) == opening
+  tab.click("Go on a sheet")
+  expect set_up(tab) == usual_set_up
+  tab.click("Go back a sheet")
+  tab.reload()
+  expect set_up(tab) == opening
+  tab.click("Sheets")
+  expect tab.is_visible("3 of 36 stars")
+}
+
+test "case 3: a throw that was taken back isn't the first" {
+  tab = open_sheet(3)
+  for (dial, setting) in [("Place", "-24"), ("Speed", "20"), ("Tumble", "8")] {
+    tab.type(dial, setting)
+  }
+
+  throw_die(tab)
+  expect tags(tab) == ["A 1/3", "B 6/4"]
+  tab.click("Take back")
+  hold(tab, 3, 1)
+  throw_die(tab)
+  expect awards(tab).size == 2
+  tab.click("Start over")
+  expect set_up(tab)
+    == "3 on top, 1 facing you, 2 on the right: 24 left, straight, 20, 8 forward, none"
+  throw_die(tab)
+  expect awards(tab).size == 3
+}
+
+test "case 4: Undo gives back the set-up that the first throw replaced" {
+  tab = make_opening()
+  tab.type("Speed", "30")
+  tab.click("Start over")
+  expect readings(tab)[2] == "16"
+  tab.click("Undo")
+  expect tags(tab) == ["A 11/17"] and readings(tab)[2] == "30"
+}
+
+test "case 5: with no throw on the sheet, the set-up stays as it is" {
+  tab = make_opening()
+  tab.click("Take back")
+  tab.type("Aim", "5")
+  tab.click("Start over")
+  expect report(tab) == "Started over. {offer}"
+  if each(false, true) { tab.reload() }
+  expect readings(tab) == ["25 left", "5° right", "16", "8 forward", "none"]
+}
+
+test "case 6: a throw that scored nothing can be the first" {
+  tab = open_sheet(4)
+  tab.type("Place", "50")
+  throw_die(tab)
+  expect report(tab).ends_with("Nothing landed in a box.")
+  set_up_opening(tab)
+  throw_die(tab)
+  expect tags(tab) == ["A 11/17"]
+  tab.click("Start over")
+  expect readings(tab) == ["50 right", "straight", "16", "6 forward", "none"]
+}
+
+test "case 7: so can one that's still rolling" {
+  tab = open_sheet(4)
+  set_up_opening(tab)
+  tab.click("Throw")
+  wait(400ms)
+  tab.type("Speed", "30")
+  expect report(tab) == "Rolling…"
+  tab.click("Start over")
+  wait(5s)
+  expect tags(tab) == ["A 0/17"] and set_up(tab) == opening
+}
+
+test "case 8: so can one that was made in another tab" {
+  (first, second) = (open_sheet(4), open_game())
+  set_up_opening(first)
+  throw_die(first)
+  second.click("Start over")
+  expect tags(first) == ["A 0/17"] and tags(second) == ["A 0/17"] and set_up(second) == opening
+}
+
+test "on a spoiled sheet too, the pencil shows the first throw as it did before it was made" {
+  tab = open_sheet(4)
+  set_up_opening(tab)
+  penciled = forecast(tab)
+  for _ in 0..2 { throw_die(tab) }
+  expect tags(tab) == ["A 22/17"] and forecast(tab) == "The sheet"
+  tab.click("Start over")
+  expect forecast(tab) == penciled and penciled.contains("box A")
+}
