@@ -1,8 +1,9 @@
 // The numbered cases are those of the ticket "Start over at my first throw".
+import json
 import test_tabs { BrowserTab, wait }
 import ./playing {
-  awards, forecast, heading, hold, open_game, open_sheet, readings, report, set_up, tags, throw_die,
-  usual_set_up,
+  aim_at_fourth_sheet, awards, first_set_up, follow_the_hints, forecast, heading, hold, open_game,
+  open_sheet, readings, report, set_up, tags, throw_die, usual_set_up,
 }
 
 with test_tabs
@@ -128,4 +129,111 @@ test "on a spoiled sheet too, the pencil shows the first throw as it did before 
   expect tags(tab) == ["A 22/17"] and forecast(tab) == "The sheet"
   tab.click("Start over")
   expect forecast(tab) == penciled and penciled.contains("box A")
+}
+
+const says_usual =
+  "Started over with the usual set-up, since a hint’s would cost the third star. {offer}"
+
+test "a hint's set-up doesn't outlast Start over, whatever comes between" {
+  set_time_limit(2m)
+  var tab = open_sheet(3)
+  for _ in 0..2 { tab.click("Hint") }
+  if each(false, true) { tab.click("Hint") } else { hold(tab, 3, 1) }
+  for button in each<List<Text>>([], ["Throw"], ["Throw", "Take back"]) { tab.click(button) }
+  match each("nothing", "reload", "visit", "other tab", "undo") {
+    "reload" => tab.reload()
+    "visit" => for button in ["Go on a sheet", "Go back a sheet"] { tab.click(button) }
+    "other tab" => tab = open_game()
+    "undo" => for button in ["Start over", "Undo"] { tab.click(button) }
+    else => {}
+  }
+
+  tab.click("Start over")
+  expect set_up(tab) == usual_set_up and report(tab) == says_usual
+  tab.reload()
+  expect set_up(tab) == usual_set_up
+}
+
+test "nor does it if a dial is moved and put back, or if the dials move after it's thrown" {
+  tab = open_sheet(4)
+  follow_the_hints(tab)
+  is_thrown = each(false, true)
+  if is_thrown { throw_die(tab) }
+  tab.type("Twist", "1")
+  if not is_thrown { tab.type("Twist", "0") }
+  tab.click("Start over")
+  expect set_up(tab) == usual_set_up and report(tab) == says_usual
+}
+
+test "nor does a later throw's hint, once another tab has taken back the throws before it" {
+  (first, second) = (make_opening(), open_game())
+  follow_the_hints(first)
+  second.click("Take back")
+  if each(false, true) { throw_die(first) }
+  first.click("Start over")
+  expect set_up(first) == usual_set_up and report(first) == says_usual
+}
+
+// On sheet 4, first_set_up is the very throw that the first hint gives, and has the second's dials.
+test "the player's own first throw is set up, even if it's the one that a hint would give" {
+  set_time_limit(2m)
+  tab = open_sheet(4)
+  match each("no hint", "words", "an earlier attempt's") {
+    "words" => tab.click("Hint")
+    "an earlier attempt's" => {
+      follow_the_hints(tab)
+      tab.click("Start over")
+    }
+    else => {}
+  }
+
+  aim_at_fourth_sheet(tab)
+  throw_die(tab)
+  follow_the_hints(tab)
+  button = each("Throw", "Take back")
+  tab.click(button)
+  if each(false, true) { tab.reload() }
+  tab.click("Start over")
+  expect set_up(tab) == first_set_up and (report(tab) == says_first_throw) == (button == "Throw")
+}
+
+test "a hint's set-up becomes the player's own when they change any dial" {
+  tab = open_sheet(4)
+  follow_the_hints(tab)
+  tab.type(each(Dial.all).label, "5")
+  changed = set_up(tab)
+  if each(false, true) { throw_die(tab) }
+  tab.click("Start over")
+  expect set_up(tab) == changed
+}
+
+test "in an older saved game, only the setter's dials on an attempt with no third star are a hint's" {
+  (place, is_unaided, expected) = each(
+    (-25, true, opening),
+    (-25, false, opening),
+    (-21, true, first_set_up),
+    (-21, false, usual_set_up),
+  )
+  tab = open_game()
+  record = json.fill(`{"throws": [{"place": ?, "tumble": 8}], "is_unaided": ?}`, place, is_unaided)
+  tab.store(:local, "progress", `{"number": 4, "records": [[4, ` + record + `]]}`)
+  tab.reload()
+  expect tags(tab) == ["A 11/17"]
+  if each(false, true) { tab.click("Take back") }
+  tab.click("Start over")
+  if each(false, true) { tab.reload() }
+  expect set_up(tab) == expected
+}
+
+test "the same goes for a set-up that an older game kept" {
+  (place, expected) = each((-25, opening), (-21, usual_set_up))
+  tab = open_game()
+  tab.store(:local, "progress", `{"number": 4, "records": [[4, {"is_unaided": false}]]}`)
+  kept =
+    json.fill(`{"kept": [[4, {"throw": {"place": ?, "tumble": 8}, "is_unaided": false}]]}`, place)
+  tab.store(:local, "set-ups", kept)
+  tab.reload()
+  expect readings(tab)[0] == "{-place} left"
+  tab.click("Start over")
+  expect set_up(tab) == expected
 }
