@@ -69,7 +69,7 @@ pub view Report() {
     if replay.is_rolling {
       "Rolling…"
     } else if game.restart_choice is some(choice) {
-      "{words.about_restart(choice)} Undo (U) brings back your throws and your set-up."
+      <span>"{words.about_restart(choice)} Undo (U) brings back your throws and your set-up."</span>
     } else if game.is_thinking {
       "Thinking…"
     } else if game.shown_hint is some(hint) {

@@ -47,6 +47,12 @@ pub view Help(on.close) {
           "to add to which boxes, and how many throws it takes from there. The second sets the dials, "
           "and the third turns the die."
         </p>
+        <p>
+          <b>"Start over"</b>
+          " clears the sheet, with all three stars to be won, and sets up your first throw again "
+          "without making it. With no throw on the sheet, it leaves the set-up as it is. A hint’s "
+          "set-up goes back to the usual one. You can undo it."
+        </p>
         <p>"Press the table to skip to the end of a throw."</p>
       </div>
       <shortcuts.Sheet commands={keys.commands()}/>

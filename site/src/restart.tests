@@ -1,6 +1,6 @@
 // The numbered cases are those of the ticket "Start over at my first throw".
 import json
-import test_tabs { BrowserTab, wait }
+import test_tabs { BrowserTab, css, wait }
 import ./playing {
   aim_at_fourth_sheet, awards, first_set_up, follow_the_hints, forecast, heading, hold, open_game,
   open_sheet, readings, report, set_up, tags, throw_die, usual_set_up,
@@ -236,4 +236,24 @@ test "the same goes for a set-up that an older game kept" {
   expect readings(tab)[0] == "{-place} left"
   tab.click("Start over")
   expect set_up(tab) == expected
+}
+
+test "at 360 by 740 the report on starting over can be read whole, and moves no control" {
+  tab = open_sheet(4)
+  tab.resize(360, 740)
+  is_hinted = each(false, true)
+  if is_hinted { follow_the_hints(tab) }
+  throw_die(tab)
+  button = tab.bounding_box("Hint")
+  tab.click("Start over")
+  expect report(tab) == if is_hinted { says_usual } else { says_first_throw }
+  (words, room) = (tab.bounding_box(css(".report span")), tab.bounding_box(css(".report")))
+  expect words.y >= room.y and words.y + words.height <= room.y + room.height
+  expect words.x >= 0.0 and words.x + words.width <= 360.0 and tab.bounding_box("Hint") == button
+}
+
+test "How to play says what Start over does" {
+  tab = open_game()
+  tab.click("How to play")
+  expect tab.screen().contains("sets up your first throw again without making it")
 }
