@@ -61,6 +61,10 @@ pub proof fn following_counts_down(puzzle: Puzzle, before: [Print], hint: Hint, 
       // If the way has a second throw, that scores, so the sheet isn't solved yet.
       prove if trails.size > 1 { way.scores(sheet, trails[1]) }
       prove if trails.size > 1 {
+        every index, box in sheet.boxes { box.pips_in(trails[1].prints) <= rest[index] }
+      }
+
+      prove if trails.size > 1 {
         any box in sheet.boxes { box.pips_in(after) < box.target }
       }
     }

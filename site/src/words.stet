@@ -57,8 +57,8 @@ pub fn about_hint(hint: Hint, made: Int, par: Int) -> Text {
 
 pub table about_restart(choice: Choice) -> Str {
   :first_throw => "Started over, and set up your first throw."
-  :as_it_was => "Started over."
-  :usual => "Started over with the usual set-up, since a hint’s would cost the third star."
+  :as_it_was   => "Started over."
+  :usual       => "Started over with the usual set-up, since a hint’s would cost the third star."
 }
 
 // Says what the pencil shows, for someone who can't see it.
