@@ -62,9 +62,13 @@ These are proved, by `stet prove`, of every call that returns. Each says where i
   that to the browser and reading it back are only tested, as is saving after each of the other moves.
   No move is saved without a look for another tab's (app.stet). That the look finds it is only tested.
 - **A kept set-up comes back as it was left,** and keeping one touches no other sheet's. One that
-  was kept after the third star was lost, as every hint's is, is never given to an attempt that has
-  that star (set_ups.stet). That the page keeps each change, and tells that code truly whether the
-  star was lost, is only tested.
+  was kept after the third star was lost, as every hint's is, is never read back for an attempt that
+  has that star (set_ups.stet). That the page keeps each change, and tells that code truly whether
+  the star was lost, is only tested.
+- **Start over picks the first throw on the sheet, or with none the set-up that's there,** whenever
+  that's marked as the player's own. If it's marked as a hint's, and still has that hint's dials, it
+  picks the usual set-up instead (restart.stet). That the page marks each set-up truly, and sets up
+  what's picked, is only tested. So is telling whose a set-up is in an older saved game.
 - **Setting up a throw saves no attempt.** Only Throw, Take back, Start over, Undo and Hint do, which
   the compiler checks (app.stet). That set-ups are stored apart from the progress is only tested.
 - **Following the hints never spoils a sheet, and solves it in just as many throws as the count
@@ -101,7 +105,8 @@ These are only tested:
 - That every tag finds a place where it can hide nothing that counts: on the first 40 sheets, and
   as the browser lays out four of them at five sizes. That the controls fit at 360 by 740.
 - The controls, dragging, keys and focus, and that the frame rate doesn't change a throw.
-- That Take back restores a set-up, that Undo gives back the attempt, and when its offer ends.
+- That Take back restores a set-up, and that Start over leaves a clean sheet. That Undo gives back
+  the attempt and the set-up, and when its offer ends.
 - Saving, damaged progress and what's said of it, and play in two tabs. saved.tests compares the
   page with a plain model.
 
@@ -164,6 +169,7 @@ The owner hasn't yet ruled on this, or on where the line is drawn:
   it's the very throw that the hint would give. Take back and Undo don't change whose a set-up is.
 - Games that were saved before this rule don't say who set up a throw. If such an attempt has lost
   its third star, a set-up counts as a hint's when it has the dials of one of the setter's throws.
+  That misses a hint from the search, which only play in two tabs could have made the first throw.
 
 ## Where the brief was silent
 
@@ -211,6 +217,7 @@ It's all in site/src.
 | die, throw, pose, physics, ink | The die, its flight and its prints |
 | sheet, attempt, puzzle, book, setter, progress, set_ups | The boxes, the scoring, the sheets and what's kept |
 | rolls, candidates, search, way, hint | Finding a way to finish, and the hint that it gives |
+| source, restart | Who set up a throw, and which one Start over sets up |
 | game, play, hand, drag, replay, saved, sound, keys | The page's state, and what changes it |
 | picture/ | Drawing in perspective on a 2D canvas |
 | app, words and the rest | The views, and what they say |
