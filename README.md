@@ -31,56 +31,58 @@ some can be beaten. Your browser keeps your stars, and the throws and the set-up
 
 ## Its rules
 
-These are proved, by `stet prove`, of every call that returns. Each says where its proof stops.
+These are proved, by `stet prove`, of the code that works out the rules. The proofs don't cover a
+panic or a hang. Nor do they cover the page around that code, unless a rule says so. So it's only
+tested that each control makes the right move, that the page shows the right prints, totals, stars
+and hints, and that the browser saves things and reads them back.
 
 - **Opposite faces add up to seven,** however the die is turned, and no two sides have the same
   face. Each turn moves the faces the way that it says (die.stet).
-- **Every print shows the face that was really down.** At that moment of the throw, all four of that
-  face's corners were at most a twentieth of an edge above the paper, no other face pointed lower,
-  and the print is centered under it. Each slap that's seen in a frame leaves one print, and nothing
-  else leaves any (ink.stet). The corners and the center are those of a cube with the die's position
-  and axes (pose.stet). That the physics keeps those axes square is only tested. So is a print's
-  angle, and that only a skimming face is missed between frames.
+- **Every print shows the face that was really down,** and is centered under it. All four of that
+  face's corners were at most a twentieth of an edge above the paper, and no other face pointed
+  lower. The die is looked at 240 times a second. Each time that it's seen to have landed flat, it
+  leaves one print, and nothing else leaves any (ink.stet and pose.stet). It's only tested that the
+  die stays a true cube, that a print is at the right angle, and that a face which is missed between
+  two looks only skimmed the paper.
 - **A print belongs only to the box that contains its center,** and never counts in two (sheet.stet).
   Rounding a center that's on a line can't push it to the wrong side (ink.stet). That a die thrown
   straight up a line stays on it is only tested.
 - **Box totals are exact sums** of the pips of those prints. A sheet is solved just when every total
-  is exact, and spoiled just when one is over (sheet.stet). While the die rolls, the prints appear
-  in order, and just those that it has yet to make are missing (attempt.stet).
+  is exact, and spoiled just when one is over (sheet.stet). While the die rolls, the totals count
+  just the prints that it has made so far (attempt.stet).
 - **Identical throws leave identical prints.** A throw's prints depend on nothing but how the die
   was held and the five dials, and its path on the dials alone (physics.stet). Throwing adds just
   those prints, and taking back removes just the last throw's (attempt.stet).
-- **An attempt earns just the stars that are described above,** and no move wins back the third
-  (attempt.stet). The page asks for that star's loss to be saved before it shows a hint (app.stet
-  and game.stet). That proof relies on Stet's experimental model of a page. If the browser refuses
-  the save, the page says so, and a reload gives the star back.
-- **An attempt that has its third star holds no hint,** and a throw or Take back puts one away
-  (play.stet). That the words and highlights are drawn from that hint alone is only tested, as is
-  everything else that puts one away.
-- **A kept attempt comes back exactly as it was left,** with the same throws, prints and stars.
-  Keeping one never lowers a sheet's best result, or touches another sheet (progress.stet). Writing
-  that to the browser and reading it back are only tested, as is saving after each of the other moves.
-  No move is saved without a look for another tab's (app.stet). That the look finds it is only tested.
-- **A kept set-up comes back as it was left,** and keeping one touches no other sheet's. One that
-  was kept after the third star was lost, as every hint's is, is never read back for an attempt that
-  has that star (set_ups.stet). That the page keeps each change, and tells that code truly whether
-  the star was lost, is only tested.
-- **Start over picks the first throw on the sheet, or with none the set-up that's there,** whenever
-  that's marked as the player's own. If it's marked as a hint's, and still has that hint's dials, it
-  picks the usual set-up instead (restart.stet). That the page marks each set-up truly, and sets up
-  what's picked, is only tested. So is telling whose a set-up is in an older saved game.
-- **Setting up a throw saves no attempt.** Only Throw, Take back, Start over, Undo and Hint do, which
-  the compiler checks (app.stet). That set-ups are stored apart from the progress is only tested.
+- **An attempt earns just the stars that are described above.** A hint or a take-back costs the
+  third, and no later throw, hint or take-back wins it back (attempt.stet and play.stet).
+- **The page tries to save the loss of that star before it shows a hint** (app.stet and game.stet).
+  This proof relies on Stet's experimental model of a page. If the browser refuses the save, the
+  page says so, and a reload gives the star back.
+- **An attempt that has its third star shows no hint,** and a throw or Take back puts a hint away
+  (play.stet). The other things that put one away are only tested.
+- **A saved attempt comes back exactly as it was left,** with the same throws, prints and stars.
+  Saving one never lowers a sheet's best result, or touches another sheet (progress.stet).
+- **Only Throw, Take back, Start over, Undo and Hint save an attempt,** and the page first checks
+  whether another tab has moved (app.stet). It's only tested that the check notices such a move, and
+  that setting up a throw leaves the saved attempts alone.
+- **A saved set-up comes back as it was left,** and saving one touches no other sheet's. But one that
+  was saved after the third star was lost never comes back on an attempt that has that star
+  (set_ups.stet). That the page records truly whether the star was lost is only tested.
+- **Start over picks the first throw on the sheet, or with none the set-up that's there,** if that's
+  recorded as the player's own. If it's recorded as a hint's, and still has that hint's dials, Start
+  over picks the usual set-up (restart.stet). Recording whose it is isn't proved, and REVIEWS.md has
+  a case where it's wrong. It's only tested that moving a dial makes a hint's set-up the player's
+  own, and so is telling whose a set-up is in an older saved game.
 - **Following the hints never spoils a sheet, and solves it in just as many throws as the count
-  said.** A hint's throw adds the pips that it names, which are never none. After any throw that adds
-  those, the sheet is solved if the count was 1, and otherwise there's a next hint whose count is one
+  said.** A hint's throw adds the pips that the hint names, and always adds some. Any throw that adds
+  the same pips either solves the sheet, if the count was 1, or leads to a hint whose count is one
   lower. A hint depends on nothing but the sheet and what each box is missing (hint.stet and
-  way.stet). That the page passes those in, and says and sets up what comes back, is only tested.
+  way.stet).
 - **If some of the setter's throws, each made once, would finish the sheet, there's a hint,** and it's
   one of those throws (hint.stet). That there's one anywhere else is only tested.
 - **Every sheet that the die sets can be solved in par,** and isn't solved before the first throw
-  (setter.stet). That setting one always ends is only tested: on the first 40, and a sample of the
-  rest.
+  (setter.stet). That the die always finishes setting one is only tested, on the first 40 and a
+  sample of the rest.
 
 These are checked at run time: that a sheet's boxes don't overlap, as it's made, and that a saved
 throw is one that a player could make, as it's read.
