@@ -156,19 +156,25 @@ hand in Chromium, a search on sheet 12 took about 0.2 seconds.
 - **The page says when saved throws or stars couldn't be read.** It doesn't search text that isn't
   JSON for stars.
 - **No tag hides a print or a pencil mark that counts,** and each such mark shows its box's letter.
-- **At 360 by 740,** the paper, the turning buttons, the dials and Throw fit without scrolling.
+- **The pencil's letters may cover earlier prints.**
+- **The strip marks no face when a side face prints first.**
+- **Sheets shows stars only for the first twelve.**
+- **At 360 by 740,** the paper, the turning buttons, the dials and Throw fit without scrolling. No
+  phone that's smaller, or held sideways, is promised to fit.
+- **The keys are Latin letters.**
 
 ## Where two of those rules clash
 
 Start over wins back the third star, so it can't also set up a hint's throw, or leave one on the
 dials. There the rule about hints wins: Start over gives the usual set-up, and the report says why.
-The owner hasn't yet ruled on this, or on where the line is drawn:
+The owner has settled this too, and where the line is drawn:
 
 - A set-up is a hint's if the second or third press of Hint made it, and all five dials are where
   that left them, however the die is now held. With any dial elsewhere, even by one notch, it's the
   player's own.
 - A throw is the player's own if they set it up before the hint, or from its words alone, even if
   it's the very throw that the hint would give. Take back and Undo don't change whose a set-up is.
+- After a hint or a take-back, Start over in one tab may give another tab the usual set-up.
 - Games that were saved before this rule don't say who set up a throw. If such an attempt has lost
   its third star, a set-up counts as a hint's when it has the dials of one of the setter's throws.
   That misses a hint from the search, which only play in two tabs could have made the first throw.
