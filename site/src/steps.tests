@@ -1,10 +1,12 @@
 // What the second and third presses of Hint set up, and what the report says of it. The numbered
 // cases are those of the ticket "Five places where the page misleads me or gets in my way".
+import random { Rng }
 import test_tabs { BrowserTab }
 import ./playing {
-  awards, follow_the_hints, held, hint_words, open_sheet, readings, report, sheet_canvas, tags,
-  throw_die,
+  ask_for_hint, awards, follow_the_hints, open_game, held, hint_words, open_sheet, readings, report,
+  sheet_canvas, tags, throw_die,
 }
+import ./throw { Dial }
 
 with test_tabs
 
@@ -42,4 +44,71 @@ test "case 2: the dials are no longer said to be set once one has moved" {
   drag_on_paper(tab)
   expect readings(tab)[1] != "straight"
   expect hint_words(tab) == third_sheet_hint and not says_dials_set(tab) and offers_again(tab)
+}
+
+// The total on each box's tag.
+fn totals(tab: BrowserTab) -> List<Int> {
+  tags(tab).map(tag => tag[2..].cut('/').0.to_int() else panic("that isn't a total"))
+}
+
+// The totals that following the hint's words would leave.
+fn promised_totals(tab: BrowserTab) -> List<Int> {
+  var promised = totals(tab)
+  for index, tag in tags(tab) {
+    (before, some(_)) = hint_words(tab).cut_text(" to {tag[..1]}") else continue
+    promised[index] += (before.cut_last(' ').1 else "").to_int() else panic("those aren't pips")
+  }
+
+  promised
+}
+
+// Some of these leave the set-up as it was, and some put back what an earlier one changed.
+fn meddle(tab: BrowserTab, other: BrowserTab, edit rng: Rng) {
+  dial = Dial.all[rng.below(Dial.all.size)]
+  setting = tab.value(dial.label).to_int() else panic("a dial has a number")
+  match rng.below(12) {
+    0..=4 => tab.press(["q", "w", "e", "a", "s", "d"][rng.below(6)])
+    5..=7 => tab.type(dial.label, "{(setting + rng.below(3) - 1).clamp(dial.low, dial.high)}")
+    8 => tab.press("z")
+    9 => tab.reload()
+    10 => for key in ["t", "f", "z"] { other.press(key) }
+    else => {
+      // This tab hears only afterward of moves that leave the sheet as it was.
+      saved = tab.stored(:local, "progress") else ""
+      tab.store(:local, "progress", saved.replace(`"moves":`, `"moves":1`))
+    }
+  }
+}
+
+test "whatever is done after a hint, what the report says of the set-up is true" {
+  set_time_limit(2m)
+  var rng = random.new(each(0..3)), hinted_dials: List<Text>? = none, ready_throws = 0
+  (tab, other) = (open_sheet(each(4, 12)), open_game())
+  for _ in 0..80 {
+    if rng.below(3) > 0 {
+      was_shown = hint_words(tab) != ""
+      ask_for_hint(tab)
+      if was_shown { hinted_dials = readings(tab) }
+    } else {
+      meddle(tab, other, edit rng)
+    }
+
+    if hint_words(tab) == "" { hinted_dials = none }
+    if says_ready(tab) or says_dials_set(tab) {
+      expect readings(tab) == hinted_dials
+    } else {
+      expect offers_again(tab) == (hinted_dials is not none)
+    }
+
+    if says_ready(tab) and rng.below(4) == 0 {
+      promised = promised_totals(tab)
+      for key in ["t", "f"] { tab.press(key) }
+      expect totals(tab) == promised
+      if tab.is_visible("Next sheet") { tab.press("z") }
+      hinted_dials = none
+      ready_throws += 1
+    }
+  }
+
+  expect ready_throws > 0
 }
