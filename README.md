@@ -78,6 +78,9 @@ and hints, and that the browser saves things and reads them back.
   the same pips either solves the sheet, if the count was 1, or leads to a hint whose count is one
   lower. A hint depends on nothing but the sheet and what each box is missing (hint.stet and
   way.stet).
+- **A die that's called ready adds just the pips that the hint names.** The dials are called set only
+  while all five are the hint's, and the die ready only while it's also held the hint's way
+  (steps.stet). That the report's words follow from this is only tested.
 - **If some of the setter's throws, each made once, would finish the sheet, there's a hint,** and it's
   one of those throws (hint.stet). That there's one anywhere else is only tested.
 - **Every sheet that the die sets can be solved in par,** and isn't solved before the first throw
@@ -143,6 +146,8 @@ hand in Chromium, a search on sheet 12 took about 0.2 seconds.
 - **A hint's words and highlights stay** until a throw, Take back or Start over on that sheet in any
   tab, a change of sheet, or a reload. Undo doesn't bring them back. The same things drop a hint
   that hasn't come yet, and that costs no star.
+- **The report says that the dials are set only while all five are the hint's,** and that the die is
+  ready only while it's also held the hint's way. Otherwise it says that Hint will set it up again.
 - **A hint comes within two seconds.** If it takes over half a second, the page says that it's
   thinking, and stays usable.
 - **Take back restores the set-up** of the throw that it lifts.
@@ -193,6 +198,8 @@ The owner has settled this too, and where the line is drawn:
 - The page says "Thinking…" from the moment that a search starts, and Hint does nothing more until it
   ends. If the worker can't be loaded, as when the page has gone offline, the page searches by
   itself, and is busy for that moment.
+- Only the press of Hint that turns the die calls it ready. After the one that sets the dials, the
+  report doesn't give away whether the player has found how to hold it.
 - If a dial is moved after a hint has set it, the next press sets the dials again before it turns the
   die. A hint in one tab costs the star in all of them, but its words show only where it was asked
   for, and it doesn't put away or drop another tab's.
@@ -224,7 +231,7 @@ It's all in site/src.
 |-|-|
 | die, throw, pose, physics, ink | The die, its flight and its prints |
 | sheet, attempt, puzzle, book, setter, progress, set_ups | The boxes, the scoring, the sheets and what's kept |
-| rolls, candidates, search, way, hint | Finding a way to finish, and the hint that it gives |
+| rolls, candidates, search, way, hint, steps | Finding a way to finish, and the hint that it gives |
 | source, restart | Who set up a throw, and which one Start over sets up |
 | game, play, hand, drag, replay, saved, sound, keys | The page's state, and what changes it |
 | picture/ | Drawing in perspective on a 2D canvas |

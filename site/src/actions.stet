@@ -74,7 +74,9 @@ pub view Report() {
       "Thinking…"
     } else if game.shown_hint is some(hint) {
       <b>{words.about_hint(hint, game.attempt.trails.size, game.puzzle.par())}</b>
-      if game.notice is some(notice) { " {notice}" }
+      if game.readiness is some(readiness) and words.about_set_up(readiness) is some(said) {
+        " {said}"
+      }
     } else {
       {game.notice else words.about_last_throw(game.attempt) else game.puzzle.advice}
       if game.is_spoiled { <strong>" Take it back, and try again."</strong> }

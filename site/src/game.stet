@@ -14,6 +14,7 @@ import ./restart { Choice, Restart }
 import ./saved
 import ./setter { SheetNumber }
 import ./source { SetUp }
+import ./steps { Step }
 import ./throw { Throw }
 import ./words
 
@@ -34,6 +35,11 @@ data Cleared { attempt: Attempt, set_up: SetUp, choice: Choice, moves: Int }
 var cleared: Cleared? = none
 pub live can_undo = @cleared is not none
 pub live restart_choice = @cleared?.choice
+
+// How far the hint that's showing has got. The set-up can change after that, so what's said of it
+// is worked out afresh.
+var hint_step = Step.words
+pub live readiness = @shown_hint.map(given => steps.readiness(@hint_step, given.throw, hand.throw))
 
 // How many moves had been saved on the sheet when Hint was last pressed.
 var moves_at_hint = 0
@@ -144,6 +150,7 @@ fn take_step(given: Hint) {
   @play.give(given)
   save()
   if not is_first { return show_hint(given.throw) }
+  @hint_step = :words
   @notice = none
 
   // The set-up is kept as being this attempt's, so that it goes if another tab starts over.
@@ -155,10 +162,10 @@ fn show_hint(throw: Throw) {
   dials_only = Throw { ..throw, grip: hand.throw.grip }
   if hand.throw == dials_only {
     hand.set_up(SetUp { throw, source: :hint(throw) })
-    @notice = "The die is turned, and ready to throw."
+    @hint_step = :die
   } else {
     hand.set_up(SetUp { throw: dials_only, source: :hint(throw) })
-    @notice = "The dials are set. Work out how to hold the die, or ask again."
+    @hint_step = :dials
   }
 
   replay.stop()

@@ -4,6 +4,7 @@ import ./hint { Hint }
 import ./ink { Print }
 import ./restart { Choice }
 import ./sheet { Box, Sheet }
+import ./steps { Readiness }
 import ./throw { Dial }
 
 pub fn letter(box_index: Int) -> Text { "ABCDEFGHIJKLMNOPQRSTUVWXYZ"[box_index..box_index + 1] }
@@ -53,6 +54,14 @@ pub fn about_hint(hint: Hint, made: Int, par: Int) -> Text {
   count = hint.count.with_noun("throw", "throws")
   standing = if made + hint.count <= par { "within" } else { "over" }
   "Add {additions}. It takes {count} from here, which is {standing} par."
+}
+
+pub table about_set_up(readiness: Readiness) -> Str? {
+  :not_set_up => none
+  :dials_set  => "The dials are set. Work out how to hold the die, or ask again."
+  :ready      => "The die is turned, and ready to throw."
+  :dial_moved => "You’ve changed the throw. Hint will set it up again."
+  :die_turned => "You’ve moved the die. Hint will set it up again."
 }
 
 pub table about_restart(choice: Choice) -> Str {
