@@ -3,8 +3,8 @@
 import random { Rng }
 import test_tabs { BrowserTab }
 import ./playing {
-  ask_for_hint, awards, follow_the_hints, open_game, held, hint_words, open_sheet, readings, report,
-  sheet_canvas, tags, throw_die,
+  aim_at_fourth_sheet, ask_for_hint, awards, first_set_up, follow_the_hints, held, hint_words, hold,
+  open_game, open_sheet, readings, report, set_up, sheet_canvas, tags, throw_die, usual_set_up,
 }
 import ./throw { Dial }
 
@@ -44,6 +44,55 @@ test "case 2: the dials are no longer said to be set once one has moved" {
   drag_on_paper(tab)
   expect readings(tab)[1] != "straight"
   expect hint_words(tab) == third_sheet_hint and not says_dials_set(tab) and offers_again(tab)
+}
+
+test "case 3: presses of Hint that move nothing leave the set-up the player's own" {
+  tab = open_sheet(4)
+  aim_at_fourth_sheet(tab)
+  for _ in 0..2 { tab.click("Hint") }
+  if each(true, false) {
+    throw_die(tab)
+    expect tags(tab) == ["A 11/17"]
+  }
+
+  if each(false, true) { tab.reload() }
+  tab.click("Start over")
+  expect set_up(tab) == first_set_up
+}
+
+test "case 4: they still cost that attempt's third star, and not the next one's" {
+  tab = open_sheet(1)
+  tab.click("Turn clockwise")
+  for _ in 0..2 { tab.click("Hint") }
+  throw_die(tab)
+  expect tags(tab) == ["A 4/4"] and awards(tab).size == 2
+  tab.click("Start over")
+  expect held(tab).starts_with("1 on top, 3 facing you")
+  throw_die(tab)
+  expect awards(tab).size == 3
+}
+
+fn expect_to_start_over_as_usual(tab: BrowserTab) {
+  throw_die(tab)
+  tab.click("Start over")
+  expect set_up(tab) == usual_set_up and report(tab).contains("a hint’s would cost the third star")
+}
+
+test "case 5: a press that only turns the die makes the set-up a hint's" {
+  tab = open_sheet(4)
+  aim_at_fourth_sheet(tab)
+  tab.click("Turn clockwise")
+  for _ in 0..2 { tab.click("Hint") }
+  expect set_up(tab) == first_set_up
+  expect_to_start_over_as_usual(tab)
+}
+
+test "case 5: a press that moves nothing leaves a hint's set-up a hint's" {
+  tab = open_sheet(3)
+  for _ in 0..2 { tab.click("Hint") }
+  hold(tab, 3, 1)
+  tab.click("Hint")
+  expect_to_start_over_as_usual(tab)
 }
 
 // The total on each box's tag.
