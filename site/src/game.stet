@@ -157,17 +157,10 @@ fn take_step(given: Hint) {
   hand.save()
 }
 
-// The next sets the dials, which leaves the turning to the player, and the last turns the die too.
 fn show_hint(throw: Throw) {
-  dials_only = Throw { ..throw, grip: hand.throw.grip }
-  if hand.throw == dials_only {
-    hand.set_up(SetUp { throw, source: :hint(throw) })
-    @hint_step = :die
-  } else {
-    hand.set_up(SetUp { throw: dials_only, source: :hint(throw) })
-    @hint_step = :dials
-  }
-
+  (step, set_up) = steps.next(throw, hand.current)
+  @hint_step = step
+  hand.set_up(set_up)
   replay.stop()
 }
 

@@ -134,7 +134,7 @@ fn expect_to_follow_the_rules(steps: [Step]) {
       :take_back => hands.give(in_use, hands.thrown.pop() else panic("there was a throw"))
       :hint => {
         var hand = copy hands.tabs[in_use]
-        if shows_words[in_use] {
+        if shows_words[in_use] and shown_in(tabs[in_use]) != hand.shown {
           hand.shown = shown_in(tabs[in_use])
           hand.hinted_dials = hand.dials()
         }
@@ -214,6 +214,13 @@ test "a hint is put away with its attempt, whatever comes between and whichever 
     each([:throw(:miss), :hint], [:hint, :hint], [:throw(:eleven), :hint, :hint, :hint])
   between: List<Step> = each([], [:change_tab], [:change_tab, :throw(:miss)], [:change_tab, :hint])
   expect_to_follow_the_rules(hints + between + [Step.start_over, :undo])
+}
+
+test "a hint takes over a set-up that was the player's only by changing it" {
+  set_time_limit(5m)
+  own = Step.throw(each(Toss.all))
+  presses = List.filled(each(2, 3), Step.hint)
+  expect_to_follow_the_rules([own, :take_back] + presses + [Step.start_over])
 }
 
 test "Undo gives back the attempt that was there, until a throw, a hint or leaving ends the offer" {

@@ -2,10 +2,36 @@
 import ./hint { Hint }
 import ./ink
 import ./puzzle { Puzzle }
+import ./source { SetUp }
 import ./throw { Dial, Throw }
 
 // What the last press of Hint gave.
 pub type Step = words | dials | die
+
+// The step after the words sets the dials, which leaves the turning to the player, and the last
+// turns the die too.
+pub fn next(given: Throw, in_hand: SetUp) -> (Step, SetUp) {
+  spec after = result.1
+
+  // Whose a set-up is changes only if the press moves the die or a dial, and then it's the hint's.
+  claim after.source == if after.throw == in_hand.throw { in_hand.source } else { :hint(given) }
+
+  // It always leaves the hint's dials, and turns the die just when those were already set.
+  claim (result.0 == :die)
+    == every dial: Dial { in_hand.throw.setting(dial) == given.setting(dial) }
+  claim readiness(result.0, given, after.throw)
+    == if result.0 == :die { :ready } else { :dials_set }
+  claim result.0 == :die or after.throw.grip == in_hand.throw.grip
+
+  dials_only = Throw { ..given, grip: in_hand.throw.grip }
+  (step, throw) = if in_hand.throw == dials_only {
+    (Step.die, given)
+  } else {
+    (Step.dials, dials_only)
+  }
+
+  (step, SetUp { throw, source: :hint(given) })
+}
 
 pub type Readiness = not_set_up | dials_set | ready | dial_moved | die_turned
 
