@@ -70,9 +70,10 @@ and hints, and that the browser saves things and reads them back.
   (set_ups.stet). That the page records truly whether the star was lost is only tested.
 - **Start over picks the first throw on the sheet, or with none the set-up that's there,** if that's
   recorded as the player's own. If it's recorded as a hint's, and still has that hint's dials, Start
-  over picks the usual set-up (restart.stet). Recording whose it is isn't proved, and REVIEWS.md has
-  a case where it's wrong. It's only tested that moving a dial makes a hint's set-up the player's
-  own, and so is telling whose a set-up is in an older saved game.
+  over picks the usual set-up (restart.stet). It's only tested that moving a dial makes a hint's
+  set-up the player's own, and so is telling whose a set-up is in an older saved game.
+- **A press of Hint records the set-up as a hint's just when it moves the die or a dial.** Otherwise
+  it leaves the record as it was (steps.stet).
 - **Following the hints never spoils a sheet, and solves it in just as many throws as the count
   said.** A hint's throw adds the pips that the hint names, and always adds some. Any throw that adds
   the same pips either solves the sheet, if the count was 1, or leads to a hint whose count is one
@@ -174,9 +175,11 @@ Start over wins back the third star, so it can't also set up a hint's throw, or 
 dials. There the rule about hints wins: Start over gives the usual set-up, and the report says why.
 The owner has settled this too, and where the line is drawn:
 
-- A set-up is a hint's if the second or third press of Hint made it, and all five dials are where
-  that left them, however the die is now held. With any dial elsewhere, even by one notch, it's the
-  player's own.
+- A set-up is a hint's if a press of Hint moved the die or a dial to make it, and all five dials are
+  where that left them, however the die is now held. With any dial elsewhere, even by one notch, it's
+  the player's own.
+- A press of Hint that moves neither the die nor a dial doesn't change whose the set-up is. It still
+  costs that attempt's third star.
 - A throw is the player's own if they set it up before the hint, or from its words alone, even if
   it's the very throw that the hint would give. Take back and Undo don't change whose a set-up is.
 - After a hint or a take-back, Start over in one tab may give another tab the usual set-up.

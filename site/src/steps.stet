@@ -30,7 +30,7 @@ pub fn next(given: Throw, in_hand: SetUp) -> (Step, SetUp) {
     (Step.dials, dials_only)
   }
 
-  (step, SetUp { throw, source: :hint(given) })
+  (step, if throw == in_hand.throw { in_hand } else { SetUp { throw, source: :hint(given) } })
 }
 
 pub type Readiness = not_set_up | dials_set | ready | dial_moved | die_turned
