@@ -12,21 +12,29 @@ import { setTimeout as sleep } from "node:timers/promises"
 
 const types = { ".html": "text/html", ".js": "text/javascript", ".svg": "image/svg+xml" }
 
-// Each way for the server to answer, given the response and the file that was asked for.
+// Each way for the server to answer, given the response, the file and how many scripts it has sent.
 const networks = {
   good: (response, file) => response.end(file),
   silent: () => {},
   late: (response, file) => setTimeout(() => response.end(file), 10_000),
+  slow: (response, file) => setTimeout(() => response.end(file), 350),
+  stalling: (response, file) => response.write(file.subarray(0, file.length / 2)),
+  fading: (response, file, scripts) => scripts < 2 && response.end(file),
+  dropping: response => response.destroy(),
+  failing: response => response.writeHead(503).end(),
+  intercepted: response => response.end("<h1>Sign in to this network</h1>"),
 }
 
 async function serve() {
   const site = { network: "good" }
+  let scripts = 0
   const server = createServer((request, response) => {
     const path = join(process.env.SITE, request.url === "/" ? "index.html" : request.url)
     if (!existsSync(path)) return response.writeHead(404).end()
     response.setHeader("content-type", types[extname(path)] ?? "text/plain")
     response.setHeader("cache-control", "no-store")
-    networks[site.network](response, readFileSync(path))
+    networks[site.network](response, readFileSync(path), scripts)
+    if (extname(path) === ".js") scripts++
   })
   await once(server.listen(0, "127.0.0.1"), "listening")
   site.address = `http://127.0.0.1:${server.address().port}/`
@@ -140,7 +148,37 @@ async function finishFourthSheet(network) {
   await tab.close()
 }
 
+// Follows the hints on the sheet with the longest search, and returns all that the page said. The
+// network goes bad before this turn. Dropping a hint ends its worker, so the next needs a new one.
+async function finishTwelfthSheet(network, badTurn) {
+  const tab = await openSheet(12)
+  const said = []
+  await tab.set("place", -20)
+  await tab.throwDie()
+  for (let turn = 0; turn < 4; turn++) {
+    if (turn === badTurn) tab.site.network = network
+    if (turn === 1) {
+      for (const label of ["Hint", "Go back a sheet", "Go on a sheet"]) await tab.click(label)
+    }
+
+    for (let press = 0; press < 3; press++) said.push(await askForHint(tab))
+    said.push(await tab.texts(".reading"))
+    await tab.throwDie()
+  }
+
+  assert.deepEqual(await tab.texts(".outcome h2"), ["Solved in 5 throws"])
+  said.push(await tab.everything())
+  await tab.close()
+  return said
+}
+
 try {
+  const expected = await finishTwelfthSheet("good", 0)
+  for (const network of Object.keys(networks)) {
+    if (network !== "good") assert.deepEqual(await finishTwelfthSheet(network, 0), expected)
+  }
+
+  assert.deepEqual(await finishTwelfthSheet("silent", 1), expected)
   for (const network of ["good", "late", "silent"]) await finishFourthSheet(network)
 } catch (error) {
   console.error(error)
