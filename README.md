@@ -5,7 +5,7 @@ lands flat prints its pips. Each box on the sheet asks for an exact total. There
 that were set by hand, and then as many more as you like, which the die sets itself.
 
     stet run --watch    # serves it at http://127.0.0.1:8080
-    stet test           # needs Node 22.15 or later, and Chromium
+    stet test           # needs Node 22.15 or later, and Chromium. --scripts adds site/test
     stet release        # writes the site to site/dist
 
 It's written in Stet, whose pages are experimental. It has only been tried in Chromium.
@@ -104,6 +104,8 @@ These are only tested:
 - That ways are short, after 20 random scoring throws on each of sheets 1 to 40, and that the
   setter's throws are hinted in the order that they always were.
 - A hint's three steps, its words and highlights, and the wait for it.
+- That the same hints come within two seconds when the server is late, silent or failing.
+  site/test/bad_network.mjs plays sheets 4 and 12 of the built site like that.
 - That sheets and throws mean what they did when players saved them. released.tests pins the first
   200 sheets, 20 later ones and the prints of 1,000 throws.
 - That the canvas, the pencil, the tags and the report show what was counted. The tests read the
@@ -116,8 +118,8 @@ These are only tested:
 - Saving, damaged progress and what's said of it, and play in two tabs. saved.tests compares the
   page with a plain model.
 
-The tests play with the sound on, but nothing checks how it sounds. Nor do they time a hint. Timed by
-hand in Chromium, a search on sheet 12 took about 0.2 seconds.
+The tests play with the sound on, but nothing checks how it sounds. In Chromium, a hint that needs
+a search on sheet 12 takes about 0.2 seconds, or 0.6 if the server is silent.
 
 ## What the owner has settled
 
@@ -149,8 +151,8 @@ hand in Chromium, a search on sheet 12 took about 0.2 seconds.
   that hasn't come yet, and that costs no star.
 - **The report says that the dials are set only while all five are the hint's,** and that the die is
   ready only while it's also held the hint's way. Otherwise it says that Hint will set it up again.
-- **A hint comes within two seconds.** If it takes over half a second, the page says that it's
-  thinking, and stays usable.
+- **A hint comes within two seconds** once the page has loaded, and it's the same hint whatever the
+  network does. If it takes over half a second, the page says that it's thinking, and stays usable.
 - **Take back restores the set-up** of the throw that it lifts.
 - **Start over sets up the first throw that it clears away,** and the report says so. It doesn't make
   that throw. That's the earliest on the sheet, even if it scored nothing, is still rolling, or was
@@ -199,8 +201,8 @@ The owner has settled this too, and where the line is drawn:
 - The die is a simulated rigid body, but not a realistic one. It's much harder to stop turning than
   a solid cube, and its ink damps its wobble. Otherwise it would seldom leave a trail.
 - The page says "Thinking…" from the moment that a search starts, and Hint does nothing more until it
-  ends. If the worker can't be loaded, as when the page has gone offline, the page searches by
-  itself, and is busy for that moment.
+  ends. If the worker hasn't loaded in 0.4 seconds, as on a bad connection, the page gives it up and
+  searches by itself, and is busy for that moment.
 - Only the press of Hint that turns the die calls it ready. After the one that sets the dials, the
   report doesn't give away whether the player has found how to hold it.
 - If a dial is moved after a hint has set it, the next press sets the dials again before it turns the

@@ -127,13 +127,33 @@ pub fn give_hint() {
 action think(missing: List<Int>) {
   skip if running
 
-  // A page that has gone offline may not be able to load its worker.
   asked = @puzzle
-  found = await worker.run(() => hint.find(asked, missing)) else hint.find(asked, missing)
+  from_worker = if await has_worker() {
+    await worker.run(() => hint.find(asked, missing))
+  } else {
+    none
+  }
+
+  found = from_worker else hint.find(asked, missing)
   if not is_up_to_date() or @moves_at_hint != saved.moves_on(@number) { return }
   if found is some(given) { return take_step(given) }
   @notice =
     "There’s no hint from here, though there may be a way. Take back a throw, and ask again."
+}
+
+// This leaves most of a hint's two seconds for the page to search by itself.
+const wait_for_worker = 400ms
+
+// A worker's script comes over the network, so it may be late or never come. Only an empty job is
+// timed, since a search that's slow in a worker would be no faster here.
+fn has_worker() -> Bool {
+  await race(
+    () => await worker.run(() => true) else false,
+    () => {
+      await sleep(wait_for_worker)
+      false
+    },
+  )
 }
 
 fn put_hint_away() {

@@ -107,7 +107,9 @@ async function openSheet(number) {
       })
       await until(async () => (await tab.report()) !== "Rolling…")
     },
-    everything: () => run(() => [document.body.innerText, { ...localStorage }]),
+    everything: () => run(() => {
+      return [document.body.innerText, localStorage.progress, localStorage["set-ups"]]
+    }),
     close: () => send("Target.disposeBrowserContext", { browserContextId }),
   }
 
