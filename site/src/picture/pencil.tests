@@ -1,7 +1,11 @@
+import random
 import test_tabs { BrowserTab }
 import ../book
 import ../ink
+import ../physics
 import ../playing { on_screen, open_sheet, sheet_canvas, tags, throw_die }
+import ../rolls
+import ../setter
 import ../throw { Dial, Throw }
 
 fn placed_on(number: Int, throw: Throw) -> List<(Text, Vector)> {
@@ -19,10 +23,58 @@ test "a mark on a line has the letter of the box to its right" {
   expect letters_on(12, Throw { place: -11 }) == ["G", "G", "D"]
 }
 
-test "each letter lies in the box that it names" (throw: Throw) {
+// How near the line of sight to a point passes to the die's center.
+fn sight_gap(point: Vector, die: Vector) -> F64 {
+  (die - over_table.eye).cross((point - over_table.eye).normalize_or_zero()).length()
+}
+
+// Distances are in edges. A letter's disc reaches 0.27, the first mark's pips 0.44, and the die's
+// corners 0.87, however it's turned.
+fn expect_plain(prints: [Print], sheet: Sheet, die: Vector) {
+  counted = prints.filter(print => sheet.box_at(print.center) is not none)
+  placed = letters(prints, sheet)
+  expect placed.size == counted.size
+  for at, (letter, middle) in placed {
+    own = counted[at]
+    expect sheet.box_at(own.center).map(words.letter) == letter
+    expect sheet.box_at(ink.spot_under(middle)).map(words.letter) == letter
+    expect placed[..at].all(((_, other)) => (other - middle).length() > 0.55)
+    expect shapes.Plane.flat(middle).disc(0.28).all(point => sight_gap(point, die) > 0.87)
+    expect (on_paper(prints[0].center) - middle).length() > 0.71
+
+    // It covers no cross, and its own is plainly the nearest.
+    gap = (on_paper(own.center) - middle).length()
+    expect gap > 0.35
+    expect prints.all(
+      other => other == own or (on_paper(other.center) - middle).length() > gap + 0.1
+    )
+  }
+}
+
+test "each mark that counts has its letter in its box, in plain sight, and nearest to itself" (
+  throw: Throw,
+) {
+  prints = ink.prints_of(throw)
   for puzzle in book.puzzles {
-    for (letter, middle) in letters(ink.prints_of(throw), puzzle.sheet) {
-      expect puzzle.sheet.box_at(ink.spot_under(middle)).map(words.letter) == letter
+    expect_plain(prints, puzzle.sheet, physics.in_hand(throw).center)
+  }
+}
+
+// Letters clash in few throws, so this takes many from the table of rolls, which needs no physics.
+test "so it does in every kind of roll, from anywhere and at any aim" {
+  number = each(1..=20)
+  sheet = setter.numbered(number).sheet
+  var rng = random.new(number)
+  for straight in rolls.all {
+    for _ in 0..20 {
+      (roll, place) = (straight.aimed(rng.below(91) - 45), rng.below(101) - 50)
+      var prints = List<Print>()
+      for frame, slap in roll.slaps {
+        center = ink.Spot { x: slap.center.x + 10 * place, y: slap.center.y }
+        prints.push(Print { face: 6, center, angle: 0, frame })
+      }
+
+      expect_plain(prints, sheet, physics.in_hand(Throw { ..roll.throw, place }).center)
     }
   }
 }
