@@ -84,6 +84,9 @@ and hints, and that the browser saves things and reads them back.
   (steps.stet). That the report's words follow from this is only tested.
 - **If some of the setter's throws, each made once, would finish the sheet, there's a hint,** and it's
   one of those throws (hint.stet). That there's one anywhere else is only tested.
+- **Each pencil mark that counts is given one letter, which is its box's** (picture/letters.stet).
+  That its place is clear of the other letters and of the die in the hand is checked on every call.
+  That there's always such a place, and that the letter is drawn there, is only tested.
 - **Every sheet that the die sets can be solved in par,** and isn't solved before the first throw
   (setter.stet). That the die always finishes setting one is only tested, on the first 40 and a
   sample of the rest.
@@ -110,6 +113,8 @@ These are only tested:
   200 sheets, 20 later ones and the prints of 1,000 throws.
 - That the canvas, the pencil, the tags and the report show what was counted. The tests read the
   pips back from the canvas's pixels.
+- That each pencil mark's letter lies in its box, covers no cross, and is plainly that mark's, on
+  sheets 1 to 20.
 - That every tag finds a place where it can hide nothing that counts: on the first 40 sheets, and
   as the browser lays out four of them at five sizes. That the controls fit at 360 by 740.
 - The controls, dragging, keys and focus, and that the frame rate doesn't change a throw.
@@ -163,7 +168,9 @@ a search on sheet 12 takes about 0.2 seconds, or 0.6 if the server is silent.
   on that sheet in any tab, a change of sheet, or a reload.
 - **The page says when saved throws or stars couldn't be read.** It doesn't search text that isn't
   JSON for stars.
-- **No tag hides a print or a pencil mark that counts,** and each such mark shows its box's letter.
+- **No tag hides a print or a pencil mark that counts.**
+- **Each pencil mark that counts shows its box's letter whole,** and it's plain which mark a letter
+  belongs to.
 - **The pencil's letters may cover earlier prints.**
 - **The strip marks no face when a side face prints first.**
 - **Sheets shows stars only for the first twelve.**
@@ -222,6 +229,9 @@ The owner has settled this too, and where the line is drawn:
   the focus, it passes to Next sheet.
 - A tag hangs outside the boxes, on a string to its own, and stays put. It can cover a print or a
   pencil mark that counts for nothing.
+- A mark's letter lies in its box, with a line to the mark's cross. It moves round the mark to keep
+  clear of other letters, other marks and the die in the hand. In a corner or beside the die, it can
+  be nearer to another mark than to its own.
 - Sheet 1's note on where the die will land shows only while the first pencil mark is there.
 - On a phone, a report of more than five lines scrolls, and Sheets and How to play are below Throw.
 - Tabs that show the same sheet share one attempt. A move in a tab that hasn't yet heard of another's

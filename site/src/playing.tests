@@ -1,5 +1,5 @@
 // Steps that the page's tests share.
-import test_tabs { BrowserTab, becomes_true, css, open_tab }
+import test_tabs { BrowserTab, TestColor, becomes_true, css, open_tab }
 import ./picture/camera
 import ./pose { Vector }
 
@@ -90,4 +90,9 @@ pub fn sheet_canvas() -> Text { css(".table canvas") }
 // Where a point on the table is shown, in pixels from the canvas's corner on the screen.
 pub fn on_screen(tab: BrowserTab, point: Vector) -> camera.Point {
   camera.over_table.project(point) * (tab.bounding_box(sheet_canvas()).width / F64(camera.width))
+}
+
+pub fn color_at(tab: BrowserTab, point: Vector) -> TestColor {
+  pixel = on_screen(tab, point)
+  tab.color_at(sheet_canvas(), pixel.x, pixel.y)
 }

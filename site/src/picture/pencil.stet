@@ -6,10 +6,12 @@ import ../pose { Pose, Vector }
 import ../sheet { Sheet }
 import ../words
 import ./camera { on_paper, over_table }
+import ./letters { Letter }
 import ./marks
 import ./shapes { Pen }
 
 const graphite = "#6f6a62"
+const dark_graphite = "#3d3933"
 
 // The next throw's path and prints, and the arrow that's being dragged to aim it.
 pub data Forecast {
@@ -22,7 +24,8 @@ pub fn draw(pen: Pen, forecast: Forecast, sheet: Sheet) {
   if forecast.arrow is some((tail, tip)) { draw_arrow(pen, tail, tip) }
   if forecast.prints.first() is some(first) { draw_flight(pen, forecast.path[..first.frame]) }
   draw_landings(pen, forecast.prints)
-  for (letter, middle) in letters(forecast.prints, sheet) { draw_letter(pen, letter, middle) }
+  in_hand = forecast.path.first() else return
+  draw_letters(pen, letters.place(forecast.prints, sheet, letters.spot_behind(in_hand.center)))
 }
 
 fn draw_arrow(pen: Pen, tail: Vector, tip: Vector) {
@@ -63,25 +66,21 @@ fn draw_landings(pen: Pen, prints: [Print]) {
   }
 }
 
-// Each mark that counts has its box's letter, on the side that's toward the middle of that box.
-// It's beside the cross, or at the edge of the first mark, which is full of pips.
-fn letters(prints: [Print], sheet: Sheet) -> List<(Text, Vector)> {
-  var found = List<(Text, Vector)>()
-  for order, print in prints {
-    index = sheet.box_at(print.center) else continue
-    box = sheet.boxes[index]
-    side = if 2 * print.center.x < box.left + box.right { 1.0 } else { -1.0 }
-    offset = side * (if order == 0 { 0.72 } else { 0.37 })
-    found.push((words.letter(index), on_paper(print.center) + vec3(offset, 0.0, 0.0)))
+// A line joins each letter to its mark's cross. The lines go first, so that none crosses a letter.
+fn draw_letters(pen: Pen, placed: [Letter]) {
+  pen.begin_path()
+  for letter in placed {
+    shapes.trace(pen, over_table, [on_paper(letter.mark), on_paper(letter.middle)])
   }
 
-  found
-}
-
-fn draw_letter(pen: Pen, letter: Str, middle: Vector) {
-  shapes.fill(pen, over_table, shapes.Plane.flat(middle).disc(0.27), "white")
-  shapes.stroke(pen, graphite, 2.0)
-  shapes.write(pen, over_table, letter, middle, :mark)
+  shapes.stroke(pen, dark_graphite, 5.0)
+  for letter in placed {
+    middle = on_paper(letter.middle)
+    disc = shapes.Plane.flat(middle).disc(F64(letters.radius) / ink.spots_per_edge)
+    shapes.fill(pen, over_table, disc, "white")
+    shapes.stroke(pen, graphite, 2.0)
+    shapes.write(pen, over_table, words.letter(letter.box), middle, :mark)
+  }
 }
 
 // The cross marks the point that decides which box a print is in.
@@ -90,5 +89,5 @@ fn draw_center(pen: Pen, print: Print) {
   pen.begin_path()
   shapes.trace(pen, over_table, [plane.at(-0.08, 0.0), plane.at(0.08, 0.0)])
   shapes.trace(pen, over_table, [plane.at(0.0, -0.08), plane.at(0.0, 0.08)])
-  shapes.stroke(pen, "#3d3933", 3.5)
+  shapes.stroke(pen, dark_graphite, 3.5)
 }

@@ -3,13 +3,18 @@ import test_tabs { BrowserTab }
 import ../book
 import ../ink
 import ../physics
-import ../playing { on_screen, open_sheet, sheet_canvas, tags, throw_die }
+import ../playing { color_at, open_sheet, tags, throw_die }
 import ../rolls
 import ../setter
 import ../throw { Dial, Throw }
 
+fn placed_among(prints: [Print], sheet: Sheet, die: Vector) -> List<(Text, Vector)> {
+  placed = letters.place(prints, sheet, letters.spot_behind(die))
+  placed.map(letter => (words.letter(letter.box), on_paper(letter.middle)))
+}
+
 fn placed_on(number: Int, throw: Throw) -> List<(Text, Vector)> {
-  letters(ink.prints_of(throw), book.puzzles[number - 1].sheet)
+  placed_among(ink.prints_of(throw), book.puzzles[number - 1].sheet, physics.in_hand(throw).center)
 }
 
 fn letters_on(number: Int, throw: Throw) -> List<Text> {
@@ -30,9 +35,13 @@ fn sight_gap(point: Vector, die: Vector) -> F64 {
 
 // Distances are in edges. A letter's disc reaches 0.27, the first mark's pips 0.44, and the die's
 // corners 0.87, however it's turned.
+fn is_by_die(print: Print, die: Vector) -> Bool {
+  sight_gap(on_paper(print.center), die) < 0.87 + 0.27 + 0.72
+}
+
 fn expect_plain(prints: [Print], sheet: Sheet, die: Vector) {
   counted = prints.filter(print => sheet.box_at(print.center) is not none)
-  placed = letters(prints, sheet)
+  placed = placed_among(prints, sheet, die)
   expect placed.size == counted.size
   for at, (letter, middle) in placed {
     own = counted[at]
@@ -40,24 +49,47 @@ fn expect_plain(prints: [Print], sheet: Sheet, die: Vector) {
     expect sheet.box_at(ink.spot_under(middle)).map(words.letter) == letter
     expect placed[..at].all(((_, other)) => (other - middle).length() > 0.55)
     expect shapes.Plane.flat(middle).disc(0.28).all(point => sight_gap(point, die) > 0.87)
+    expect prints.all(print => (on_paper(print.center) - middle).length() > 0.35)
+
+    // Its line runs through no other cross, and under no other box's letter.
+    mark = on_paper(own.center)
+    line = List.filled_by(11, step => mark.mix(middle, F64(step) / 10.0))
+    others = prints.filter(print => print != own).map(print => on_paper(print.center))
+    on_line = placed.filter(((_, other)) => line.any(point => (point - other).length() <= 0.27))
+    expect others.all(cross => line.all(point => (point - cross).length() > 0.2))
+    expect on_line.all(((name, _)) => name == letter)
+
+    // Where the die takes up the room beside a mark, the line may be all there is to go by.
+    expect on_line.size == 1 or counted.any(print => is_by_die(print, die))
+    if is_by_die(own, die) { continue }
     expect (on_paper(prints[0].center) - middle).length() > 0.71
 
-    // It covers no cross, and its own is plainly the nearest.
-    gap = (on_paper(own.center) - middle).length()
-    expect gap > 0.35
-    expect prints.all(
-      other => other == own or (on_paper(other.center) - middle).length() > gap + 0.1
-    )
+    // The only cross that may be about as near as its own is one that has the same letter.
+    rivals = others.filter(cross => (cross - middle).length() < (mark - middle).length() + 0.1)
+    expect rivals.all(cross => sheet.box_at(ink.spot_under(cross)) == sheet.box_at(own.center))
   }
 }
 
-test "each mark that counts has its letter in its box, in plain sight, and nearest to itself" (
+test "each mark that counts has its letter in its box, in plain sight, and plainly its own" (
   throw: Throw,
 ) {
   prints = ink.prints_of(throw)
   for puzzle in book.puzzles {
     expect_plain(prints, puzzle.sheet, physics.in_hand(throw).center)
   }
+}
+
+test "so it does where the die crowds a box, or is far off to one side" {
+  (number, place, aim, speed, tumble, twist) = each(
+    (7, -11, -22, 16, -13, -12),
+    (7, 7, -41, 21, -19, -2),
+    (7, 4, -40, 8, 5, 9),
+    (7, 0, 0, 1, 4, 0),
+    (8, -44, -27, 14, -7, -13),
+  )
+
+  throw = Throw { place, aim, speed, tumble, twist }
+  expect_plain(ink.prints_of(throw), book.puzzles[number - 1].sheet, physics.in_hand(throw).center)
 }
 
 // Letters clash in few throws, so this takes many from the table of rolls, which needs no physics.
@@ -82,16 +114,20 @@ test "so it does in every kind of roll, from anywhere and at any aim" {
 // A letter is orange, on a white disc with a gray rim. Anything on top would add another color.
 fn expect_drawn_whole(tab: BrowserTab, middle: Vector) {
   disc = shapes.Plane.flat(middle)
-  colors = (disc.disc(0.1) + disc.disc(0.22)).map(point => {
-    pixel = on_screen(tab, point)
-    tab.color_at(sheet_canvas(), pixel.x, pixel.y)
-  })
-
+  colors = (disc.disc(0.1) + disc.disc(0.22)).map(point => color_at(tab, point))
   expect colors.any(color => color.r > color.b + 90)
   for color in colors {
     is_white_or_orange = color.r >= 179 and color.r - color.g >= color.g - color.b
     expect is_white_or_orange and (color.r > color.g or color.b >= 250)
   }
+}
+
+test "a line joins a letter to its mark's cross" with test_tabs {
+  tab = open_sheet(1)
+  tab.click("Turn clockwise")
+  (_, middle) = placed_on(1, Throw {})[0]
+  mark = on_paper(ink.prints_of(Throw {})[0].center)
+  expect [0.2, 0.4, 0.55].all(part => color_at(tab, mark.mix(middle, part)).r < 90)
 }
 
 // The first two are case 7 of the ticket "Five places where the page misleads me or gets in my

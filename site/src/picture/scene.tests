@@ -1,21 +1,16 @@
 // These read the canvas's pixels, to see that what's drawn is what's counted.
-import test_tabs { BrowserTab, TestColor, css, wait }
+import test_tabs { BrowserTab, css, wait }
 import vectors { vec3 }
 import ../book
 import ../ink
 import ../physics
 import ../playing {
-  aim_at_fourth_sheet, follow_the_hints, on_screen, open_game, open_sheet, sheet_canvas,
-  solve_first_sheet, throw_die,
+  aim_at_fourth_sheet, color_at, follow_the_hints, open_game, open_sheet, solve_first_sheet,
+  throw_die,
 }
 import ../pose { Vector }
 import ../throw { Throw }
 import ../words
-
-fn color_at(tab: BrowserTab, point: Vector) -> TestColor {
-  pixel = on_screen(tab, point)
-  tab.color_at(sheet_canvas(), pixel.x, pixel.y)
-}
 
 // Counts the marks at the nine places where a level face that's square to the sheet can have a
 // pip. It looks a little off each middle, clear of the pencil's cross and the glint on wet ink.
