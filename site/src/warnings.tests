@@ -33,3 +33,30 @@ test "the notice of a failed save leaves the report and Throw clear" {
   tab.click("Dismiss")
   expect not tab.is_visible(notice)
 }
+
+test "no message covers the report, a control or another message, whatever failed" {
+  set_time_limit(3m)
+  tab = open_game()
+  damage = each("", `[2, {"best": 4}]`)
+  tab.store(:local, "progress", `{"number": 12, "records": [` + damage + `]}`)
+  tab.reload()
+  tab.set_storage_full(true)
+  for (width, height) in [(360, 740), (412, 915), (768, 1024), (1280, 800), (1920, 1080)] {
+    tab.resize(width, height)
+    for button in ["Tip left", "Sound", "Sound", "Go on a sheet", "Go back a sheet", "Hint"] {
+      tab.click(button)
+      expect tab.is_visible(notice)
+      expect_clear(tab, height, [".report", ".pad button", ".dials > *", ".actions button"])
+      messages = tab.bounding_boxes(css("#notices, .toast"))
+      expect (messages.size == 1) == (damage == "")
+      for at, box in messages {
+        expect box.x >= 0.0 and box.x + box.width <= F64(width) and box.y >= 0.0
+        expect not messages[..at].any(other => other.overlaps(box))
+      }
+
+      // The notice comes back at every move, so it mustn't hide a total or the way to another
+      // sheet.
+      if damage == "" { expect_clear(tab, height, [".tag", ".sheet-bar button"]) }
+    }
+  }
+}

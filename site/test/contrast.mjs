@@ -37,15 +37,36 @@ function contrasts(css) {
 }
 
 async function expectLegible(tab, css) {
-  await until(async () => (await tab.texts(css)).length > 0)
+  await tab.run(() => document.getAnimations().forEach(animation => animation.finish()))
   for (const [label, ratio] of await tab.run(contrasts, css)) {
     assert(ratio >= 4.5, `"${label}" has a contrast of only ${ratio.toFixed(1)} to 1`)
   }
 }
 
+const everyButtonAndMessage = "button:not([aria-disabled=true]), #notices span, .toast, .report"
+
 await runTests(async () => {
-  const tab = await openSheet(1)
-  await tab.run(fillStorage)
-  await tab.click("Turn clockwise")
-  await expectLegible(tab, "#notices span, #notices button")
+  for (const value of ["light", "dark"]) {
+    const tab = await openSheet(1)
+    const features = [{ name: "prefers-color-scheme", value }]
+    await tab.send("Emulation.setEmulatedMedia", { features })
+
+    // The next move finds this damage, and warns of it.
+    await tab.run(() => localStorage.setItem("progress", `{"records": [[2, {"best": 4}]]}`))
+    await tab.run(fillStorage)
+    for (const [label, shown] of [
+      ["Turn clockwise", "#notices button"],
+      ["Hint", ".toast button"],
+      ["Throw", ".outcome"],
+      ["Sheets", "dialog button"],
+      ["Close", "main:not(:has(dialog))"],
+      ["How to play", "dialog button"],
+    ]) {
+      await tab.click(label)
+      await until(async () => (await tab.texts(shown)).length > 0)
+      await expectLegible(tab, everyButtonAndMessage)
+    }
+
+    await tab.close()
+  }
 })
