@@ -117,6 +117,8 @@ These are only tested:
   sheets 1 to 20.
 - That every tag finds a place where it can hide nothing that counts: on the first 40 sheets, and
   as the browser lays out four of them at five sizes. That the controls fit at 360 by 740.
+- That no notice or warning covers the report or a control, at five sizes, and that every button that
+  can be pressed has enough contrast (site/test/contrast.mjs).
 - The controls, dragging, keys and focus, and that the frame rate doesn't change a throw.
 - That Take back restores a set-up, and that Start over leaves a clean sheet. That Undo gives back
   the attempt and the set-up, and when its offer ends.
@@ -171,6 +173,8 @@ a search on sheet 12 takes about 0.2 seconds, or 0.6 if the server is silent.
 - **No tag hides a print or a pencil mark that counts.**
 - **Each pencil mark that counts shows its box's letter whole,** and it's plain which mark a letter
   belongs to.
+- **The page says when a save has failed.** That notice is easy to read, and leaves the report, the
+  turning buttons, the dials, Throw, Take back, Start over and Hint clear.
 - **The pencil's letters may cover earlier prints.**
 - **The strip marks no face when a side face prints first.**
 - **Sheets shows stars only for the first twelve.**
@@ -233,6 +237,7 @@ The owner has settled this too, and where the line is drawn:
   clear of other letters, other marks and the die in the hand. In a corner or beside the die, it can
   be nearer to another mark than to its own.
 - Sheet 1's note on where the die will land shows only while the first pencil mark is there.
+- The notice of a failed save is at the top of the window, which on a phone is over the sheet's name.
 - On a phone, a report of more than five lines scrolls, and Sheets and How to play are below Throw.
 - Tabs that show the same sheet share one attempt. A move in a tab that hasn't yet heard of another's
   isn't made: the tab catches up, and says so. A reload opens the sheet that any tab opened last.

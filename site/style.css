@@ -52,11 +52,17 @@ aside header p { margin: 0.25rem 0 0; color: var(--soft); line-height: 1.4; }
 aside footer { display: flex; justify-content: space-between; }
 aside footer [aria-pressed]:not(:hover) { background: none; }
 
-button:not(.primary, .ghost, .plain) { border-color: transparent; background: #24403f; }
+button:not(.primary, .ghost, .plain) { border-color: transparent; background: #24403f; color: #f1ead8; }
 button:not(.primary, .ghost, .plain, [aria-disabled="true"]):hover { background: #315553; }
 
-/* At the foot of a phone, a warning would cover Throw. */
+/* At the foot of the window, a message would cover Throw or the report. Stet's notices, such as that
+   of a failed save, go at the very top, and the toasts below them. */
+#notices { inset: 0.4rem 2rem auto auto; width: 18rem; margin: 0; padding: 0 0.4rem 0 0.75rem; }
+#notices p { gap: 0.5rem; margin: 0.4rem 0; font-size: 0.85rem; line-height: 1.3; }
+#notices button { min-height: 2.25rem; padding-inline: 0.5rem; text-decoration: none; }
 .toasts { --toasts-inset: 0.5rem 0.5rem auto auto; }
+body:has(#notices > *) { padding: 0; }  /* Stet would make room for them at the foot. */
+body:has(#notices > *) .toasts { --toasts-inset: 4rem 0.5rem auto auto; }
 
 dialog { background: #152c2d; color: #f1ead8; }
 dialog header { display: flex; align-items: center; justify-content: space-between; gap: 1rem; }
@@ -75,6 +81,9 @@ dialog h2 { margin: 0; font: 700 1.6rem var(--font-heading); }
   .sheet-bar h2 { font-size: 1.1rem; }
   .setup { gap: 0; min-height: 14.8rem; }
   aside > footer { order: 1; }
+
+  /* It lies over the sheet's name, between the arrows. */
+  #notices { inset-inline: 0; width: min(18rem, 70%); margin-inline: auto; }
 
   @media (min-height: 40rem) {
     .stage { position: sticky; top: 0; z-index: 1; }
