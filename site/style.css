@@ -60,9 +60,10 @@ button:not(.primary, .ghost, .plain, [aria-disabled="true"]):hover { background:
 #notices { inset: 0.4rem 2rem auto auto; width: 18rem; margin: 0; padding: 0 0.4rem 0 0.75rem; }
 #notices p { gap: 0.5rem; margin: 0.4rem 0; font-size: 0.85rem; line-height: 1.3; }
 #notices button { min-height: 2.25rem; padding-inline: 0.5rem; text-decoration: none; }
-.toasts { --toasts-inset: 0.5rem 0.5rem auto auto; }
-body:has(#notices > *) { padding: 0; }  /* Stet would make room for them at the foot. */
-body:has(#notices > *) .toasts { --toasts-inset: 4rem 0.5rem auto auto; }
+.toasts { --toasts-inset: var(--toasts-top, 0.5rem) 0.5rem auto auto; }
+
+/* Stet would pad the page, to make room for its notices at the foot. */
+body:has(#notices > *) { --toasts-top: 4rem; padding: 0; }
 
 dialog { background: #152c2d; color: #f1ead8; }
 dialog header { display: flex; align-items: center; justify-content: space-between; gap: 1rem; }

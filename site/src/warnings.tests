@@ -54,8 +54,7 @@ test "no message covers the report, a control or another message, whatever faile
         expect not messages[..at].any(other => other.overlaps(box))
       }
 
-      // The notice comes back at every move, so it mustn't hide a total or the way to another
-      // sheet.
+      // The notice may be up for a whole game, so it mustn't hide a total or the arrows either.
       if damage == "" { expect_clear(tab, height, [".tag", ".sheet-bar button"]) }
     }
   }

@@ -36,7 +36,8 @@ async function finishFourthSheet(network) {
   await tab.click("Turn clockwise")
   await tab.throwDie()
   assert.deepEqual(await tab.texts(".tag"), ["A 10/17"])
-  assert.equal(await askForHint(tab), "Add 7 to A. It takes 1 throw from here, which is within par.")
+  const said = await askForHint(tab)
+  assert.equal(said, "Add 7 to A. It takes 1 throw from here, which is within par.")
   if (network === "late") {
     const before = await tab.everything()
     await sleep(11_000)

@@ -29,7 +29,8 @@ function contrasts(css) {
     return 0.2126 * r + 0.7152 * g + 0.0722 * b + 0.05
   }
 
-  const behind = it => (it ? [...behind(it.parentElement), getComputedStyle(it).backgroundColor] : [])
+  const behind = it =>
+    it ? [...behind(it.parentElement), getComputedStyle(it).backgroundColor] : []
   return [...document.querySelectorAll(css)].map(it => {
     const ratio = luminance(behind(it)) / luminance([...behind(it), getComputedStyle(it).color])
     return [it.ariaLabel ?? it.textContent, Math.max(ratio, 1 / ratio)]
