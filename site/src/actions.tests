@@ -1,5 +1,5 @@
 import test_tabs { wait }
-import ./playing {
+import ./helpers/page {
   aim_at_fourth_sheet, awards, first_set_up, follow_the_hints, heading, solve_first_sheet, held,
   open_sheet, readings, report, tags, set_up, throw_die, usual_set_up, wait_for_rest,
 }

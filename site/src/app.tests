@@ -1,5 +1,5 @@
 import test_tabs { BrowserTab, css, open_blank_tab, open_tab, wait }
-import ./playing {
+import ./helpers/page {
   ask_for_hint, open_game, open_sheet, report, sheet_canvas, solve_first_sheet, tags, throw_die,
   wait_for_rest,
 }

@@ -1,5 +1,5 @@
 import ./attempt { Attempt }
-import ./solving { expect_solvable }
+import ./helpers/puzzles { expect_solvable }
 
 test "every sheet in the book can be solved in par" {
   expect_solvable(puzzles[each(0..12)])

@@ -1,6 +1,6 @@
 import test_tabs { BrowserTab, wait }
 import vectors { vec3 }
-import ./playing {
+import ./helpers/page {
   aim_at_fourth_sheet, on_screen, open_game, open_sheet, readings, report, sheet_canvas, tags,
   wait_for_rest,
 }

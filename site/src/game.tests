@@ -1,5 +1,5 @@
 import test_tabs { css, wait }
-import ./playing {
+import ./helpers/page {
   aim_at_fourth_sheet, awards, heading, held, open_game, open_sheet, readings, report, first_set_up,
   set_up, solve_first_sheet, tags, throw_die, wait_for_rest, warnings,
 }

@@ -1,5 +1,5 @@
 import test_tabs { css, wait }
-import ./playing {
+import ./helpers/page {
   follow_the_hints, forecast, held, open_game, open_sheet, readings, report, tags, throw_die,
   wait_for_rest,
 }

@@ -1,5 +1,5 @@
 import test_tabs { BrowserTab, role, wait }
-import ./playing {
+import ./helpers/page {
   heading, held, open_game, open_sheet, readings, report, sheet_canvas, wait_for_rest,
 }
 

@@ -1,5 +1,5 @@
 import test_tabs { BrowserTab, css }
-import ./playing {
+import ./helpers/page {
   aim_at_fourth_sheet, awards, first_set_up, follow_the_hints, held, hint_words, hold, open_game,
   open_sheet, readings, report, set_up, tags, throw_die, usual_set_up,
 }

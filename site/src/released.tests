@@ -5,7 +5,7 @@ import codec
 import sha256
 import test_tabs
 import ./ink
-import ./playing { heading, open_game, tags }
+import ./helpers/page { heading, open_game, tags }
 import ./puzzle { Puzzle }
 import ./setter { SheetNumber }
 import ./throw { Throw }

@@ -1,7 +1,7 @@
 // The numbered cases are those of the ticket "Start over at my first throw".
 import json
 import test_tabs { BrowserTab, css, wait }
-import ./playing {
+import ./helpers/page {
   aim_at_fourth_sheet, awards, first_set_up, follow_the_hints, forecast, heading, hold, open_game,
   open_sheet, readings, report, set_up, tags, throw_die, usual_set_up,
 }

@@ -2,7 +2,7 @@
 // That sheet has one box, which asks for 17 in a par of 2, and its setter threw 11 and then 6.
 import random
 import test_tabs { BrowserTab, css, wait }
-import ./playing {
+import ./helpers/page {
   aim_at_fourth_sheet, ask_for_hint, set_up, usual_set_up, awards, follow_the_hints, heading,
   hint_words, hold, open_game, open_sheet, readings, report, solve_first_sheet, tags, throw_die,
 }

@@ -1,6 +1,6 @@
 import test_tabs { BrowserTab, css }
 import vectors { vec3 }
-import ./playing {
+import ./helpers/page {
   aim_at_fourth_sheet, report, first_set_up, follow_the_hints, heading, on_screen, open_game,
   open_sheet, readings, set_up, sheet_canvas, tags, throw_die, usual_set_up,
 }

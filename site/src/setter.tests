@@ -1,4 +1,4 @@
-import ./solving { expect_solvable }
+import ./helpers/puzzles { expect_solvable }
 
 test "the book comes first" {
   expect numbered(1) == book.puzzles[0] and numbered(12) == book.puzzles[11]

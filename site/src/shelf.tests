@@ -1,5 +1,5 @@
 import test_tabs { BrowserTab, css }
-import ./playing { heading, open_game, open_sheet, solve_first_sheet, tags, throw_die }
+import ./helpers/page { heading, open_game, open_sheet, solve_first_sheet, tags, throw_die }
 
 with test_tabs
 

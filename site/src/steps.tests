@@ -2,7 +2,7 @@
 // cases are those of the ticket "Five places where the page misleads me or gets in my way".
 import random { Rng }
 import test_tabs { BrowserTab }
-import ./playing {
+import ./helpers/page {
   aim_at_fourth_sheet, ask_for_hint, awards, first_set_up, follow_the_hints, held, hint_words, hold,
   open_game, open_sheet, readings, report, set_up, sheet_canvas, tags, throw_die, usual_set_up,
 }

@@ -1,6 +1,6 @@
 // What the page says when it can't save, and where.
 import test_tabs { BrowserTab, css }
-import ./playing { open_game, report, tags, throw_die }
+import ./helpers/page { open_game, report, tags, throw_die }
 
 with test_tabs
 

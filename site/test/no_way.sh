@@ -13,7 +13,7 @@ cd "$copy"
 
 cat > site/src/no_way.tests <<'TESTS'
 import test_tabs
-import ./playing { aim_at_fourth_sheet, ask_for_hint, open_sheet, readings, report, throw_die }
+import ./helpers/page { aim_at_fourth_sheet, ask_for_hint, open_sheet, readings, report, throw_die }
 
 test "a hint that can't be given says so, and changes nothing" with test_tabs {
   tab = open_sheet(4)

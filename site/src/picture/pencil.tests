@@ -3,7 +3,7 @@ import test_tabs { BrowserTab }
 import ../book
 import ../ink
 import ../physics
-import ../playing { color_at, open_sheet, tags, throw_die }
+import ../helpers/page { color_at, open_sheet, tags, throw_die }
 import ../rolls
 import ../setter
 import ../throw { Dial, Throw }

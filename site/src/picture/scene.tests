@@ -4,7 +4,7 @@ import vectors { vec3 }
 import ../book
 import ../ink
 import ../physics
-import ../playing {
+import ../helpers/page {
   aim_at_fourth_sheet, color_at, follow_the_hints, open_game, open_sheet, solve_first_sheet,
   throw_die,
 }
@@ -82,7 +82,7 @@ test "the die comes to rest showing the face opposite its last print" with test_
 
   // Turning the next throw's die mustn't renumber the one that's rolling.
   tab.click("Turn clockwise")
-  playing.wait_for_rest(tab)
+  page.wait_for_rest(tab)
   last = ink.prints_of(Throw { place: -21, tumble: 8 })[3]
   expect last.face == 5
   expect pips_at(tab, on_paper(last.center) + vec3(0.0, 0.0, 1.0)) == 2

@@ -1,7 +1,7 @@
 import test_tabs { BrowserTab, css }
 import vectors { vec3 }
 import ../book
-import ../playing { follow_the_hints, open_sheet, sheet_canvas }
+import ../helpers/page { follow_the_hints, open_sheet, sheet_canvas }
 import ../pose { Vector }
 import ../setter { SheetNumber }
 import ./shapes { Plane }
@@ -75,7 +75,7 @@ test "the magic square's nine totals are clear of its prints and pencil marks" w
   }
 
   follow_the_hints(tab)
-  expect playing.tags(tab).join(", ")
+  expect page.tags(tab).join(", ")
     == "A 2/2, B 0/7, C 0/6, D 9/9, E 5/5, F 1/1, G 4/4, H 3/3, I 8/8"
   expect_shown_in_place(tab, book.puzzles[11].sheet)
   tab.resize(360, 740)
@@ -89,7 +89,7 @@ test "the widest tags keep clear too, on a hatched box and on one that's over" w
   if number == 11 {
     tab.type("Tumble", "8")
     for key in ["t", "f", "t", "f"] { tab.press(key) }
-    expect playing.tags(tab).has("C 22/12")
+    expect page.tags(tab).has("C 22/12")
   }
 
   expect_shown_in_place(tab, book.puzzles[number - 1].sheet)

@@ -1,5 +1,6 @@
-import ./attempt { Attempt }
-import ./puzzle { Puzzle }
+// A check that the tests of the book's sheets and of the die's own share.
+import ../attempt { Attempt }
+import ../puzzle { Puzzle }
 
 pub fn expect_solvable(puzzle: Puzzle) {
   var attempt = Attempt(puzzle.sheet)

@@ -1,7 +1,7 @@
-// Steps that the page's tests share.
+// Steps and questions that the page's tests share.
 import test_tabs { BrowserTab, TestColor, becomes_true, css, open_tab }
-import ./picture/camera
-import ./pose { Vector }
+import ../picture/camera
+import ../pose { Vector }
 
 // A low frame rate makes a throw quick to test, and without sound it needs no real browser.
 pub fn open_game(browser: Str = "tab") -> BrowserTab {

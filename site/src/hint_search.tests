@@ -1,6 +1,6 @@
 // Hints that take a search, and the wait for them.
 import test_tabs { BrowserTab, wait }
-import ./playing {
+import ./helpers/page {
   aim_at_fourth_sheet, ask_for_hint, awards, follow_the_hints, heading, hint_words, hold, open_game,
   open_sheet, readings, report, set_up, tags, throw_die,
 }
