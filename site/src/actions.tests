@@ -1,7 +1,7 @@
 import test_tabs { wait }
 import ./helpers/page {
-  aim_at_fourth_sheet, awards, first_set_up, follow_the_hints, heading, solve_first_sheet, held,
-  open_sheet, readings, report, tags, set_up, throw_die, usual_set_up, wait_for_rest,
+  awards, follow_the_hints, heading, held, open_sheet, readings, report, set_up, set_up_of,
+  set_up_opening, solve_first_sheet, tags, throw_die, usual_set_up, wait_for_rest,
 }
 
 with test_tabs
@@ -40,11 +40,11 @@ test "starting over puts away what a hint set up" {
 
 test "undoing Start over brings back the throws and the set-up, and loses the third star again" {
   tab = open_sheet(4)
-  aim_at_fourth_sheet(tab)
+  set_up_opening(tab, :like_hint)
   throw_die(tab)
   follow_the_hints(tab)
   tab.click("Start over")
-  expect tags(tab) == ["A 0/17"] and set_up(tab) == first_set_up
+  expect tags(tab) == ["A 0/17"] and set_up(tab) == set_up_of(:like_hint)
   expect report(tab)
     == "Started over, and set up your first throw. Undo (U) brings back your throws and your set-up."
 
@@ -124,7 +124,7 @@ test "a double click on Next sheet doesn't throw, and one on Throw throws once" 
 
 test "Enter on Throw does nothing while the die rolls, and throws again once it rests" {
   tab = open_sheet(4)
-  aim_at_fourth_sheet(tab)
+  set_up_opening(tab, :like_hint)
   tab.press_in("Throw", "enter")
   wait(400ms)
   tab.press("enter")

@@ -1,7 +1,7 @@
 import test_tabs { BrowserTab, wait }
 import vectors { vec3 }
 import ./helpers/page {
-  aim_at_fourth_sheet, on_screen, open_game, open_sheet, readings, report, sheet_canvas, tags,
+  on_screen, open_game, open_sheet, readings, report, set_up_opening, sheet_canvas, tags,
   wait_for_rest,
 }
 
@@ -105,7 +105,7 @@ test "a drag ends as it would have alone, whatever another pointer does" with te
 
 test "a double click skips a throw and changes no dial, and a later drag aims" with test_tabs {
   tab = open_sheet(4)
-  aim_at_fourth_sheet(tab)
+  set_up_opening(tab, :like_hint)
   tab.click("Throw")
   point_at(tab, 5.0, 10.0)
   tab.double_click(sheet_canvas())
@@ -135,7 +135,7 @@ test "no run of quick presses that begins by skipping a throw changes a dial" wi
   set_time_limit(5m)
   (by_finger, gap, is_at_rest) = (each(false, true), each(50ms, 450ms), each(false, true))
   tab = open_sheet(4)
-  aim_at_fourth_sheet(tab)
+  set_up_opening(tab, :like_hint)
   before = readings(tab)
   tab.click("Throw")
   if is_at_rest { wait_for_rest(tab) }

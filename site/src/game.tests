@@ -1,7 +1,7 @@
 import test_tabs { css, wait }
 import ./helpers/page {
-  aim_at_fourth_sheet, awards, heading, held, open_game, open_sheet, readings, report, first_set_up,
-  set_up, solve_first_sheet, tags, throw_die, wait_for_rest, warnings,
+  awards, heading, held, open_game, open_sheet, report, set_up, set_up_of, set_up_opening,
+  solve_first_sheet, tags, throw_die, wait_for_rest, warnings,
 }
 
 with test_tabs
@@ -48,12 +48,12 @@ test "taking back loses a star, even after a reload, and starting over doesn't" 
 
 test "a second throw adds to the first, which a reload has kept" {
   tab = open_sheet(4)
-  aim_at_fourth_sheet(tab)
+  set_up_opening(tab, :like_hint)
   throw_die(tab)
   expect report(tab).ends_with("Box A has 6 + 5 = 11, and needs 6 more.")
   tab.reload()
   expect heading(tab) == ["4. Top it up", "1 throw · par 2"] and tags(tab) == ["A 11/17"]
-  aim_at_fourth_sheet(tab)
+  set_up_opening(tab, :like_hint)
   tab.click("Tip back")
   throw_die(tab)
   expect report(tab)
@@ -68,7 +68,7 @@ test "a second throw adds to the first, which a reload has kept" {
 
 test "taking back restores the set-up of each throw that it lifts" {
   tab = open_sheet(4)
-  aim_at_fourth_sheet(tab)
+  set_up_opening(tab, :like_hint)
   throw_die(tab)
   tab.click("Turn clockwise")
   tab.type("Speed", "20")
@@ -87,7 +87,7 @@ test "taking back restores the set-up of each throw that it lifts" {
   expect set_up(tab)
     == "1 on top, 3 facing you, 5 on the right: 21 left, straight, 20, 12 forward, none"
   tab.click("Take back")
-  expect tags(tab) == ["A 0/17"] and set_up(tab) == first_set_up
+  expect tags(tab) == ["A 0/17"] and set_up(tab) == set_up_of(:like_hint)
 }
 
 test "a print in a hatched box spoils the sheet" {

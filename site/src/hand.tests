@@ -1,8 +1,9 @@
 import test_tabs { css, wait }
 import ./helpers/page {
-  follow_the_hints, forecast, held, open_game, open_sheet, readings, report, tags, throw_die,
-  wait_for_rest,
+  follow_the_hints, forecast, held, open_game, open_sheet, readings, report, set_dials, tags,
+  throw_die, wait_for_rest,
 }
+import ./throw { Throw }
 
 with test_tabs
 
@@ -47,12 +48,7 @@ test "the pencil follows all five dials, and the throw bears it out" {
 
   // Without its aim, this throw would miss every box.
   tab.click("Next sheet")
-  for (label, setting) in [
-    ("Place", "-50"), ("Aim", "36"), ("Speed", "40"), ("Tumble", "8"), ("Twist", "-2"),
-  ] {
-    tab.type(label, setting)
-  }
-
+  set_dials(tab, Throw { place: -50, aim: 36, speed: 40, tumble: 8, twist: -2 })
   expect forecast(tab).ends_with("print in: box B, no box, box C, box C, no box.")
 }
 
@@ -95,12 +91,7 @@ test "the strip marks the face that prints first, unless that's a side face" {
 test "each slider sets its own dial, and reads it out" {
   tab = open_game()
   expect readings(tab) == ["middle", "straight", "16", "6 forward", "none"]
-  for (label, setting) in [
-    ("Place", "-12"), ("Aim", "30"), ("Speed", "40"), ("Tumble", "-3"), ("Twist", "7"),
-  ] {
-    tab.type(label, setting)
-  }
-
+  set_dials(tab, Throw { place: -12, aim: 30, speed: 40, tumble: -3, twist: 7 })
   expect readings(tab) == ["12 left", "30° right", "40", "3 back", "7 right"]
 }
 

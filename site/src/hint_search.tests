@@ -1,8 +1,8 @@
 // Hints that take a search, and the wait for them.
 import test_tabs { BrowserTab, wait }
 import ./helpers/page {
-  aim_at_fourth_sheet, ask_for_hint, awards, follow_the_hints, heading, hint_words, hold, open_game,
-  open_sheet, readings, report, set_up, tags, throw_die,
+  ask_for_hint, awards, follow_the_hints, heading, hint_words, hold, open_game, open_sheet,
+  readings, report, set_up, set_up_opening, tags, throw_die,
 }
 
 with test_tabs
@@ -10,7 +10,7 @@ with test_tabs
 // Leaves sheet 4 at 10/17, which none of the setter's throws would finish.
 fn open_at_ten(browser: Str = "tab") -> BrowserTab {
   tab = open_sheet(4, browser)
-  aim_at_fourth_sheet(tab)
+  set_up_opening(tab, :like_hint)
   hold(tab, 1, 3)
   throw_die(tab)
   expect tags(tab) == ["A 10/17"]
@@ -39,7 +39,7 @@ test "a hint that took a search replaces what was said before it" {
 
 test "a hint says when its way ends over par" {
   tab = open_sheet(4)
-  aim_at_fourth_sheet(tab)
+  set_up_opening(tab, :like_hint)
   throw_die(tab)
   hold(tab, 3, 6)
   throw_die(tab)

@@ -1,8 +1,9 @@
 import test_tabs { BrowserTab, css }
 import ./helpers/page {
-  aim_at_fourth_sheet, awards, first_set_up, follow_the_hints, held, hint_words, hold, open_game,
-  open_sheet, readings, report, set_up, tags, throw_die, usual_set_up,
+  awards, follow_the_hints, held, hint_words, hold, open_game, open_sheet, readings, report,
+  set_dials, set_up, set_up_of, set_up_opening, tags, throw_die, usual_set_up,
 }
+import ./throw { Throw }
 
 with test_tabs
 
@@ -27,8 +28,7 @@ test "a hint's words stay through its three steps, and go with the throw" {
 test "a hint can be followed by hand, and skips its second step if the dials are right" {
   tab = open_sheet(4)
   tab.click("Hint")
-  aim_at_fourth_sheet(tab)
-  tab.type("Place", "-25")
+  set_up_opening(tab, :unlike_hint)
   for turn in ["Tip left", "Tip right"] { tab.click(turn) }
   expect report(tab) == "Add 11 to A. It takes 2 throws from here, which is within par."
   throw_die(tab)
@@ -55,7 +55,7 @@ test "a press after the third puts back the dials, and the next the die" {
 
 test "Hint is off on a spoiled sheet, and begins again at its first step after a reload" {
   tab = open_sheet(4)
-  aim_at_fourth_sheet(tab)
+  set_up_opening(tab, :like_hint)
   for _ in 0..2 { throw_die(tab) }
   tab.press("h")
   expect tags(tab) == ["A 22/17"] and tab.is_disabled("Hint") and hint_words(tab) == ""
@@ -63,7 +63,7 @@ test "Hint is off on a spoiled sheet, and begins again at its first step after a
   for _ in 0..2 {
     tab.click("Hint")
     expect report(tab) == "Add 6 to A. It takes 1 throw from here, which is within par."
-    expect set_up(tab) == first_set_up
+    expect set_up(tab) == set_up_of(:like_hint)
     tab.reload()
     expect hint_words(tab) == ""
   }
@@ -76,10 +76,7 @@ test "starting over in another tab puts a hint's words away, and wins back the s
   second.click("Start over")
   expect hint_words(first) == ""
   hold(first, 3, 1)
-  for (dial, setting) in [("Place", "-25"), ("Speed", "20"), ("Tumble", "8")] {
-    first.type(dial, setting)
-  }
-
+  set_dials(first, Throw { place: -25, speed: 20, tumble: 8 })
   throw_die(first)
   expect awards(first).size == 3
 }

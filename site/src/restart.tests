@@ -2,24 +2,18 @@
 import json
 import test_tabs { BrowserTab, css, wait }
 import ./helpers/page {
-  aim_at_fourth_sheet, awards, first_set_up, follow_the_hints, forecast, heading, hold, open_game,
-  open_sheet, readings, report, set_up, tags, throw_die, usual_set_up,
+  awards, follow_the_hints, forecast, heading, hold, open_game, open_sheet, readings, report,
+  set_dials, set_up, set_up_of, set_up_opening, tags, throw_die, usual_set_up,
 }
 
 with test_tabs
 
-const opening = "1 on top, 2 facing you, 3 on the right: 25 left, straight, 16, 8 forward, none"
 const offer = "Undo (U) brings back your throws and your set-up."
 const says_first_throw = "Started over, and set up your first throw. {offer}"
 
-fn set_up_opening(tab: BrowserTab) {
-  tab.type("Place", "-25")
-  tab.type("Tumble", "8")
-}
-
 fn make_opening() -> BrowserTab {
   tab = open_sheet(4)
-  set_up_opening(tab)
+  set_up_opening(tab, :unlike_hint)
   throw_die(tab)
   expect tags(tab) == ["A 11/17"]
   tab
@@ -32,7 +26,7 @@ test "cases 1 and 2: Start over sets up the first throw, and the sheet keeps it"
   expect tags(tab) == ["A 16/17"]
   tab.click("Start over")
   expect tags(tab) == ["A 0/17"] and heading(tab)[1] == "0 throws · par 2"
-  expect set_up(tab) == opening and report(tab) == says_first_throw
+  expect set_up(tab) == set_up_of(:unlike_hint) and report(tab) == says_first_throw
   throw_die(tab)
   expect tags(tab) == ["A 11/17"]
   hold(tab, 3, 5)
@@ -41,22 +35,19 @@ test "cases 1 and 2: Start over sets up the first throw, and the sheet keeps it"
 
   tab.reload()
   tab.click("Start over")
-  expect set_up(tab) == opening
+  expect set_up(tab) == set_up_of(:unlike_hint)
   tab.click("Go on a sheet")
   expect set_up(tab) == usual_set_up
   tab.click("Go back a sheet")
   tab.reload()
-  expect set_up(tab) == opening
+  expect set_up(tab) == set_up_of(:unlike_hint)
   tab.click("Sheets")
   expect tab.is_visible("3 of 36 stars")
 }
 
 test "case 3: a throw that was taken back isn't the first" {
   tab = open_sheet(3)
-  for (dial, setting) in [("Place", "-24"), ("Speed", "20"), ("Tumble", "8")] {
-    tab.type(dial, setting)
-  }
-
+  set_dials(tab, Throw { place: -24, speed: 20, tumble: 8 })
   throw_die(tab)
   expect tags(tab) == ["A 1/3", "B 6/4"]
   tab.click("Take back")
@@ -94,7 +85,7 @@ test "case 6: a throw that scored nothing can be the first" {
   tab.type("Place", "50")
   throw_die(tab)
   expect report(tab).ends_with("Nothing landed in a box.")
-  set_up_opening(tab)
+  set_up_opening(tab, :unlike_hint)
   throw_die(tab)
   expect tags(tab) == ["A 11/17"]
   tab.click("Start over")
@@ -103,27 +94,29 @@ test "case 6: a throw that scored nothing can be the first" {
 
 test "case 7: so can one that's still rolling" {
   tab = open_sheet(4)
-  set_up_opening(tab)
+  set_up_opening(tab, :unlike_hint)
   tab.click("Throw")
   wait(400ms)
   tab.type("Speed", "30")
   expect report(tab) == "Rolling…"
   tab.click("Start over")
   wait(5s)
-  expect tags(tab) == ["A 0/17"] and set_up(tab) == opening
+  expect tags(tab) == ["A 0/17"] and set_up(tab) == set_up_of(:unlike_hint)
 }
 
 test "case 8: so can one that was made in another tab" {
   (first, second) = (open_sheet(4), open_game())
-  set_up_opening(first)
+  set_up_opening(first, :unlike_hint)
   throw_die(first)
   second.click("Start over")
-  expect tags(first) == ["A 0/17"] and tags(second) == ["A 0/17"] and set_up(second) == opening
+  expect tags(first) == ["A 0/17"]
+    and tags(second) == ["A 0/17"]
+    and set_up(second) == set_up_of(:unlike_hint)
 }
 
 test "on a spoiled sheet too, the pencil shows the first throw as it did before it was made" {
   tab = open_sheet(4)
-  set_up_opening(tab)
+  set_up_opening(tab, :unlike_hint)
   penciled = forecast(tab)
   for _ in 0..2 { throw_die(tab) }
   expect tags(tab) == ["A 22/17"] and forecast(tab) == "The sheet"
@@ -174,7 +167,6 @@ test "nor does a later throw's hint, once another tab has taken back the throws 
   expect set_up(first) == usual_set_up and report(first) == says_usual
 }
 
-// On sheet 4, first_set_up is the very throw that the first hint gives, and has the second's dials.
 test "the player's own first throw is set up, even if it's the one that a hint would give" {
   set_time_limit(2m)
   tab = open_sheet(4)
@@ -187,14 +179,15 @@ test "the player's own first throw is set up, even if it's the one that a hint w
     else => {}
   }
 
-  aim_at_fourth_sheet(tab)
+  set_up_opening(tab, :like_hint)
   throw_die(tab)
   follow_the_hints(tab)
   button = each("Throw", "Take back")
   tab.click(button)
   if each(false, true) { tab.reload() }
   tab.click("Start over")
-  expect set_up(tab) == first_set_up and (report(tab) == says_first_throw) == (button == "Throw")
+  expect set_up(tab) == set_up_of(:like_hint)
+    and (report(tab) == says_first_throw) == (button == "Throw")
 }
 
 test "a hint's set-up becomes the player's own when they change any dial" {
@@ -209,9 +202,9 @@ test "a hint's set-up becomes the player's own when they change any dial" {
 
 test "in an older saved game, only the setter's dials on an attempt with no third star are a hint's" {
   (place, is_unaided, expected) = each(
-    (-25, true, opening),
-    (-25, false, opening),
-    (-21, true, first_set_up),
+    (-25, true, set_up_of(:unlike_hint)),
+    (-25, false, set_up_of(:unlike_hint)),
+    (-21, true, set_up_of(:like_hint)),
     (-21, false, usual_set_up),
   )
   tab = open_game()
@@ -226,7 +219,7 @@ test "in an older saved game, only the setter's dials on an attempt with no thir
 }
 
 test "the same goes for a set-up that an older game kept" {
-  (place, expected) = each((-25, opening), (-21, usual_set_up))
+  (place, expected) = each((-25, set_up_of(:unlike_hint)), (-21, usual_set_up))
   tab = open_game()
   tab.store(:local, "progress", `{"number": 4, "records": [[4, {"is_unaided": false}]]}`)
   kept =

@@ -3,8 +3,8 @@
 import random
 import test_tabs { BrowserTab, css, wait }
 import ./helpers/page {
-  aim_at_fourth_sheet, ask_for_hint, set_up, usual_set_up, awards, follow_the_hints, heading,
-  hint_words, hold, open_game, open_sheet, readings, report, solve_first_sheet, tags, throw_die,
+  ask_for_hint, awards, follow_the_hints, heading, hint_words, hold, open_game, open_sheet, report,
+  set_up, set_up_opening, solve_first_sheet, tags, throw_die, usual_set_up,
 }
 
 with test_tabs
@@ -49,7 +49,7 @@ fn Model.allows(self, step: Step) -> Bool {
 
 fn set_up_toss(tab: BrowserTab, toss: Toss) {
   hold(tab, toss.top, toss.near)
-  aim_at_fourth_sheet(tab)
+  set_up_opening(tab, :like_hint)
   tab.type("Place", "{toss.place}")
 }
 

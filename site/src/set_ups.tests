@@ -1,26 +1,28 @@
 import test_tabs { BrowserTab, css }
 import vectors { vec3 }
 import ./helpers/page {
-  aim_at_fourth_sheet, report, first_set_up, follow_the_hints, heading, on_screen, open_game,
-  open_sheet, readings, set_up, sheet_canvas, tags, throw_die, usual_set_up,
+  follow_the_hints, heading, on_screen, open_game, open_sheet, readings, report, set_up, set_up_of,
+  set_up_opening, sheet_canvas, tags, throw_die, usual_set_up,
 }
 
 with test_tabs
 
 test "a sheet keeps its set-up through a visit to another, and a reload" {
   tab = open_sheet(4)
-  aim_at_fourth_sheet(tab)
+  set_up_opening(tab, :like_hint)
   tab.click("Go on a sheet")
   expect set_up(tab) == usual_set_up
   tab.click("Go back a sheet")
-  expect set_up(tab) == first_set_up and heading(tab) == ["4. Top it up", "0 throws · par 2"]
+  expect set_up(tab) == set_up_of(:like_hint)
+    and heading(tab) == ["4. Top it up", "0 throws · par 2"]
   tab.reload()
-  expect set_up(tab) == first_set_up and heading(tab) == ["4. Top it up", "0 throws · par 2"]
+  expect set_up(tab) == set_up_of(:like_hint)
+    and heading(tab) == ["4. Top it up", "0 throws · par 2"]
 }
 
 test "a set-up is kept whichever button made it" {
   tab = open_sheet(4)
-  aim_at_fourth_sheet(tab)
+  set_up_opening(tab, :like_hint)
   throw_die(tab)
   tab.type("Twist", "3")
   button = each("Tip left", "Hint", "Take back", "Start over")
@@ -56,7 +58,7 @@ test "a saved game with no set-up that can be read opens whole, with the usual o
 
 test "setting up writes nothing to the progress, and disturbs no other tab" {
   (first, second) = (open_sheet(4), open_game())
-  aim_at_fourth_sheet(first)
+  set_up_opening(first, :like_hint)
   first.click("Throw")
 
   // Any save would write this out afresh, without the space.
@@ -65,7 +67,7 @@ test "setting up writes nothing to the progress, and disturbs no other tab" {
   second.click("Tip left")
   second.type("Speed", "30")
   expect second.stored(:local, "progress") == progress
-  expect report(first) == "Rolling…" and set_up(first) == first_set_up
+  expect report(first) == "Rolling…" and set_up(first) == set_up_of(:like_hint)
 }
 
 test "a hint's set-up doesn't come back once its attempt has gone, however that went" {

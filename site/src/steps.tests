@@ -3,8 +3,8 @@
 import random { Rng }
 import test_tabs { BrowserTab }
 import ./helpers/page {
-  aim_at_fourth_sheet, ask_for_hint, awards, first_set_up, follow_the_hints, held, hint_words, hold,
-  open_game, open_sheet, readings, report, set_up, sheet_canvas, tags, throw_die, usual_set_up,
+  ask_for_hint, awards, follow_the_hints, held, hint_words, hold, open_game, open_sheet, readings,
+  report, set_up, set_up_of, set_up_opening, sheet_canvas, tags, throw_die, usual_set_up,
 }
 import ./throw { Dial }
 
@@ -48,7 +48,7 @@ test "case 2: the dials are no longer said to be set once one has moved" {
 
 test "case 3: presses of Hint that move nothing leave the set-up the player's own" {
   tab = open_sheet(4)
-  aim_at_fourth_sheet(tab)
+  set_up_opening(tab, :like_hint)
   for _ in 0..2 { tab.click("Hint") }
   if each(true, false) {
     throw_die(tab)
@@ -57,7 +57,7 @@ test "case 3: presses of Hint that move nothing leave the set-up the player's ow
 
   if each(false, true) { tab.reload() }
   tab.click("Start over")
-  expect set_up(tab) == first_set_up
+  expect set_up(tab) == set_up_of(:like_hint)
 }
 
 test "case 4: they still cost that attempt's third star, and not the next one's" {
@@ -80,10 +80,10 @@ fn expect_to_start_over_as_usual(tab: BrowserTab) {
 
 test "case 5: a press that only turns the die makes the set-up a hint's" {
   tab = open_sheet(4)
-  aim_at_fourth_sheet(tab)
+  set_up_opening(tab, :like_hint)
   tab.click("Turn clockwise")
   for _ in 0..2 { tab.click("Hint") }
-  expect set_up(tab) == first_set_up
+  expect set_up(tab) == set_up_of(:like_hint)
   expect_to_start_over_as_usual(tab)
 }
 

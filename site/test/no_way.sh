@@ -13,11 +13,11 @@ cd "$copy"
 
 cat > site/src/no_way.tests <<'TESTS'
 import test_tabs
-import ./helpers/page { aim_at_fourth_sheet, ask_for_hint, open_sheet, readings, report, throw_die }
+import ./helpers/page { ask_for_hint, open_sheet, readings, report, set_up_opening, throw_die }
 
 test "a hint that can't be given says so, and changes nothing" with test_tabs {
   tab = open_sheet(4)
-  aim_at_fourth_sheet(tab)
+  set_up_opening(tab, :like_hint)
   tab.click("Tip back")
   throw_die(tab)
   tab.type("Speed", "3")

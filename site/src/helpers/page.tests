@@ -2,6 +2,7 @@
 import test_tabs { BrowserTab, TestColor, becomes_true, css, open_tab }
 import ../picture/camera
 import ../pose { Vector }
+import ../throw { Throw }
 
 // A low frame rate makes a throw quick to test, and without sound it needs no real browser.
 pub fn open_game(browser: Str = "tab") -> BrowserTab {
@@ -39,10 +40,6 @@ pub fn set_up(tab: BrowserTab) -> Text? {
 pub const usual_set_up =
   "1 on top, 2 facing you, 3 on the right: middle, straight, 16, 6 forward, none"
 
-// This is what aim_at_fourth_sheet makes of the usual one.
-pub const first_set_up =
-  "1 on top, 2 facing you, 3 on the right: 21 left, straight, 16, 8 forward, none"
-
 pub fn heading(tab: BrowserTab) -> List<Text> { tab.texts(css(".sheet-bar hgroup > *")) }
 pub fn awards(tab: BrowserTab) -> List<Text> { tab.texts(css(".earned")) }
 
@@ -62,6 +59,36 @@ pub fn hold(tab: BrowserTab, top: Int, near: Int) {
   while not held(tab).contains("{near} facing you") { tab.click("Turn clockwise") }
 }
 
+// This leaves the die as it's held, whatever the throw's grip.
+pub fn set_dials(tab: BrowserTab, throw: Throw) {
+  for (label, setting) in [
+    ("Place", throw.place),
+    ("Aim", throw.aim),
+    ("Speed", throw.speed),
+    ("Tumble", throw.tumble),
+    ("Twist", throw.twist),
+  ] {
+    tab.type(label, "{setting}")
+  }
+}
+
+// Two first throws that put 6 and 5 in the box on sheet 4. One is the very throw that the first
+// hint gives there, and has the second hint's dials. No hint gives the other.
+pub table Opening | place: Int {
+  like_hint       | -21
+  unlike_hint     | -25
+}
+
+pub fn set_up_opening(tab: BrowserTab, opening: Opening) {
+  tab.type("Place", "{opening.place}")
+  tab.type("Tumble", "8")
+}
+
+// What set_up_opening makes of the usual set-up.
+pub fn set_up_of(opening: Opening) -> Text {
+  "1 on top, 2 facing you, 3 on the right: {-opening.place} left, straight, 16, 8 forward, none"
+}
+
 pub fn solve_first_sheet(tab: BrowserTab) {
   tab.click("Turn clockwise")
   throw_die(tab)
@@ -78,12 +105,6 @@ pub fn follow_the_hints(tab: BrowserTab) {
 
 // What a hint's first step said, for as long as that shows.
 pub fn hint_words(tab: BrowserTab) -> Text { tab.texts(css(".report b")).join("") }
-
-// This is a throw that puts 6 and 5 in the box on sheet 4.
-pub fn aim_at_fourth_sheet(tab: BrowserTab) {
-  tab.type("Place", "-21")
-  tab.type("Tumble", "8")
-}
 
 pub fn sheet_canvas() -> Text { css(".table canvas") }
 

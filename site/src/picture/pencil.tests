@@ -3,10 +3,10 @@ import test_tabs { BrowserTab }
 import ../book
 import ../ink
 import ../physics
-import ../helpers/page { color_at, open_sheet, tags, throw_die }
+import ../helpers/page { color_at, open_sheet, set_dials, tags, throw_die }
 import ../rolls
 import ../setter
-import ../throw { Dial, Throw }
+import ../throw { Throw }
 
 fn placed_among(prints: [Print], sheet: Sheet, die: Vector) -> List<(Text, Vector)> {
   placed = letters.place(prints, sheet, letters.spot_behind(die))
@@ -151,7 +151,7 @@ test "no letter is hidden by another, or by the die in the hand" with test_tabs 
   )
 
   tab = open_sheet(number)
-  for dial in Dial.all { tab.type(dial.label, "{throw.setting(dial)}") }
+  set_dials(tab, throw)
   expect letters_on(number, throw) == expected
   for (width, height) in [(1280, 800), (360, 740)] {
     tab.resize(width, height)

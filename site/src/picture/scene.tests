@@ -5,8 +5,7 @@ import ../book
 import ../ink
 import ../physics
 import ../helpers/page {
-  aim_at_fourth_sheet, color_at, follow_the_hints, open_game, open_sheet, solve_first_sheet,
-  throw_die,
+  color_at, follow_the_hints, open_game, open_sheet, set_up_opening, solve_first_sheet, throw_die,
 }
 import ../pose { Vector }
 import ../throw { Throw }
@@ -52,7 +51,7 @@ fn has_letter(tab: BrowserTab, center: Vector) -> Bool {
 
 test "the pencil marks that count show a letter, and the others don't" with test_tabs {
   tab = open_sheet(4)
-  aim_at_fourth_sheet(tab)
+  set_up_opening(tab, :like_hint)
   centers = ink.prints_of(Throw { place: -21, tumble: 8 }).map(print => on_paper(print.center))
   expect centers.map(center => has_letter(tab, center - vec3(0.96, 0.0, 0.0)))
     == [false, false, true, true]
@@ -77,7 +76,7 @@ test "no print is drawn before the die has made it" with test_tabs {
 test "the die comes to rest showing the face opposite its last print" with test_tabs {
   tab = open_sheet(4)
   tab.set_frame_rate(10)
-  aim_at_fourth_sheet(tab)
+  set_up_opening(tab, :like_hint)
   tab.click("Throw")
 
   // Turning the next throw's die mustn't renumber the one that's rolling.
@@ -154,7 +153,7 @@ test "just the boxes that a hint names are highlighted, for as long as its words
 
 test "a highlight lies under the prints and the pencil marks" with test_tabs {
   tab = open_sheet(4)
-  aim_at_fourth_sheet(tab)
+  set_up_opening(tab, :like_hint)
   throw_die(tab)
   tab.type("Place", "-30")
   tab.type("Speed", "38")
