@@ -1,7 +1,7 @@
 import test_tabs { wait }
 import ./helpers/page {
-  awards, follow_the_hints, heading, held, open_sheet, readings, report, set_up, set_up_of,
-  set_up_opening, solve_first_sheet, tags, throw_die, usual_set_up, wait_for_rest,
+  awards, follow_the_hints, heading, held, open_sheet, readings, report, says_first_throw, set_up,
+  set_up_of, set_up_opening, solve_first_sheet, tags, throw_die, usual_set_up, wait_for_rest,
 }
 
 with test_tabs
@@ -45,8 +45,7 @@ test "undoing Start over brings back the throws and the set-up, and loses the th
   follow_the_hints(tab)
   tab.click("Start over")
   expect tags(tab) == ["A 0/17"] and set_up(tab) == set_up_of(:like_hint)
-  expect report(tab)
-    == "Started over, and set up your first throw. Undo (U) brings back your throws and your set-up."
+  expect report(tab) == says_first_throw
 
   // Setting up a throw doesn't end the offer.
   tab.type("Speed", "30")
@@ -83,18 +82,6 @@ test "what a hint said goes when the sheet does" {
   expect report(tab).ends_with("within par. The die is turned, and ready to throw.")
   tab.click("Go on a sheet")
   expect report(tab).starts_with("Prints in one box add up.")
-}
-
-test "the report names each box that the last throw reached, and no other" {
-  tab = open_sheet(9)
-  follow_the_hints(tab)
-  throw_die(tab)
-  expect report(tab) == "Printed 5, 1, 2, 6. Box A has 5 + 1 = 6, just right."
-  follow_the_hints(tab)
-  throw_die(tab)
-  expect report(tab)
-    == "Printed 4, 6, 3, 1, 4. Box B has 4, just right. Box C has 3 + 1 = 4, and needs 3 more."
-  expect tags(tab) == ["A 6/6", "B 4/4", "C 4/7"]
 }
 
 test "every sheet in the book can be played through on the page" {

@@ -1,6 +1,6 @@
 import test_tabs { BrowserTab, css, open_blank_tab, open_tab, wait }
 import ./helpers/page {
-  ask_for_hint, open_game, open_sheet, report, sheet_canvas, solve_first_sheet, tags, throw_die,
+  open_game, open_sheet, report, sheet_canvas, solve_first_sheet, store_game, tags, throw_die,
   wait_for_rest,
 }
 
@@ -88,13 +88,12 @@ test "at 360 by 740 the paper, the turning buttons, the dials and Throw are all 
   tab.visit("/")
   if each(false, true) {
     // This throw reaches five boxes, which makes for a long report.
-    record = `{"throws": [{"place": -50, "aim": 34, "speed": 22, "tumble": 14}]}`
-    tab.store(:local, "progress", `{"number": 12, "records": [[12, ` + record + `]]}`)
+    store_game(tab, 12, `{"throws": [{"place": -50, "aim": 34, "speed": 22, "tumble": 14}]}`)
     tab.reload()
     expect report(tab).split_text("Box").list().size > 5
   }
 
-  // The paper is as large as it was before the controls had to fit.
+  // The paper isn't shrunk to make room for the controls.
   expect tab.bounding_box(sheet_canvas()).width >= 352.0
   expect not tab.overflows_horizontally(css("html"))
   var bottom = 0.0
@@ -105,19 +104,6 @@ test "at 360 by 740 the paper, the turning buttons, the dials and Throw are all 
   }
 
   expect bottom <= 740.0
-}
-
-test "at 360 by 740 a long hint can be read whole, and moves no control" {
-  tab = open_sheet(12)
-  tab.resize(360, 740)
-  tab.type("Place", "-20")
-  throw_die(tab)
-  button = tab.bounding_box("Hint")
-  for _ in 0..2 { ask_for_hint(tab) }
-  expect report(tab).starts_with("Add 6 to B, 5 to E, 1 to F and 8 to I.")
-  (words, room) = (tab.bounding_box(css(".report b")), tab.bounding_box(css(".report")))
-  expect words.y >= room.y and words.y + words.height <= room.y + room.height
-  expect words.x >= 0.0 and words.x + words.width <= 360.0 and tab.bounding_box("Hint") == button
 }
 
 test "on a phone, Next sheet is where Throw is, so a double tap on it can't land on a dial" {

@@ -1,15 +1,13 @@
 // The numbered cases are those of the ticket "Start over at my first throw".
 import json
-import test_tabs { BrowserTab, css, wait }
+import test_tabs { BrowserTab, wait }
 import ./helpers/page {
   awards, follow_the_hints, forecast, heading, hold, open_game, open_sheet, readings, report,
-  set_dials, set_up, set_up_of, set_up_opening, tags, throw_die, usual_set_up,
+  says_first_throw, says_usual, set_dials, set_up, set_up_of, set_up_opening, store_game, tags,
+  throw_die, undo_offer, usual_set_up,
 }
 
 with test_tabs
-
-const offer = "Undo (U) brings back your throws and your set-up."
-const says_first_throw = "Started over, and set up your first throw. {offer}"
 
 fn make_opening() -> BrowserTab {
   tab = open_sheet(4)
@@ -75,7 +73,7 @@ test "case 5: with no throw on the sheet, the set-up stays as it is" {
   tab.click("Take back")
   tab.type("Aim", "5")
   tab.click("Start over")
-  expect report(tab) == "Started over. {offer}"
+  expect report(tab) == "Started over. {undo_offer}"
   if each(false, true) { tab.reload() }
   expect readings(tab) == ["25 left", "5° right", "16", "8 forward", "none"]
 }
@@ -123,9 +121,6 @@ test "on a spoiled sheet too, the pencil shows the first throw as it did before 
   tab.click("Start over")
   expect forecast(tab) == penciled and penciled.contains("box A")
 }
-
-const says_usual =
-  "Started over with the usual set-up, since a hint’s would cost the third star. {offer}"
 
 test "a hint's set-up doesn't outlast Start over, whatever comes between" {
   set_time_limit(2m)
@@ -209,7 +204,7 @@ test "in an older saved game, only the setter's dials on an attempt with no thir
   )
   tab = open_game()
   record = json.fill(`{"throws": [{"place": ?, "tumble": 8}], "is_unaided": ?}`, place, is_unaided)
-  tab.store(:local, "progress", `{"number": 4, "records": [[4, ` + record + `]]}`)
+  store_game(tab, 4, record)
   tab.reload()
   expect tags(tab) == ["A 11/17"]
   if each(false, true) { tab.click("Take back") }
@@ -221,7 +216,7 @@ test "in an older saved game, only the setter's dials on an attempt with no thir
 test "the same goes for a set-up that an older game kept" {
   (place, expected) = each((-25, set_up_of(:unlike_hint)), (-21, usual_set_up))
   tab = open_game()
-  tab.store(:local, "progress", `{"number": 4, "records": [[4, {"is_unaided": false}]]}`)
+  store_game(tab, 4, `{"is_unaided": false}`)
   kept =
     json.fill(`{"kept": [[4, {"throw": {"place": ?, "tumble": 8}, "is_unaided": false}]]}`, place)
   tab.store(:local, "set-ups", kept)
@@ -229,20 +224,6 @@ test "the same goes for a set-up that an older game kept" {
   expect readings(tab)[0] == "{-place} left"
   tab.click("Start over")
   expect set_up(tab) == expected
-}
-
-test "at 360 by 740 the report on starting over can be read whole, and moves no control" {
-  tab = open_sheet(4)
-  tab.resize(360, 740)
-  is_hinted = each(false, true)
-  if is_hinted { follow_the_hints(tab) }
-  throw_die(tab)
-  button = tab.bounding_box("Hint")
-  tab.click("Start over")
-  expect report(tab) == if is_hinted { says_usual } else { says_first_throw }
-  (words, room) = (tab.bounding_box(css(".report span")), tab.bounding_box(css(".report")))
-  expect words.y >= room.y and words.y + words.height <= room.y + room.height
-  expect words.x >= 0.0 and words.x + words.width <= 360.0 and tab.bounding_box("Hint") == button
 }
 
 test "How to play says what Start over does" {

@@ -2,7 +2,7 @@ import test_tabs { BrowserTab, css }
 import vectors { vec3 }
 import ./helpers/page {
   follow_the_hints, heading, on_screen, open_game, open_sheet, readings, report, set_up, set_up_of,
-  set_up_opening, sheet_canvas, tags, throw_die, usual_set_up,
+  set_up_opening, sheet_canvas, store_game, tags, throw_die, usual_set_up,
 }
 
 with test_tabs
@@ -46,8 +46,7 @@ test "a drag's set-up is kept, unless the drag is canceled" {
 
 test "a saved game with no set-up that can be read opens whole, with the usual one" {
   tab = open_game()
-  record = `{"throws": [{"place": -21, "tumble": 8}], "is_unaided": true, "best": 2}`
-  tab.store(:local, "progress", `{"number": 4, "records": [[4, ` + record + `]]}`)
+  store_game(tab, 4, `{"throws": [{"place": -21, "tumble": 8}], "is_unaided": true, "best": 2}`)
   impossible = `{"kept": [[4, {"throw": {"speed": 41}, "is_unaided": true}]]}`
   if each(false, true) { tab.store(:local, "set-ups", each("oops", impossible)) }
   tab.reload()

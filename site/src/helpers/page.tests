@@ -40,6 +40,13 @@ pub fn set_up(tab: BrowserTab) -> Text? {
 pub const usual_set_up =
   "1 on top, 2 facing you, 3 on the right: middle, straight, 16, 6 forward, none"
 
+// What the report says after Start over.
+pub const undo_offer = "Undo (U) brings back your throws and your set-up."
+pub const says_first_throw = "Started over, and set up your first throw. {undo_offer}"
+
+pub const says_usual =
+  "Started over with the usual set-up, since a hint’s would cost the third star. {undo_offer}"
+
 pub fn heading(tab: BrowserTab) -> List<Text> { tab.texts(css(".sheet-bar hgroup > *")) }
 pub fn awards(tab: BrowserTab) -> List<Text> { tab.texts(css(".earned")) }
 
@@ -47,6 +54,12 @@ pub fn open_sheet(number: Int, browser: Str = "tab") -> BrowserTab {
   tab = open_game(browser)
   for _ in 1..number { tab.click("Go on a sheet") }
   tab
+}
+
+// Saves a game that's open at this sheet, and has no other's record. The record is JSON, so that it
+// can leave out fields, as older games do.
+pub fn store_game(tab: BrowserTab, number: Int, record: Str) {
+  tab.store(:local, "progress", "\{\"number\": {number}, \"records\": [[{number}, {record}]]}")
 }
 
 pub fn hold(tab: BrowserTab, top: Int, near: Int) {
