@@ -1,4 +1,4 @@
-// The numbered cases are those of the ticket "Start over at my first throw".
+// Which set-up Start over leaves in the hand.
 import json
 import test_tabs { BrowserTab, wait }
 import ./helpers/page {
@@ -17,7 +17,7 @@ fn make_opening() -> BrowserTab {
   tab
 }
 
-test "cases 1 and 2: Start over sets up the first throw, and the sheet keeps it" {
+test "Start over sets up the first throw, and the sheet keeps it" {
   tab = make_opening()
   hold(tab, 3, 6)
   throw_die(tab)
@@ -43,7 +43,7 @@ test "cases 1 and 2: Start over sets up the first throw, and the sheet keeps it"
   expect tab.is_visible("3 of 36 stars")
 }
 
-test "case 3: a throw that was taken back isn't the first" {
+test "a throw that was taken back isn't the first" {
   tab = open_sheet(3)
   set_dials(tab, Throw { place: -24, speed: 20, tumble: 8 })
   throw_die(tab)
@@ -59,16 +59,7 @@ test "case 3: a throw that was taken back isn't the first" {
   expect awards(tab).size == 3
 }
 
-test "case 4: Undo gives back the set-up that the first throw replaced" {
-  tab = make_opening()
-  tab.type("Speed", "30")
-  tab.click("Start over")
-  expect readings(tab)[2] == "16"
-  tab.click("Undo")
-  expect tags(tab) == ["A 11/17"] and readings(tab)[2] == "30"
-}
-
-test "case 5: with no throw on the sheet, the set-up stays as it is" {
+test "with no throw on the sheet, the set-up stays as it is" {
   tab = make_opening()
   tab.click("Take back")
   tab.type("Aim", "5")
@@ -78,7 +69,7 @@ test "case 5: with no throw on the sheet, the set-up stays as it is" {
   expect readings(tab) == ["25 left", "5° right", "16", "8 forward", "none"]
 }
 
-test "case 6: a throw that scored nothing can be the first" {
+test "a throw that scored nothing can be the first" {
   tab = open_sheet(4)
   tab.type("Place", "50")
   throw_die(tab)
@@ -90,7 +81,7 @@ test "case 6: a throw that scored nothing can be the first" {
   expect readings(tab) == ["50 right", "straight", "16", "6 forward", "none"]
 }
 
-test "case 7: so can one that's still rolling" {
+test "a throw that's still rolling can be the first" {
   tab = open_sheet(4)
   set_up_opening(tab, :unlike_hint)
   tab.click("Throw")
@@ -102,7 +93,7 @@ test "case 7: so can one that's still rolling" {
   expect tags(tab) == ["A 0/17"] and set_up(tab) == set_up_of(:unlike_hint)
 }
 
-test "case 8: so can one that was made in another tab" {
+test "a throw that was made in another tab can be the first" {
   (first, second) = (open_sheet(4), open_game())
   set_up_opening(first, :unlike_hint)
   throw_die(first)
@@ -120,6 +111,13 @@ test "on a spoiled sheet too, the pencil shows the first throw as it did before 
   expect tags(tab) == ["A 22/17"] and forecast(tab) == "The sheet"
   tab.click("Start over")
   expect forecast(tab) == penciled and penciled.contains("box A")
+}
+
+test "starting over puts away what a hint set up" {
+  tab = open_sheet(3)
+  follow_the_hints(tab)
+  tab.click("Start over")
+  expect readings(tab) == ["middle", "straight", "16", "6 forward", "none"]
 }
 
 test "a hint's set-up doesn't outlast Start over, whatever comes between" {

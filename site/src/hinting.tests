@@ -1,12 +1,12 @@
-// What the second and third presses of Hint set up, and what the report says of it. The numbered
-// cases are those of the ticket "Five places where the page misleads me or gets in my way".
+// A hint's three steps: what each press of Hint sets up, and what the report says of it.
 import random { Rng }
 import test_tabs { BrowserTab }
 import ./helpers/page {
   ask_for_hint, awards, follow_the_hints, held, hint_words, hold, open_game, open_sheet, readings,
-  report, set_up, set_up_of, set_up_opening, sheet_canvas, tags, throw_die, usual_set_up,
+  report, set_dials, set_up, set_up_of, set_up_opening, sheet_canvas, solve_first_sheet, tags,
+  throw_die, usual_set_up,
 }
-import ./throw { Dial }
+import ./throw { Dial, Throw }
 
 with test_tabs
 
@@ -23,7 +23,114 @@ fn drag_on_paper(tab: BrowserTab) {
   tab.pointer_up()
 }
 
-test "case 1: the die is no longer said to be ready once it's been turned" {
+test "a hint says what to add, then sets the dials, then turns the die, and costs a star" {
+  tab = open_sheet(3)
+  tab.click("Hint")
+  expect report(tab) == "Add 3 to A and 4 to B. It takes 1 throw from here, which is within par."
+  expect set_up(tab) == usual_set_up
+  tab.click("Hint")
+  expect readings(tab) == ["25 left", "straight", "20", "8 forward", "none"]
+  expect held(tab) == "1 on top, 2 facing you, 3 on the right"
+  tab.click("Hint")
+  expect held(tab) == "3 on top, 1 facing you, 2 on the right"
+  throw_die(tab)
+  expect tags(tab) == ["A 3/3", "B 4/4"] and tab.is_disabled("Hint")
+  expect awards(tab) == ["Every total exact", "Within the par of 1"]
+}
+
+test "a hint's words stay through its three steps, and go with the throw" {
+  tab = open_sheet(12)
+  said = "Add 2 to A, 9 to D and 3 to G. It takes 5 throws from here, which is within par."
+  tab.click("Hint")
+  expect report(tab) == said and set_up(tab) == usual_set_up
+  tab.click("Hint")
+  expect readings(tab) == ["14 left", "8° left", "30", "6 forward", "none"]
+  expect held(tab).starts_with("1 on top, 2 facing you")
+  expect report(tab) == "{said} The dials are set. Work out how to hold the die, or ask again."
+  tab.click("Hint")
+  expect held(tab).starts_with("3 on top, 5 facing you")
+  expect report(tab) == "{said} The die is turned, and ready to throw."
+  throw_die(tab)
+  expect hint_words(tab) == "" and report(tab).starts_with("Printed")
+  tab.click("Hint")
+  expect report(tab).ends_with("It takes 4 throws from here, which is within par.")
+}
+
+test "a hint can be followed by hand, and skips its second step if the dials are right" {
+  tab = open_sheet(4)
+  tab.click("Hint")
+  set_up_opening(tab, :unlike_hint)
+  for turn in ["Tip left", "Tip right"] { tab.click(turn) }
+  expect report(tab) == "Add 11 to A. It takes 2 throws from here, which is within par."
+  throw_die(tab)
+  expect tags(tab) == ["A 11/17"]
+  tab.click("Hint")
+  expect report(tab) == "Add 6 to A. It takes 1 throw from here, which is within par."
+  tab.type("Place", "-21")
+  tab.click("Hint")
+  expect held(tab).starts_with("3 on top, 5 facing you")
+}
+
+test "a press after the third puts back the dials, and the next the die" {
+  tab = open_sheet(3)
+  follow_the_hints(tab)
+  hinted = set_up(tab)
+  tab.type("Speed", "3")
+  tab.click("Tip left")
+  turned = held(tab)
+  tab.click("Hint")
+  expect readings(tab)[2] == "20" and held(tab) == turned
+  tab.click("Hint")
+  expect set_up(tab) == hinted
+}
+
+test "Hint is off on a spoiled sheet, and begins again at its first step after a reload" {
+  tab = open_sheet(4)
+  set_up_opening(tab, :like_hint)
+  for _ in 0..2 { throw_die(tab) }
+  tab.press("h")
+  expect tags(tab) == ["A 22/17"] and tab.is_disabled("Hint") and hint_words(tab) == ""
+  tab.click("Take back")
+  for _ in 0..2 {
+    tab.click("Hint")
+    expect report(tab) == "Add 6 to A. It takes 1 throw from here, which is within par."
+    expect set_up(tab) == set_up_of(:like_hint)
+    tab.reload()
+    expect hint_words(tab) == ""
+  }
+}
+
+test "a reload after a hint doesn't give its star back" {
+  tab = open_sheet(1)
+  tab.click("Hint")
+  tab.reload()
+  solve_first_sheet(tab)
+  expect awards(tab) == ["Every total exact", "Within the par of 1"]
+  tab.click("Sheets")
+  expect tab.is_visible("2 of 36 stars")
+}
+
+test "what a hint said goes when the sheet does" {
+  tab = open_sheet(1)
+  tab.double_click("Hint")
+  expect report(tab).ends_with("within par. The die is turned, and ready to throw.")
+  tab.click("Go on a sheet")
+  expect report(tab).starts_with("Prints in one box add up.")
+}
+
+test "starting over in another tab puts a hint's words away, and wins back the star" {
+  (first, second) = (open_sheet(3), open_game())
+  first.click("Hint")
+  expect hint_words(first) != "" and hint_words(second) == ""
+  second.click("Start over")
+  expect hint_words(first) == ""
+  hold(first, 3, 1)
+  set_dials(first, Throw { place: -25, speed: 20, tumble: 8 })
+  throw_die(first)
+  expect awards(first).size == 3
+}
+
+test "the die is no longer said to be ready once it's been turned" {
   tab = open_sheet(3)
   follow_the_hints(tab)
   tab.click("Tip forward")
@@ -34,7 +141,7 @@ test "case 1: the die is no longer said to be ready once it's been turned" {
   expect tags(tab) == ["A 3/3", "B 4/4"] and awards(tab).size == 2
 }
 
-test "case 2: the dials are no longer said to be set once one has moved" {
+test "the dials are no longer said to be set once one has moved" {
   tab = open_sheet(3)
   follow_the_hints(tab)
   tab.type("Speed", "30")
@@ -46,7 +153,7 @@ test "case 2: the dials are no longer said to be set once one has moved" {
   expect hint_words(tab) == third_sheet_hint and not says_dials_set(tab) and offers_again(tab)
 }
 
-test "case 3: presses of Hint that move nothing leave the set-up the player's own" {
+test "presses of Hint that move nothing leave the set-up the player's own" {
   tab = open_sheet(4)
   set_up_opening(tab, :like_hint)
   for _ in 0..2 { tab.click("Hint") }
@@ -60,7 +167,7 @@ test "case 3: presses of Hint that move nothing leave the set-up the player's ow
   expect set_up(tab) == set_up_of(:like_hint)
 }
 
-test "case 4: they still cost that attempt's third star, and not the next one's" {
+test "presses that move nothing still cost that attempt's third star, and not the next one's" {
   tab = open_sheet(1)
   tab.click("Turn clockwise")
   for _ in 0..2 { tab.click("Hint") }
@@ -78,7 +185,7 @@ fn expect_to_start_over_as_usual(tab: BrowserTab) {
   expect set_up(tab) == usual_set_up and report(tab).contains("a hint’s would cost the third star")
 }
 
-test "case 5: a press that only turns the die makes the set-up a hint's" {
+test "a press that only turns the die makes the set-up a hint's" {
   tab = open_sheet(4)
   set_up_opening(tab, :like_hint)
   tab.click("Turn clockwise")
@@ -87,7 +194,7 @@ test "case 5: a press that only turns the die makes the set-up a hint's" {
   expect_to_start_over_as_usual(tab)
 }
 
-test "case 5: a press that moves nothing leaves a hint's set-up a hint's" {
+test "a press that moves nothing leaves a hint's set-up a hint's" {
   tab = open_sheet(3)
   for _ in 0..2 { tab.click("Hint") }
   hold(tab, 3, 1)
