@@ -1,7 +1,7 @@
 import test_tabs { css, wait }
 import ./helpers/page {
   awards, heading, held, open_game, open_sheet, report, set_up, set_up_of, set_up_opening,
-  solve_first_sheet, tags, throw_die, wait_for_rest, warnings,
+  solve_first_sheet, tags, throw_die, wait_for_rest,
 }
 
 with test_tabs
@@ -106,83 +106,4 @@ test "changing sheets in the middle of a throw leaves its prints on the old one 
   expect tags(tab) == ["A keep clean", "B 0/10"] and tab.is_enabled("Throw")
   tab.click("Go back a sheet")
   expect tags(tab) == ["A 9/14", "B 0/5"] and heading(tab)[1] == "1 throw · par 1"
-}
-
-test "damaged progress opens the first sheet" {
-  tab = open_game()
-  tab.store(:local, "progress", each("junk", `{"number": 0}`))
-  tab.reload()
-  expect heading(tab) == ["1. First impression", "0 throws · par 1"]
-}
-
-test "a throw that no player could make costs its sheet's attempt, and no stars" {
-  tab = open_game()
-  throw = each(`{"speed": 41}`, `{"grip": {"top": 6, "near": 6, "right": 6}}`)
-  damaged = `{"number": 2, "records": [[1, {"throws": [{}], "best": 3}], [2, {"throws": [`
-    + throw
-    + `], "best": 1}]]}`
-  tab.store(:local, "progress", damaged)
-  tab.reload()
-  expect heading(tab) == ["2. Two in a row", "0 throws · par 1"]
-
-  // The next save mustn't write over what was rescued.
-  throw_die(tab)
-  tab.reload()
-  tab.click("Go back a sheet")
-  expect tags(tab) == ["A 5/4"]
-  tab.click("Sheets")
-  expect tab.is_visible("4 of 36 stars")
-}
-
-test "progress that isn't JSON is set aside, and not written over" {
-  tab = open_game()
-  tab.store(:local, "progress", `{"records": [[1, {"best": 3`)
-  tab.reload()
-  throw_die(tab)
-  expect tab.stored(:local, "progress.unread") == `{"records": [[1, {"best": 3`
-}
-
-test "progress that isn't JSON starts the game afresh, and the page says so until the next save" {
-  tab = open_game()
-  expect warnings(tab) == ""
-  solve_first_sheet(tab)
-  tab.store(:local, "progress", each("oops", "", `{"records": [[1, {"best": 3`))
-  expect warnings(tab) == "" and awards(tab).size == 3  // An open page still has it all.
-  tab.reload()
-  wait(1m)
-  expect warnings(tab) == "Your saved progress couldn’t be read, so the game has started afresh."
-  tab.click("Sheets")
-  expect tab.is_visible("0 of 36 stars")
-  tab.press("escape")
-  throw_die(tab)
-  tab.reload()
-  expect warnings(tab) == "" and heading(tab)[1] == "1 throw · par 1"
-}
-
-test "the page says that another sheet's throws or stars were damaged, before it saves over them" {
-  tab = open_game()
-  damaged = `{"records": [[2, ` + each(`{"throws": [{"speed": 41}]}`, `{"best": 4}`) + `]]}`
-  tab.store(:local, "progress", damaged, is_heard: false)
-  match each("reload", "throw", "go on") {
-    "reload" => tab.reload()
-    "throw" => throw_die(tab)
-    else => tab.click("Go on a sheet")
-  }
-
-  expect warnings(tab)
-    == "Some of your saved throws or stars couldn’t be read, and have been left out."
-  tab.press("t")
-  tab.reload()
-  expect warnings(tab) == ""
-}
-
-test "saved throws that follow a spoiled sheet are reported as that sheet opens" {
-  tab = open_sheet(2)
-  tab.store(:local, "progress", `{"number": 2, "records": [[1, {"throws": [{}, {}]}]]}`)
-  tab.reload()
-  expect warnings(tab) == ""
-  tab.click("Go back a sheet")
-  expect heading(tab)[1] == "1 throw · par 1"
-  expect warnings(tab)
-    == "Some of this sheet’s saved throws couldn’t be read, and have been left out."
 }

@@ -19,7 +19,6 @@ fn expect_clear(tab: BrowserTab, height: Int, parts: [Str]) {
   }
 }
 
-// This is case 8 of the ticket "Five places where the page misleads me or gets in my way".
 test "the notice of a failed save leaves the report and Throw clear" {
   tab = open_game()
   (width, height) = each((360, 740), (1280, 800))

@@ -27,7 +27,8 @@ async function askForHint(tab) {
   return tab.report()
 }
 
-// This is case 6 of the ticket "Five places where the page misleads me or gets in my way".
+// Leaves sheet 4 where only a search can give a hint, and follows that. A worker that loads late
+// mustn't change anything once the page has searched by itself.
 async function finishFourthSheet(network) {
   const tab = await openSheet(4)
   tab.site.answer = networks[network]

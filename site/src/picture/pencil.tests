@@ -130,8 +130,7 @@ test "a line joins a letter to its mark's cross" with test_tabs {
   expect [0.2, 0.4, 0.55].all(part => color_at(tab, mark.mix(middle, part)).r < 90)
 }
 
-// The first two are case 7 of the ticket "Five places where the page misleads me or gets in my
-// way".
+// In the first two throws a pair of marks lie close together, and in the last one lies by the die.
 test "no letter is hidden by another, or by the die in the hand" with test_tabs {
   set_time_limit(2m)
   (number, throw, expected, totals) = each<(Int, Throw, List<Text>, List<Text>)>(
