@@ -1,6 +1,6 @@
 import ./sheet { Box }
 
-// The plain throw prints 5, 1, 2 and 6 up the middle, and this box holds the first two.
+// The usual set-up prints 5, 1, 2 and 6 up the middle, and this box holds the first two.
 fn attempt_at(target: Int) -> Attempt {
   box = Box { left: -100, right: 100, near: 170, far: 370, target }
   Attempt(Sheet.of([box]) else panic("one box can't overlap"))

@@ -6,7 +6,7 @@ test "every sheet in the book can be solved in par" {
   expect puzzles.size == 12
 }
 
-test "no sheet is solved by the throw that it opens with" {
+test "no sheet is solved by the usual set-up" {
   for puzzle in puzzles {
     var attempt = Attempt(puzzle.sheet)
     expect attempt.release(Throw {}) and attempt.verdict() != :solved

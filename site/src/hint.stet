@@ -10,7 +10,7 @@ import ./way
 // The pips are what the throw adds to each box, and the count includes it.
 pub data Hint { throw: Throw, pips: List<Int>, count: Int }
 
-// This takes long enough to be felt, so the page leaves it to a worker.
+// This may have to search, which takes long enough to be felt.
 pub fn find(puzzle: Puzzle, missing: [Int]) -> Hint? {
   require missing.size == puzzle.sheet.boxes.size
 

@@ -45,8 +45,9 @@ test "the hints solve a clean sheet in par, with no search" {
   expect find_quickly(puzzle, puzzle.sheet.missing([]))?.throw == puzzle.solution[0]
 }
 
-// This is how Hint chose its throw when it knew only the setter's.
-fn old_hint(puzzle: Puzzle, prints: [Print]) -> Throw? {
+// A plain model of the rule: where some of the setter's throws would finish the sheet, the hint is
+// the first of them. Of two such sets, the one that does without the setter's later throws is used.
+fn first_of_setters_throws(puzzle: Puzzle, prints: [Print]) -> Throw? {
   trails = puzzle.solution.map(ink.prints_of)
   for choice in 1..(1 << trails.size) {
     chosen = List.filled_by(trails.size, i => i).filter(i => (choice >> i) & 1 == 1)
@@ -58,13 +59,14 @@ fn old_hint(puzzle: Puzzle, prints: [Print]) -> Throw? {
   none
 }
 
-test "wherever the setter's throws would finish, the hint is the one that it always was" {
+test "wherever the setter's throws would finish, the hint is the first of them" {
   set_time_limit(2m)
   puzzle = setter.numbered(each(1..=40))
   for made in 0..(1 << puzzle.par()) - 1 {
     throws = List.filled_by(puzzle.par(), i => i).filter(i => (made >> i) & 1 == 1)
     prints = throws.flat_map(i => ink.prints_of(puzzle.solution[i]))
-    expect find(puzzle, puzzle.sheet.missing(prints))?.throw == old_hint(puzzle, prints)
+    expect find(puzzle, puzzle.sheet.missing(prints))?.throw
+      == first_of_setters_throws(puzzle, prints)
   }
 }
 
@@ -84,7 +86,7 @@ test "after any throw, the setter's hints lead all the way or aren't offered" (o
   set_time_limit(2m)
   puzzle = setter.numbered(each(4, 9, 12))
   var attempt = Attempt.resumed(puzzle.sheet, [own], true)
-  if old_hint(puzzle, attempt.prints()) is none { return }
+  if first_of_setters_throws(puzzle, attempt.prints()) is none { return }
   while attempt.verdict() == :unfinished {
     expect attempt.trails.size <= puzzle.par()
     hint = find_quickly(puzzle, puzzle.sheet.missing(attempt.prints()))

@@ -60,14 +60,14 @@ test "the way that the die is held doesn't change its path" {
 }
 
 test "each dial does what its name says" {
-  plain = end_of(Throw {})
-  expect plain.x.abs() < 0.001
-  expect (end_of(Throw { place: 20 }) - plain - vec3(2.0, 0.0, 0.0)).length() < 0.001
+  usual = end_of(Throw {})
+  expect usual.x.abs() < 0.001
+  expect (end_of(Throw { place: 20 }) - usual - vec3(2.0, 0.0, 0.0)).length() < 0.001
   aimed = end_of(Throw { aim: 45 })
   expect (aimed.x - (aimed.y - hand_y)).abs() < 0.001
-  expect end_of(Throw { speed: 30 }).y > plain.y + 1.0
-  expect end_of(Throw { tumble: 16 }).y > plain.y + 1.0
-  expect end_of(Throw { tumble: -16 }).y < plain.y - 3.0
+  expect end_of(Throw { speed: 30 }).y > usual.y + 1.0
+  expect end_of(Throw { tumble: 16 }).y > usual.y + 1.0
+  expect end_of(Throw { tumble: -16 }).y < usual.y - 3.0
   expect end_of(Throw { twist: 5 }).x > 1.0
   expect end_of(Throw { twist: -5 }).x < -1.0
 }

@@ -48,15 +48,15 @@ pub fn draw(pen: Pen, scene: Scene) {
 
 fn draw_trails(pen: Pen, attempt: Attempt, frame: Int) {
   for index, trail in attempt.trails {
-    is_over = index < attempt.trails.size - 1
+    has_finished = index < attempt.trails.size - 1
     ink = marks.ink_color(index)
     for speck in trail.specks {
-      if is_over or speck.frame <= frame { marks.draw_speck(pen, speck, ink) }
+      if has_finished or speck.frame <= frame { marks.draw_speck(pen, speck, ink) }
     }
 
     for print in trail.prints {
       is_counted = attempt.sheet.boxes.any(box => box.contains(print.center))
-      if is_over or print.frame <= frame { marks.draw_print(pen, print, ink, is_counted) }
+      if has_finished or print.frame <= frame { marks.draw_print(pen, print, ink, is_counted) }
     }
   }
 }

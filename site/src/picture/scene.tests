@@ -24,7 +24,7 @@ fn pips_at(tab: BrowserTab, middle: Vector) -> Int {
   pips
 }
 
-// These are where the plain throw lands, when it's moved this far to the right.
+// These are where the usual set-up prints, when it's moved this far to the right.
 fn trail_at(tab: BrowserTab, x: F64) -> List<Int> {
   [2.23, 3.23, 4.22, 5.22].map(y => pips_at(tab, vec3(x, y, 0.0)))
 }
