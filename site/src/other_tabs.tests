@@ -1,51 +1,13 @@
-// Plays the fourth sheet in two tabs, and compares both with README.md's rules after every step.
-// That sheet has one box, which asks for 17 in a par of 2, and its setter threw 11 and then 6.
+// Play in two tabs. The first tests compare both with helpers/model.tests after every step.
 import random
-import test_tabs { BrowserTab, css, wait }
+import test_tabs { BrowserTab, wait }
+import ./helpers/model { Model, Score, Step, Toss }
 import ./helpers/page {
   ask_for_hint, awards, follow_the_hints, heading, hint_words, hold, open_game, open_sheet, report,
   set_up, set_up_opening, solve_first_sheet, tags, throw_die, usual_set_up,
 }
 
 with test_tabs
-
-table Toss | pips: Int | top: Int | near: Int | place: Int {
-  eleven   | 11        | 1        | 2         | -21
-  six      | 6         | 2        | 6         | -21
-  miss     | 0         | 1        | 2         | 40
-}
-
-type Step = throw(Toss) | take_back | hint | start_over | undo | reload | look_away | change_tab
-
-data Model { throws: List<Int> = [], is_unaided: Bool = true, best: Int = 0 }
-
-fn Model.missing(self) -> Int { 17 - @throws.sum() }
-
-fn Model.stars(self) -> Int {
-  if @missing() != 0 { return 0 }
-  1 + (if @throws.size <= 2 { 1 } else { 0 }) + (if @is_unaided { 1 } else { 0 })
-}
-
-fn Model.take_step(edit self, step: Step) {
-  match step {
-    :throw(toss) => @throws.push(toss.pips)
-    :take_back => self = Model { ..self, throws: @throws[..@throws.size - 1], is_unaided: false }
-    :hint => @is_unaided = false
-    :start_over => self = Model { best: @best }
-    :undo | :reload | :look_away | :change_tab => {}
-  }
-
-  @best = max(@best, @stars())
-}
-
-fn Model.allows(self, step: Step) -> Bool {
-  match step {
-    :throw(_) | :hint => @missing() > 0
-    :take_back => not @throws.is_empty()
-    :start_over => not @throws.is_empty() or not @is_unaided
-    :undo | :reload | :look_away | :change_tab => true
-  }
-}
 
 fn set_up_toss(tab: BrowserTab, toss: Toss) {
   hold(tab, toss.top, toss.near)
@@ -72,116 +34,57 @@ fn play(tab: BrowserTab, step: Step) {
   }
 }
 
-fn expect_to_show(tab: BrowserTab, model: Model) {
+fn expect_to_show(tab: BrowserTab, score: Score) {
   expect heading(tab)
-    == ["4. Top it up", "{model.throws.size.with_noun("throw", "throws")} · par 2"]
-  expect tags(tab) == ["A {model.throws.sum()}/17"]
-  expect awards(tab).size == model.stars()
+    == ["4. Top it up", "{score.throws.size.with_noun("throw", "throws")} · par 2"]
+  expect tags(tab) == ["A {score.throws.sum()}/17"]
+  expect awards(tab).size == score.stars()
   for (button, step) in [
     ("Hint", Step.hint),
     ("Take back", :take_back),
     ("Start over", :start_over),
   ] {
-    expect (tab.is_visible(button) and tab.is_enabled(button)) == model.allows(step)
+    expect (tab.is_visible(button) and tab.is_enabled(button)) == score.allows(step)
   }
 }
 
-// A set-up as the page shows it, and the dials that a hint last set on the way to it.
-data Hand { shown: Text = usual_set_up, hinted_dials: Text? = none }
+// Plays a step, and returns the set-up that it threw or left. A throw can solve the sheet, which
+// hides the set-up, so that's read first.
+fn play_and_watch(tab: BrowserTab, step: Step) -> Text? {
+  if step is :throw(toss) {
+    set_up_toss(tab, toss)
+    thrown = set_up(tab)
+    throw_die(tab)
+    return thrown
+  }
 
-fn Hand.dials(self) -> Text { @shown.cut(':').1 else panic("a set-up ends with its dials") }
-
-fn shown_in(tab: BrowserTab) -> Text { set_up(tab) else panic("the sheet is solved") }
-
-// The set-up in each tab, those of the throws on the sheet, and the one that was saved last.
-data Hands { tabs: List<Hand> = [Hand {}, Hand {}], thrown: List<Hand> = [], kept: Hand = Hand {} }
-
-fn Hands.give(edit self, tab: Int, hand: Hand) {
-  @tabs[tab] = hand
-  @kept = hand
+  play(tab, step)
+  set_up(tab)
 }
 
-fn Hands.start_over(edit self, tab: Int) {
-  wanted = @thrown.first() else @tabs[tab]
-  @give(
-    tab,
-    if wanted.hinted_dials == wanted.dials() { Hand {} } else { Hand { shown: wanted.shown } },
-  )
-  @thrown = []
+fn expect_to_match(tabs: [BrowserTab], model: Model) {
+  for index, tab in tabs {
+    expect_to_show(tab, model.score)
+    expect tab.is_visible("Undo") == (model.offer?.tab == index)
+    expect (hint_words(tab) != "") == model.shows_words[index]
+    expect model.score.missing() == 0 or set_up(tab) == model.hands[index].shown
+  }
 }
 
 fn expect_to_follow_the_rules(steps: [Step]) {
   tabs = [open_sheet(4), open_game()]
-  var model = Model {}, hands = Hands {}, in_use = 0, shows_words = [false, false]
-
-  // This is the tab that offers to undo Start over, with the attempt and the set-ups that it had.
-  var offer: (Int, Model, Hands)? = none
+  var model = Model {}
   for step in steps {
-    if not model.allows(step) { continue }
-    if step == :change_tab { in_use = 1 - in_use }
-    before = (in_use, model, hands)
-    if step is :throw(toss) {
-      set_up_toss(tabs[in_use], toss)
-      hands.give(in_use, Hand { ..hands.tabs[in_use], shown: shown_in(tabs[in_use]) })
-      throw_die(tabs[in_use])
-    } else {
-      play(tabs[in_use], step)
-    }
-
-    model.take_step(step)
-    match step {
-      :throw(_) => hands.thrown.push(hands.tabs[in_use])
-      :take_back => hands.give(in_use, hands.thrown.pop() else panic("there was a throw"))
-      :hint => {
-        var hand = copy hands.tabs[in_use]
-        if shows_words[in_use] and shown_in(tabs[in_use]) != hand.shown {
-          hand.shown = shown_in(tabs[in_use])
-          hand.hinted_dials = hand.dials()
-        }
-
-        hands.give(in_use, hand)
-      }
-      :start_over => {
-        hands.start_over(in_use)
-
-        // Whenever the star for using no hint comes back, what a hint set up has to go.
-        if not before.1.is_unaided { hands.tabs[1 - in_use] = Hand {} }
-      }
-      :undo => if offer is some((owner, cleared, cleared_hands)) and owner == in_use {
-        model = cleared
-        hands.thrown = cleared_hands.thrown
-        hands.give(in_use, cleared_hands.tabs[in_use])
-      }
-      :reload | :look_away => hands.tabs[in_use] = hands.kept
-      :change_tab => {}
-    }
-
-    match step {
-      :start_over => offer = before
-      :throw(_) | :hint => offer = none
-      :undo | :reload | :look_away => if offer?.0 == in_use { offer = none }
-      :take_back | :change_tab => {}
-    }
-
-    match step {
-      :hint => shows_words[in_use] = true
-      :throw(_) | :take_back | :start_over => shows_words = [false, false]
-      :reload | :look_away => shows_words[in_use] = false
-      :undo | :change_tab => {}
-    }
-
-    for index, tab in tabs {
-      expect_to_show(tab, model)
-      expect tab.is_visible("Undo") == (offer?.0 == index)
-      expect (hint_words(tab) != "") == shows_words[index]
-      expect model.missing() == 0 or set_up(tab) == hands.tabs[index].shown
-    }
+    if not model.score.allows(step) { continue }
+    seen = play_and_watch(tabs[model.in_use], step)
+    model.take_step(step, seen)
+    expect_to_match(tabs, model)
   }
 
   tabs[0].reload()
-  expect_to_show(tabs[0], model)
+  expect_to_show(tabs[0], model.score)
   tabs[0].click("Sheets")
-  expect tabs[0].is_visible("{model.best} of 36 stars")
+  expect tabs[0].is_visible("{model.score.best} of 36 stars")
 }
 
 test "a long run of moves, reloads and changes of tab follows the rules" {
@@ -269,11 +172,11 @@ test "moves that couldn't be saved aren't mistaken for another tab's" {
   tab = open_sheet(4)
   play(tab, :throw(:miss))
   tab.set_storage_full(true)
-  var model = Model { throws: [0] }
+  var score = Score { throws: [0] }
   for step in [Step.throw(:eleven), :look_away, :hint, :take_back, :start_over, :throw(:six)] {
     play(tab, step)
-    model.take_step(step)
-    expect_to_show(tab, model)
+    score.take_step(step)
+    expect_to_show(tab, score)
   }
 }
 
@@ -306,13 +209,13 @@ test "a move on a sheet that's out of date isn't made, and the tab catches up" {
   play_unheard(tab, theirs)
   play(tab, ours)
 
-  var model = Model { throws: [11] }
-  model.take_step(theirs)
-  expect_to_show(tab, model)
+  var score = Score { throws: [11] }
+  score.take_step(theirs)
+  expect_to_show(tab, score)
   expect report(tab) == "Another tab had changed this sheet, so that move wasn’t made."
   tab.reload()
-  expect_to_show(tab, model)
-  expect (tab.stored(:local, "progress") else "").contains(`"is_unaided":` + "{model.is_unaided}")
+  expect_to_show(tab, score)
+  expect (tab.stored(:local, "progress") else "").contains(`"is_unaided":` + "{score.is_unaided}")
 }
 
 test "Undo is refused after moves that this tab hasn't heard of, even if the sheet is clean again" {
@@ -323,16 +226,16 @@ test "Undo is refused after moves that this tab hasn't heard of, even if the she
     play(elsewhere, step)
   }
 
-  var model = Model {}
+  var score = Score {}
   theirs: List<Step> = each([:hint], [:throw(:six)], [:hint, :start_over])
   for step in theirs {
     play(elsewhere, step)
-    model.take_step(step)
+    score.take_step(step)
   }
 
   tab.store(:local, "progress", elsewhere.stored(:local, "progress"), is_heard: false)
   tab.click("Undo")
-  expect_to_show(tab, model)
+  expect_to_show(tab, score)
   expect report(tab) == "Another tab had changed this sheet, so that move wasn’t made."
 }
 
