@@ -29,6 +29,15 @@ test "a hint finishes a sheet from a throw of the player's own" {
   expect tags(tab) == ["A 17/17"] and awards(tab) == ["Every total exact", "Within the par of 2"]
 }
 
+test "three presses set up the throw that the search found" {
+  tab = open_at_ten()
+  follow_the_hints(tab)
+  expect set_up(tab)
+    == "1 on top, 2 facing you, 3 on the right: 10 left, straight, 25, 20 forward, 5 left"
+  throw_die(tab)
+  expect report(tab) == "Printed 2, 5, 1, 2, 6, 5. Box A has 6 + 4 + 2 + 5 = 17, just right."
+}
+
 test "a hint that took a search replaces what was said before it" {
   tab = open_at_ten()
   throw_die(tab)

@@ -1,6 +1,6 @@
 // A hint's three steps: what each press of Hint sets up, and what the report says of it.
 import random { Rng }
-import test_tabs { BrowserTab }
+import test_tabs { BrowserTab, css }
 import ./helpers/page {
   ask_for_hint, awards, follow_the_hints, held, hint_words, hold, open_game, open_sheet, readings,
   report, set_dials, set_up, set_up_of, set_up_opening, sheet_canvas, solve_first_sheet, tags,
@@ -151,6 +151,56 @@ test "the dials are no longer said to be set once one has moved" {
   drag_on_paper(tab)
   expect readings(tab)[1] != "straight"
   expect hint_words(tab) == third_sheet_hint and not says_dials_set(tab) and offers_again(tab)
+}
+
+test "what the report says of the set-up comes back when a dial or the die is put back" {
+  tab = open_sheet(3)
+  for _ in 0..2 { tab.click("Hint") }
+  hold(tab, 3, 1)
+  dials_set = "The dials are set. Work out how to hold the die, or ask again."
+  expect report(tab).ends_with(dials_set)
+  tab.type("Twist", "1")
+  expect report(tab).ends_with("You’ve changed the throw. Hint will set it up again.")
+  tab.type("Twist", "0")
+  expect report(tab).ends_with(dials_set)
+  tab.click("Hint")
+  expect report(tab).ends_with("The die is turned, and ready to throw.")
+  tab.click("Tip left")
+  expect report(tab).ends_with("You’ve moved the die. Hint will set it up again.")
+  tab.click("Tip right")
+  expect report(tab).ends_with("The die is turned, and ready to throw.")
+}
+
+test "choosing the same sheet leaves a hint showing, and a visit to another leaves only its set-up" {
+  tab = open_sheet(3)
+  follow_the_hints(tab)
+  tab.click("Sheets")
+  tab.click(css(".shelf li:nth-child(3) button"))
+  expect hint_words(tab) == third_sheet_hint and says_ready(tab)
+  for button in ["Go on a sheet", "Go back a sheet"] { tab.click(button) }
+  expect report(tab).starts_with("Opposite faces add up to seven")
+  expect set_up(tab)
+    == "3 on top, 1 facing you, 2 on the right: 25 left, straight, 20, 8 forward, none"
+  tab.click("Hint")
+  expect report(tab) == third_sheet_hint
+  tab.click("Hint")
+  expect says_ready(tab)
+}
+
+test "the hints solve a sheet that the die set, whose stars Sheets doesn't count" {
+  tab = open_sheet(13)
+  expect report(tab) == "The die set this sheet itself, in 2 throws. Can you match it?"
+  tab.click("Hint")
+  expect report(tab) == "Add 1 to A and 13 to D. It takes 2 throws from here, which is within par."
+  for _ in 0..2 { tab.click("Hint") }
+  expect set_up(tab)
+    == "6 on top, 5 facing you, 3 on the right: 6 right, 5° right, 20, 12 forward, none"
+  throw_die(tab)
+  follow_the_hints(tab)
+  throw_die(tab)
+  expect awards(tab).size == 2
+  tab.click("Sheets")
+  expect tab.is_visible("0 of 36 stars") and tab.is_visible("Play sheet 14")
 }
 
 test "presses of Hint that move nothing leave the set-up the player's own" {

@@ -4,7 +4,7 @@ import test_tabs { BrowserTab, wait }
 import ./helpers/model { Model, Score, Step, Toss }
 import ./helpers/page {
   ask_for_hint, awards, follow_the_hints, heading, hint_words, hold, open_game, open_sheet, report,
-  set_up, set_up_opening, solve_first_sheet, tags, throw_die, usual_set_up,
+  set_up, set_up_of, set_up_opening, solve_first_sheet, tags, throw_die, usual_set_up,
 }
 
 with test_tabs
@@ -264,4 +264,18 @@ test "starting over in another tab doesn't leave a hint's throw ready to win thr
   second.click("Start over")
   throw_die(first)
   expect awards(first).is_empty()
+}
+
+test "starting over after a take-back gives the other tab the usual set-up, and no Undo" {
+  first = open_sheet(4)
+  set_up_opening(first, :unlike_hint)
+  throw_die(first)
+  first.click("Take back")
+  throw_die(first)
+  first.type("Speed", "30")
+  second = open_game()
+  second.click("Start over")
+  expect set_up(second) == set_up_of(:unlike_hint) and second.is_visible("Undo")
+  expect set_up(first) == usual_set_up and not first.is_visible("Undo")
+  expect report(first).starts_with("One throw won’t be enough")
 }

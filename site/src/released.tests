@@ -5,7 +5,7 @@ import codec
 import sha256
 import test_tabs
 import ./ink
-import ./helpers/page { heading, open_game, tags }
+import ./helpers/page { awards, heading, open_game, set_up, tags }
 import ./puzzle { Puzzle }
 import ./setter { SheetNumber }
 import ./throw { Throw }
@@ -80,4 +80,22 @@ test "a game that the first release saved on an endless sheet still solves it" w
   tab.reload()
   expect heading(tab) == ["13. Wandering attic", "2 throws · par 2"]
   expect tags(tab) == ["A 1/1", "B 6/6", "C keep clean", "D 13/13", "E 5/5", "F keep clean"]
+}
+
+test "a game that was saved with who set up each throw opens as it was left" with test_tabs {
+  tab = open_game()
+  own = `{"grip":{"top":1,"near":3,"right":5},"place":-21,"aim":0,"speed":16,"tumble":8,"twist":0}`
+  hinted =
+    `{"grip":{"top":1,"near":2,"right":3},"place":-10,"aim":0,"speed":25,"tumble":20,"twist":-5}`
+  source = `{"hint":` + hinted + `}`
+  throws = `"throws":[` + own + `,` + hinted + `],"sources":["player",` + source + `]`
+  record = `{` + throws + `,"is_unaided":false,"best":2,"moves":2}`
+  kept = `{"throw":` + hinted + `,"source":` + source + `,"is_unaided":false}`
+  tab.store(:local, "progress", `{"number":4,"records":[[4,` + record + `]]}`)
+  tab.store(:local, "set-ups", `{"kept":[[4,` + kept + `]]}`)
+  tab.reload()
+  expect tags(tab) == ["A 17/17"] and awards(tab).size == 2
+  tab.click("Start over")
+  expect set_up(tab)
+    == "1 on top, 3 facing you, 5 on the right: 21 left, straight, 16, 8 forward, none"
 }

@@ -1,7 +1,8 @@
 // What the report says, and that there's room for it.
 import test_tabs { BrowserTab, css }
 import ./helpers/page {
-  ask_for_hint, follow_the_hints, open_sheet, report, says_first_throw, says_usual, tags, throw_die,
+  ask_for_hint, follow_the_hints, open_sheet, readings, report, says_first_throw, says_usual,
+  set_up_opening, tags, throw_die,
 }
 
 with test_tabs
@@ -16,6 +17,21 @@ test "the report names each box that the last throw reached, and no other" {
   expect report(tab)
     == "Printed 4, 6, 3, 1, 4. Box B has 4, just right. Box C has 3 + 1 = 4, and needs 3 more."
   expect tags(tab) == ["A 6/6", "B 4/4", "C 4/7"]
+}
+
+test "the report on a throw outlasts Undo, and the one on taking it back lasts until a reload" {
+  tab = open_sheet(4)
+  set_up_opening(tab, :unlike_hint)
+  throw_die(tab)
+  for button in ["Start over", "Undo"] { tab.click(button) }
+  expect report(tab) == "Printed 1, 2, 6, 5. Box A has 6 + 5 = 11, and needs 6 more."
+  tab.click("Take back")
+  expect report(tab) == "Taken back. It had printed 1, 2, 6, 5."
+  tab.type("Speed", "30")
+  expect report(tab) == "Taken back. It had printed 1, 2, 6, 5."
+  tab.reload()
+  expect report(tab).starts_with("One throw won’t be enough")
+  expect readings(tab) == ["25 left", "straight", "30", "8 forward", "none"]
 }
 
 // The words are the part of the report that has to be in sight, once these presses are over.

@@ -1,7 +1,7 @@
 // What the page does with a saved game that's damaged, or when it can't save.
 import test_tabs { wait }
 import ./helpers/page {
-  awards, heading, open_game, open_sheet, solve_first_sheet, tags, throw_die, warnings,
+  awards, heading, open_game, open_sheet, report, solve_first_sheet, tags, throw_die, warnings,
 }
 
 with test_tabs
@@ -88,6 +88,18 @@ test "saved throws that follow a spoiled sheet are reported as that sheet opens"
 test "a sheet can still be played when nothing can be saved" {
   tab = open_game()
   tab.set_storage_full(true)
+  solve_first_sheet(tab)
+  expect awards(tab).size == 3
+}
+
+test "a hint is given even if its lost star can't be saved, and a reload gives the star back" {
+  tab = open_game()
+  tab.set_storage_full(true)
+  tab.click("Hint")
+  expect report(tab).starts_with("Add 4 to A.")
+  expect tab.is_visible("Your changes couldn't be saved on this device.")
+  tab.set_storage_full(false)
+  tab.reload()
   solve_first_sheet(tab)
   expect awards(tab).size == 3
 }

@@ -46,3 +46,12 @@ test "a reload after Start over has the usual set-up, and no offer to undo" {
   tab.press("u")
   expect set_up(tab) == usual_set_up and not tab.is_visible("Undo")
 }
+
+test "Undo doesn't bring back a hint, so the next press gives only its words" {
+  tab = open_sheet(3)
+  for button in ["Hint", "Start over", "Undo"] { tab.click(button) }
+  expect report(tab).starts_with("Opposite faces add up to seven")
+  tab.click("Hint")
+  expect report(tab) == "Add 3 to A and 4 to B. It takes 1 throw from here, which is within par."
+  expect set_up(tab) == usual_set_up
+}
