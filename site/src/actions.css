@@ -4,11 +4,6 @@
 .others { display: grid; grid-template-columns: 3fr 3fr 2fr; gap: 0.5rem; }
 .others button { gap: 0.3rem; padding-inline: 0.4rem; font-size: 0.85rem; }
 
-/* It has room for two lines, so the table doesn't jump when the words change. */
-.report { min-height: 2lh; max-width: 46rem; margin: 0 auto; text-align: center; text-wrap: balance; }
-.report strong { color: #ffb3a6; }
-.report b { color: var(--gold); font-weight: 600; }
-
 @media (max-width: 47rem) and (orientation: portrait), (max-width: 35rem) {
   .actions {
     position: sticky;
@@ -22,9 +17,4 @@
   .main { height: auto; min-height: 2.9rem; padding-inline: 0.5rem; font-size: 1.15rem; }
   .others { gap: 0.3rem; }
   .others button { flex-direction: column; gap: 0.1rem; height: auto; font-size: 0.72rem; }
-
-  /* However long the report is, it can't push a dial out of sight. */
-  @media (min-height: 46rem) {
-    .report { height: 5lh; align-content: center; overflow-y: auto; }
-  }
 }

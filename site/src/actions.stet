@@ -1,8 +1,6 @@
-// The buttons that throw the die and undo it, and the report on how it went.
+// The buttons that throw the die and undo it.
 import icons { Icon }
 import ./game
-import ./replay
-import ./words
 
 pub const main_button = "main-button"
 const start_over_button = "start-over-button"
@@ -62,24 +60,4 @@ pub view Actions() {
 // goes, and passes it on. One button with two labels would take both halves of a double click.
 view Seat(id: Str, children: view()) {
   <div class="seat" tabindex="-1" on.focus={Window.focus(id)}>children()</div>
-}
-
-pub view Report() {
-  <p class="report" role="status">
-    if replay.is_rolling {
-      "Rolling…"
-    } else if game.restart_choice is some(choice) {
-      <span>"{words.about_restart(choice)} Undo (U) brings back your throws and your set-up."</span>
-    } else if game.is_thinking {
-      "Thinking…"
-    } else if game.shown_hint is some(hint) {
-      <b>{words.about_hint(hint, game.attempt.trails.size, game.puzzle.par())}</b>
-      if game.readiness is some(readiness) and words.about_set_up(readiness) is some(said) {
-        " {said}"
-      }
-    } else {
-      {game.notice else words.about_last_throw(game.attempt) else game.puzzle.advice}
-      if game.is_spoiled { <strong>" Take it back, and try again."</strong> }
-    }
-  </p>
 }

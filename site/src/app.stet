@@ -2,7 +2,7 @@ import icons { Icon }
 import widgets/floating { Placement }
 import widgets/toasts
 import widgets/tooltips
-import ./actions { Actions, Report, main_button }
+import ./actions { Actions, main_button }
 import ./dials { Dials }
 import ./game
 import ./help { Help }
@@ -10,6 +10,7 @@ import ./hint
 import ./keys
 import ./outcome { Outcome }
 import ./play { Play }
+import ./report { Report }
 import ./saved
 import ./shelf { Shelf }
 import ./sound

@@ -10,13 +10,13 @@ import ./picture/scene { Die, Scene }
 import ./picture/tags
 import ./play { Play }
 import ./replay
+import ./report
 import ./restart { Choice, Restart }
 import ./saved
 import ./setter { SheetNumber }
 import ./source { SetUp }
 import ./steps { Step }
 import ./throw { Throw }
-import ./words
 
 pub var number: SheetNumber = saved.last_opened
 pub live puzzle = setter.numbered(@number)
@@ -25,9 +25,6 @@ var play = Play(saved.attempt_at(@number, @puzzle.sheet))
 pub live attempt = @play.attempt
 pub live shown_hint = @play.hint
 pub live is_thinking = think.running
-
-// This is shown in place of the report on the last throw.
-pub var notice: Text? = none
 
 // What Start over cleared away, for as long as that can be undone, what it chose to set up, and how
 // many moves had been saved on the sheet by then.
@@ -76,7 +73,7 @@ fn shown_grip() -> Grip {
 pub fn release() {
   if replay.is_rolling or not is_up_to_date() or not @play.release(hand.current) { return }
   replay.start(@attempt.trails[@attempt.trails.size - 1], @attempt.verdict() == :solved)
-  @notice = none
+  report.clear_notice()
   save()
 }
 
@@ -84,7 +81,7 @@ pub fn release() {
 pub fn take_back() {
   if not is_up_to_date() { return }
   trail = @play.take_back() else return
-  @notice = "Taken back. It had printed {words.faces(trail.prints)}."
+  report.show(:taken_back(trail.prints))
   replay.stop()
   save()
   hand.set_up(trail.set_up())
@@ -111,7 +108,7 @@ pub fn undo_start_over() {
 fn lay_out(next: Attempt) {
   @play = Play(next)
   @cleared = none
-  @notice = none
+  report.clear_notice()
   replay.stop()
 }
 
@@ -137,8 +134,7 @@ action think(missing: List<Int>) {
   found = from_worker else hint.find(asked, missing)
   if not is_up_to_date() or @moves_at_hint != saved.moves_on(@number) { return }
   if found is some(given) { return take_step(given) }
-  @notice =
-    "There’s no hint from here, though there may be a way. Take back a throw, and ask again."
+  report.show(:no_hint)
 }
 
 // This leaves most of a hint's two seconds for the page to search by itself.
@@ -171,7 +167,7 @@ fn take_step(given: Hint) {
   save()
   if not is_first { return show_hint(given.throw) }
   @hint_step = :words
-  @notice = none
+  report.clear_notice()
 
   // The set-up is kept as being this attempt's, so that it goes if another tab starts over.
   hand.save()
@@ -218,7 +214,7 @@ fn is_up_to_date() -> Bool {
   shown = (@attempt, @can_undo)
   saved.read_again()  // If there's news, this calls catch_up.
   if (@attempt, @can_undo) == shown { return true }
-  @notice = "Another tab had changed this sheet, so that move wasn’t made."
+  report.show(:out_of_date)
   false
 }
 
