@@ -1,6 +1,7 @@
 // The buttons that throw the die and undo it.
 import icons { Icon }
 import ./game
+import ./hinting
 
 pub const main_button = "main-button"
 const start_over_button = "start-over-button"
@@ -49,7 +50,7 @@ pub view Actions() {
           </button>
         }
       </Seat>
-      <button aria-disabled={not game.can_throw} on.click={game.give_hint()}>
+      <button aria-disabled={not game.can_throw} on.click={hinting.ask()}>
         <Icon name={icons.lightbulb}/>"Hint"
       </button>
     </div>

@@ -7,6 +7,7 @@ import ./dials { Dials }
 import ./game
 import ./help { Help }
 import ./hint
+import ./hinting
 import ./keys
 import ./outcome { Outcome }
 import ./play { Play }
@@ -18,13 +19,13 @@ import ./tabletop { Tabletop }
 import ./turner { Turner }
 
 // The page asks for a hint's lost star to be saved before it sets the dials. The save can fail.
-claim before game.show_hint(_) {
+claim before hinting.set_dials_or_turn_die(_) {
   any saved.keep_attempt(_, attempt, _) returned _ { not attempt.is_unaided }
 }
 
-claim never uses Play.give except [game.take_step]
-claim never uses hint.find_quickly except [game.give_hint]
-claim never uses hint.find except [game.think]
+claim never uses Play.give except [hinting.take_step]
+claim never uses hint.find_quickly except [hinting.ask]
+claim never uses hint.find except [hinting.think]
 
 // Every move looks for another tab's before it's saved, and is dropped if it finds one.
 claim before saved.keep_attempt(_, _, _) { game.is_up_to_date returned true }
@@ -36,8 +37,8 @@ claim never uses saved.keep_attempt except [
   game.take_back,
   game.start_over,
   game.undo_start_over,
-  game.give_hint,
-  game.think,
+  hinting.ask,
+  hinting.think,
 ]
 
 type Overlay = sheets | help

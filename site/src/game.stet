@@ -1,9 +1,9 @@
 // The sheet that's being played, and the moves that can be made on it.
-import worker
 import ./attempt { Attempt }
 import ./die { Grip }
 import ./hand
 import ./hint { Hint }
+import ./hinting
 import ./picture/marks
 import ./picture/pencil { Forecast }
 import ./picture/scene { Die, Scene }
@@ -16,15 +16,12 @@ import ./saved
 import ./setter { SheetNumber }
 import ./source { SetUp }
 import ./steps { Step }
-import ./throw { Throw }
 
 pub var number: SheetNumber = saved.last_opened
 pub live puzzle = setter.numbered(@number)
 pub live box_tags = tags.place(@puzzle.sheet)
-var play = Play(saved.attempt_at(@number, @puzzle.sheet))
+pub var play = Play(saved.attempt_at(@number, @puzzle.sheet))
 pub live attempt = @play.attempt
-pub live shown_hint = @play.hint
-pub live is_thinking = think.running
 
 // What Start over cleared away, for as long as that can be undone, what it chose to set up, and how
 // many moves had been saved on the sheet by then.
@@ -32,14 +29,6 @@ data Cleared { attempt: Attempt, set_up: SetUp, choice: Choice, moves: Int }
 var cleared: Cleared? = none
 pub live can_undo = @cleared is not none
 pub live restart_choice = @cleared?.choice
-
-// How far the hint that's showing has got. The set-up can change after that, so what's said of it
-// is worked out afresh.
-var hint_step = Step.words
-pub live readiness = @shown_hint.map(given => steps.readiness(@hint_step, given.throw, hand.throw))
-
-// How many moves had been saved on the sheet when Hint was last pressed.
-var moves_at_hint = 0
 
 pub live prints = @attempt.prints_until(replay.frame)
 pub live is_solved = not replay.is_rolling and @attempt.verdict() == :solved
@@ -58,7 +47,7 @@ pub live scene = Scene {
   attempt: @attempt,
   notes: if @is_solved { [] } else { @puzzle.notes },
   tags: @box_tags,
-  hint: @shown_hint,
+  hint: hinting.shown,
   frame: replay.frame,
   die: Die { pose: replay.pose(hand.pose), grip: shown_grip(), ink: @ink },
   forecast: if @shows_pencil { hand.forecast } else { Forecast {} },
@@ -107,84 +96,31 @@ pub fn undo_start_over() {
 
 fn lay_out(next: Attempt) {
   @play = Play(next)
+  forget_last_move()
+}
+
+// What's shown, said or offered about the last move is no longer true of another attempt.
+fn forget_last_move() {
   @cleared = none
   report.clear_notice()
   replay.stop()
 }
 
-pub fn give_hint() {
-  if not @can_throw or not is_up_to_date() or @is_thinking { return }
-  @moves_at_hint = saved.moves_on(@number)
-  missing = @puzzle.sheet.missing(@attempt.prints())
-  known = @shown_hint else hint.find_quickly(@puzzle, missing)
-  if known is some(given) { take_step(given) } else { think(missing) }
-}
+// hinting.stet decides when these happen.
+pub fn seek_hint() { @play.seek_hint(saved.moves_on(@number)) }
 
-// Whatever would put a hint away stops this, so the star is only lost if one comes.
-action think(missing: List<Int>) {
-  skip if running
+pub fn put_hint_away() { @play.put_hint_away() }
 
-  asked = @puzzle
-  from_worker = if await has_worker() {
-    await worker.run(() => hint.find(asked, missing))
-  } else {
-    none
-  }
-
-  found = from_worker else hint.find(asked, missing)
-  if not is_up_to_date() or @moves_at_hint != saved.moves_on(@number) { return }
-  if found is some(given) { return take_step(given) }
-  report.show(:no_hint)
-}
-
-// This leaves most of a hint's two seconds for the page to search by itself.
-const wait_for_worker = 400ms
-
-// A worker's script comes over the network, so it may be late or never come. Only an empty job is
-// timed, since a search that's slow in a worker would be no faster here.
-fn has_worker() -> Bool {
-  await race(
-    () => await worker.run(() => true) else false,
-    () => {
-      await sleep(wait_for_worker)
-      false
-    },
-  )
-}
-
-fn put_hint_away() {
-  think.stop()
-  @play.put_hint_away()
-}
-
-// A hint's first step is only its words and highlights, which leave the whole throw to the player.
-fn take_step(given: Hint) {
-  // Those are drawn once this is over, by when it has asked for the lost star to be saved.
-  claim any saved.keep_attempt(_, attempt, _) returned _ { not attempt.is_unaided }
-
-  is_first = @shown_hint is none
-  @play.give(given)
-  save()
-  if not is_first { return show_hint(given.throw) }
-  @hint_step = :words
+pub fn give_hint(given: Hint, step: Step) {
+  @play.give(given, step, saved.moves_on(@number))
   report.clear_notice()
-
-  // The set-up is kept as being this attempt's, so that it goes if another tab starts over.
-  hand.save()
-}
-
-fn show_hint(throw: Throw) {
-  (step, set_up) = steps.next(throw, hand.current)
-  @hint_step = step
-  hand.set_up(set_up)
-  replay.stop()
+  save()
 }
 
 // A sheet comes back as it was left.
 pub fn open(wanted: Int) {
   chosen = SheetNumber.of(wanted) else return
   if chosen == @number { return }
-  think.stop()
   @number = chosen
   lay_out(saved.attempt_at(chosen, @puzzle.sheet))
   hand.resume()
@@ -195,22 +131,18 @@ pub fn open(wanted: Int) {
 // the other's throws, and give back the star that a hint there had cost.
 pub fn catch_up() {
   if @cleared?.moves != saved.moves_on(@number) { @cleared = none }
-  latest = saved.attempt_at(@number, @puzzle.sheet)
-  if @moves_at_hint != saved.moves_on(@number) or latest.trails != @attempt.trails {
-    put_hint_away()
-  }
+  (before, latest) = (@attempt, saved.attempt_at(@number, @puzzle.sheet))
+  @play.follow(latest, saved.moves_on(@number))
+  if latest == before { return }
+  forget_last_move()
 
-  if latest == @attempt { return }
-
-  // Starting over there wins back the third star, so it has to put away a hint that was given here.
-  has_star_back = latest.is_unaided and not @attempt.is_unaided
-  lay_out(latest)
-  if has_star_back { hand.resume() }
+  // Starting over there wins back the third star, so what a hint set up here has to go.
+  if latest.is_unaided and not before.is_unaided { hand.resume() }
 }
 
 // News of another tab's save can come late, so each move looks for itself. One that was meant for
 // a sheet which has since changed could undo throws that the player hasn't seen.
-fn is_up_to_date() -> Bool {
+pub fn is_up_to_date() -> Bool {
   shown = (@attempt, @can_undo)
   saved.read_again()  // If there's news, this calls catch_up.
   if (@attempt, @can_undo) == shown { return true }
@@ -223,5 +155,4 @@ pub fn open_next() { open(@number.checked_add(1) else 1) }
 fn save() {
   @cleared = none
   saved.keep_attempt(@number, @play.attempt, @puzzle.par())
-  think.stop()
 }

@@ -4,6 +4,7 @@ import widgets/shortcuts { Command }
 import ./die { Turn }
 import ./game
 import ./hand
+import ./hinting
 import ./replay
 
 pub type Move = turn(Turn) | throw | skip | take_back | undo | hint | next_sheet | cancel_drag
@@ -43,7 +44,7 @@ pub fn press(event: KeyEvent) {
     :skip => replay.stop()
     :take_back => game.take_back()
     :undo => game.undo_start_over()
-    :hint => game.give_hint()
+    :hint => hinting.ask()
     :next_sheet => if game.is_solved { game.open_next() }
     :cancel_drag => hand.cancel_drag()
   }

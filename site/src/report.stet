@@ -2,6 +2,7 @@
 import ./attempt { Attempt }
 import ./game
 import ./hint { Hint }
+import ./hinting
 import ./ink { Print }
 import ./replay
 import ./restart { Choice }
@@ -24,11 +25,13 @@ pub view Report() {
       "Rolling…"
     } else if game.restart_choice is some(choice) {
       <span>"{about_restart(choice)} Undo (U) brings back your throws and your set-up."</span>
-    } else if game.is_thinking {
+    } else if hinting.is_thinking {
       "Thinking…"
-    } else if game.shown_hint is some(hint) {
+    } else if hinting.shown is some(hint) {
       <b>{about_hint(hint, game.attempt.trails.size, game.puzzle.par())}</b>
-      if game.readiness is some(readiness) and about_set_up(readiness) is some(said) { " {said}" }
+      if hinting.readiness is some(readiness) and about_set_up(readiness) is some(said) {
+        " {said}"
+      }
     } else {
       {@notice.map(about_notice) else about_last_throw(game.attempt) else game.puzzle.advice}
       if game.is_spoiled { <strong>" Take it back, and try again."</strong> }
