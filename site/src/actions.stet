@@ -2,6 +2,7 @@
 import icons { Icon }
 import ./game
 import ./hinting
+import ./undo
 
 pub const main_button = "main-button"
 const start_over_button = "start-over-button"
@@ -36,8 +37,8 @@ pub view Actions() {
         <Icon name={icons.undo_2}/>"Take back"
       </button>
       <Seat id={start_over_button}>
-        if game.can_undo {
-          <button id={start_over_button} on.click={game.undo_start_over()}>
+        if undo.is_offered {
+          <button id={start_over_button} on.click={undo.bring_back()}>
             <Icon name={icons.archive_restore}/>"Undo"
           </button>
         } else {

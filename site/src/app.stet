@@ -9,6 +9,7 @@ import ./help { Help }
 import ./hint
 import ./hinting
 import ./keys
+import ./other_tabs
 import ./outcome { Outcome }
 import ./play { Play }
 import ./report { Report }
@@ -17,6 +18,7 @@ import ./shelf { Shelf }
 import ./sound
 import ./tabletop { Tabletop }
 import ./turner { Turner }
+import ./undo
 
 // The page asks for a hint's lost star to be saved before it sets the dials. The save can fail.
 claim before hinting.set_dials_or_turn_die(_) {
@@ -28,7 +30,7 @@ claim never uses hint.find_quickly except [hinting.ask]
 claim never uses hint.find except [hinting.think]
 
 // Every move looks for another tab's before it's saved, and is dropped if it finds one.
-claim before saved.keep_attempt(_, _, _) { game.is_up_to_date returned true }
+claim before saved.keep_attempt(_, _, _) { other_tabs.is_up_to_date returned true }
 
 // Only these moves save an attempt. So setting up a throw can't change a saved print, total or
 // star.
@@ -36,7 +38,7 @@ claim never uses saved.keep_attempt except [
   game.release,
   game.take_back,
   game.start_over,
-  game.undo_start_over,
+  undo.bring_back,
   hinting.ask,
   hinting.think,
 ]

@@ -1,9 +1,11 @@
-// The sheet that's being played, and the moves that can be made on it.
+// The sheet that's being played, and Throw, Take back and Start over. The other two moves are in
+// hinting.stet and undo.stet.
 import ./attempt { Attempt }
 import ./die { Grip }
 import ./hand
 import ./hint { Hint }
 import ./hinting
+import ./other_tabs { is_up_to_date }
 import ./picture/marks
 import ./picture/pencil { Forecast }
 import ./picture/scene { Die, Scene }
@@ -11,24 +13,18 @@ import ./picture/tags
 import ./play { Play }
 import ./replay
 import ./report
-import ./restart { Choice, Restart }
+import ./restart { Restart }
 import ./saved
 import ./setter { SheetNumber }
 import ./source { SetUp }
 import ./steps { Step }
+import ./undo
 
 pub var number: SheetNumber = saved.last_opened
 pub live puzzle = setter.numbered(@number)
 pub live box_tags = tags.place(@puzzle.sheet)
 pub var play = Play(saved.attempt_at(@number, @puzzle.sheet))
 pub live attempt = @play.attempt
-
-// What Start over cleared away, for as long as that can be undone, what it chose to set up, and how
-// many moves had been saved on the sheet by then.
-data Cleared { attempt: Attempt, set_up: SetUp, choice: Choice, moves: Int }
-var cleared: Cleared? = none
-pub live can_undo = @cleared is not none
-pub live restart_choice = @cleared?.choice
 
 pub live prints = @attempt.prints_until(replay.frame)
 pub live is_solved = not replay.is_rolling and @attempt.verdict() == :solved
@@ -61,8 +57,8 @@ fn shown_grip() -> Grip {
 
 pub fn release() {
   if replay.is_rolling or not is_up_to_date() or not @play.release(hand.current) { return }
+  forget_last_move()
   replay.start(@attempt.trails[@attempt.trails.size - 1], @attempt.verdict() == :solved)
-  report.clear_notice()
   save()
 }
 
@@ -83,38 +79,7 @@ pub fn start_over() {
   lay_out(Attempt(@puzzle.sheet))
   save()
   hand.set_up(SetUp { throw })
-  @cleared = Cleared { attempt: attempt_before, set_up, choice, moves: saved.moves_on(@number) }
-}
-
-pub fn undo_start_over() {
-  before = @cleared else return
-  if not is_up_to_date() { return }
-  lay_out(before.attempt)
-  save()
-  hand.set_up(before.set_up)
-}
-
-fn lay_out(next: Attempt) {
-  @play = Play(next)
-  forget_last_move()
-}
-
-// What's shown, said or offered about the last move is no longer true of another attempt.
-fn forget_last_move() {
-  @cleared = none
-  report.clear_notice()
-  replay.stop()
-}
-
-// hinting.stet decides when these happen.
-pub fn seek_hint() { @play.seek_hint(saved.moves_on(@number)) }
-
-pub fn put_hint_away() { @play.put_hint_away() }
-
-pub fn give_hint(given: Hint, step: Step) {
-  @play.give(given, step, saved.moves_on(@number))
-  report.clear_notice()
-  save()
+  undo.offer(attempt_before, set_up, choice)
 }
 
 // A sheet comes back as it was left.
@@ -127,32 +92,31 @@ pub fn open(wanted: Int) {
   saved.keep_place(chosen)
 }
 
-// Another tab may have moved on this sheet. If this one didn't follow, its next save would wipe out
-// the other's throws, and give back the star that a hint there had cost.
-pub fn catch_up() {
-  if @cleared?.moves != saved.moves_on(@number) { @cleared = none }
-  (before, latest) = (@attempt, saved.attempt_at(@number, @puzzle.sheet))
-  @play.follow(latest, saved.moves_on(@number))
-  if latest == before { return }
-  forget_last_move()
-
-  // Starting over there wins back the third star, so what a hint set up here has to go.
-  if latest.is_unaided and not before.is_unaided { hand.resume() }
-}
-
-// News of another tab's save can come late, so each move looks for itself. One that was meant for
-// a sheet which has since changed could undo throws that the player hasn't seen.
-pub fn is_up_to_date() -> Bool {
-  shown = (@attempt, @can_undo)
-  saved.read_again()  // If there's news, this calls catch_up.
-  if (@attempt, @can_undo) == shown { return true }
-  report.show(:out_of_date)
-  false
-}
-
 pub fn open_next() { open(@number.checked_add(1) else 1) }
 
-fn save() {
-  @cleared = none
-  saved.keep_attempt(@number, @play.attempt, @puzzle.par())
+pub fn lay_out(next: Attempt) {
+  @play = Play(next)
+  forget_last_move()
 }
+
+// Takes up the attempt that another tab has saved, after this many moves.
+pub fn follow(latest: Attempt, moves: Int) {
+  if latest != @attempt { forget_last_move() }
+  @play.follow(latest, moves)
+}
+
+// Ends whatever is still shown, said or offered about the move before.
+fn forget_last_move() {
+  replay.stop()
+  report.clear_notice()
+  undo.end_offer()
+}
+
+// Only this file can change `play`, so hinting.stet does it through these three.
+pub fn seek_hint() { @play.seek_hint(saved.moves_on(@number)) }
+
+pub fn give_hint(given: Hint, step: Step) { @play.give(given, step, saved.moves_on(@number)) }
+
+pub fn put_hint_away() { @play.put_hint_away() }
+
+pub fn save() { saved.keep_attempt(@number, @play.attempt, @puzzle.par()) }

@@ -3,11 +3,13 @@ import ./game
 import ./hand
 import ./hint { Hint }
 import ./hint_search
+import ./other_tabs { is_up_to_date }
 import ./replay
 import ./report
 import ./saved
 import ./source { SetUp }
 import ./steps { Step }
+import ./undo
 
 pub live is_thinking = game.play.is_seeking()
 pub live shown = game.play.shown_hint()
@@ -21,7 +23,7 @@ pub live readiness = match game.play.hint?.stage {
 fn missing() -> List<Int> { game.puzzle.sheet.missing(game.attempt.prints()) }
 
 pub fn ask() {
-  if not game.can_throw or not game.is_up_to_date() or @is_thinking { return }
+  if not game.can_throw or not is_up_to_date() or @is_thinking { return }
   known = @shown else hint.find_quickly(game.puzzle, missing())
   if known is some(given) { take_step(given) } else { game.seek_hint() }
 }
@@ -33,7 +35,7 @@ task think {
   found = await hint_search.find(game.puzzle, missing())
 
   // Catching up with another tab can put the hint away too.
-  if not game.is_up_to_date() or not @is_thinking { return }
+  if not is_up_to_date() or not @is_thinking { return }
   if found is some(given) { take_step(given) } else { report.show(:no_hint) }
 }
 
@@ -56,6 +58,9 @@ fn take_step(given: Hint) {
   }
 
   game.give_hint(given, step)
+  game.save()
+  report.clear_notice()
+  undo.end_offer()
 
   // A set-up that stays is saved too, as this attempt's, so it goes if another tab starts over.
   if step == :words { hand.save() } else { set_dials_or_turn_die(set_up) }

@@ -6,6 +6,7 @@ import ./game
 import ./hand
 import ./hinting
 import ./replay
+import ./undo
 
 pub type Move = turn(Turn) | throw | skip | take_back | undo | hint | next_sheet | cancel_drag
 
@@ -43,7 +44,7 @@ pub fn press(event: KeyEvent) {
     :throw => game.release()
     :skip => replay.stop()
     :take_back => game.take_back()
-    :undo => game.undo_start_over()
+    :undo => undo.bring_back()
     :hint => hinting.ask()
     :next_sheet => if game.is_solved { game.open_next() }
     :cancel_drag => hand.cancel_drag()

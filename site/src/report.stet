@@ -8,6 +8,7 @@ import ./replay
 import ./restart { Choice }
 import ./sheet { Box }
 import ./steps { Readiness }
+import ./undo
 import ./words
 
 // Something that has just happened, which can't be worked out from the sheet.
@@ -23,7 +24,7 @@ pub view Report() {
   <p class="report" role="status">
     if replay.is_rolling {
       "Rolling…"
-    } else if game.restart_choice is some(choice) {
+    } else if undo.restart_choice is some(choice) {
       <span>"{about_restart(choice)} Undo (U) brings back your throws and your set-up."</span>
     } else if hinting.is_thinking {
       "Thinking…"

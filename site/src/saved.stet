@@ -3,6 +3,7 @@ import storage
 import widgets/toasts
 import ./attempt { Attempt, Stars }
 import ./game
+import ./other_tabs
 import ./progress { Progress }
 import ./set_ups { SetUps }
 import ./setter { SheetNumber }
@@ -44,7 +45,7 @@ pub fn keep_set_up(number: Int, attempt: Attempt, set_up: SetUp) {
 
 fn take_news() {
   check_text()
-  game.catch_up()
+  other_tabs.catch_up()
 }
 
 task check_on_opening {
