@@ -2,36 +2,32 @@
 import ./ink { Print, Speck }
 import ./physics
 import ./sheet { Sheet, Verdict }
-import ./source { SetUp, Source }
+import ./source { SetUp }
 import ./throw { Throw }
 
 // Only a throw can make a trail, so the same throw always has the same prints.
 pub type Trail {
-  pub readonly throw: Throw,
-  pub readonly source: Source,
+  pub readonly set_up: SetUp,
   pub readonly prints: List<Print>,
   pub readonly specks: List<Speck>,
 }
-  claim @prints == ink.prints_of(@throw)
+  claim @prints == ink.prints_of(@set_up.throw)
   claim ink.are_in_order(@prints)
-  claim @specks == ink.specks_along(physics.path(@throw))
+  claim @specks == ink.specks_along(physics.path(@set_up.throw))
 
-pub fn Trail.new(throw: Throw, source: Source = :player) -> Trail {
-  claim result.throw == throw and result.source == source
+pub fn Trail.new(set_up: SetUp) -> Trail {
+  claim result.set_up == set_up
 
-  path = physics.path(throw)
+  path = physics.path(set_up.throw)
   Trail {
-    throw,
-    source,
-    prints: ink.prints_along(path, throw.grip),
+    set_up,
+    prints: ink.prints_along(path, set_up.throw.grip),
     specks: ink.specks_along(path),
   }
 }
 
-pub fn Trail.set_up(self) -> SetUp { SetUp { throw: @throw, source: @source } }
-
 pub proof fn identical_throws_print_alike(one: Trail, other: Trail) {
-  claim if one.throw == other.throw { one.prints == other.prints }
+  claim if one.set_up.throw == other.set_up.throw { one.prints == other.prints }
 }
 
 pub type Attempt {
@@ -48,7 +44,7 @@ pub type Attempt {
   }
 
 fn prints_in(trails: [Trail]) -> List<Print> {
-  claim result == trails.map(trail => trail.throw).flat_map(ink.prints_of)
+  claim result == trails.map(trail => trail.set_up.throw).flat_map(ink.prints_of)
 
   trails.flat_map(trail => trail.prints)
 }
@@ -60,20 +56,13 @@ pub fn Attempt.new(sheet: Sheet) -> Attempt {
 }
 
 // Picks up a saved attempt by making its throws again.
-pub fn Attempt.resumed(
-  sheet: Sheet,
-  throws: [Throw],
-  is_unaided: Bool,
-  sources: [Source] = [],
-) -> Attempt {
+pub fn Attempt.resumed(sheet: Sheet, set_ups: [SetUp], is_unaided: Bool) -> Attempt {
+  spec throws = set_ups.map(set_up => set_up.throw)
   claim identical(result.sheet, sheet) and result.is_unaided == is_unaided
 
   // They're made in order, and the only ones left out are those after the sheet was settled.
-  claim result.trails.size <= throws.size and result.throws() == throws[..result.trails.size]
-  claim result.trails.size == throws.size or result.verdict() != :unfinished
-  claim every at, trail in result.trails {
-    trail.source == (sources.get(at) else Source.assumed(is_unaided))
-  }
+  claim result.trails.size <= set_ups.size and result.set_ups() == set_ups[..result.trails.size]
+  claim result.trails.size == set_ups.size or result.verdict() != :unfinished
 
   // Throws whose prints add up to the totals can't spoil the sheet on the way.
   claim if every box in sheet.boxes { box.pips_in(throws.flat_map(ink.prints_of)) == box.target } {
@@ -81,17 +70,15 @@ pub fn Attempt.resumed(
   }
 
   var attempt = Attempt { sheet, is_unaided }
-  for at, throw in throws {
+  for at, set_up in set_ups {
     // Once one throw is refused so are the rest, so those that were made are always the first.
-    invariant attempt.trails.size <= at and attempt.throws() == throws[..attempt.trails.size]
+    invariant attempt.trails.size <= at and attempt.set_ups() == set_ups[..attempt.trails.size]
     invariant attempt.trails.size == at or attempt.verdict() != :unfinished
-    invariant every made, trail in attempt.trails {
-      trail.source == (sources.get(made) else Source.assumed(is_unaided))
-    }
 
-    _ = attempt.release(throw, source: sources.get(at) else Source.assumed(is_unaided))
+    _ = attempt.release(set_up)
   }
 
+  prove attempt.throws() == throws[..attempt.trails.size]
   proof early_throws_add_no_more(sheet, throws, attempt.trails.size)
   attempt
 }
@@ -107,21 +94,11 @@ proof fn early_throws_add_no_more(sheet: Sheet, throws: [Throw], made: Int) {
 
 // Making an attempt's throws again gives back that very attempt.
 pub proof fn resumes_as_it_was_left(left: Attempt) {
-  claim if Attempt.resumed(
-    left.sheet,
-    left.throws(),
-    left.is_unaided,
-    sources: left.sources(),
-  ) returns resumed {
+  claim if Attempt.resumed(left.sheet, left.set_ups(), left.is_unaided) returns resumed {
     resumed == left
   }
 
-  if Attempt.resumed(
-    left.sheet,
-    left.throws(),
-    left.is_unaided,
-    sources: left.sources(),
-  ) returns resumed {
+  if Attempt.resumed(left.sheet, left.set_ups(), left.is_unaided) returns resumed {
     spec made = resumed.trails.size
 
     // The sheet was unfinished before each of the throws, so none of them is refused this time.
@@ -129,9 +106,9 @@ pub proof fn resumes_as_it_was_left(left: Attempt) {
   }
 }
 
-pub fn Attempt.throws(self) -> List<Throw> { @trails.map(trail => trail.throw) }
+pub fn Attempt.throws(self) -> List<Throw> { @trails.map(trail => trail.set_up.throw) }
 
-pub fn Attempt.sources(self) -> List<Source> { @trails.map(trail => trail.source) }
+pub fn Attempt.set_ups(self) -> List<SetUp> { @trails.map(trail => trail.set_up) }
 
 pub fn Attempt.prints(self) -> List<Print> {
   claim result == @throws().flat_map(ink.prints_of)
@@ -147,15 +124,14 @@ pub fn Attempt.verdict(self) -> Verdict {
 }
 
 // Returns false if the sheet is solved or spoiled, since more ink could only do harm.
-pub fn Attempt.release(edit self, throw: Throw, source: Source = :player) -> Bool {
+pub fn Attempt.release(edit self, set_up: SetUp) -> Bool {
   claim result == (old @verdict() == :unfinished)
-  claim if result { @prints() == old @prints() + ink.prints_of(throw) }
-  claim if result { @throws() == old @throws() + [throw] } else { identical(self, old self) }
-  claim if result { @sources() == old @sources() + [source] }
+  claim if result { @prints() == old @prints() + ink.prints_of(set_up.throw) }
+  claim if result { @set_ups() == old @set_ups() + [set_up] } else { identical(self, old self) }
   claim @is_unaided == old @is_unaided
 
   if @verdict() != :unfinished { return false }
-  @trails.push(Trail(throw, source: source))
+  @trails.push(Trail(set_up))
   true
 }
 

@@ -1,5 +1,6 @@
 import ./attempt { Attempt }
 import ./helpers/puzzles { expect_solvable }
+import ./source { SetUp }
 
 test "every sheet in the book can be solved in par" {
   expect_solvable(puzzles[each(0..12)])
@@ -9,13 +10,13 @@ test "every sheet in the book can be solved in par" {
 test "no sheet is solved by the usual set-up" {
   for puzzle in puzzles {
     var attempt = Attempt(puzzle.sheet)
-    expect attempt.release(Throw {}) and attempt.verdict() != :solved
+    expect attempt.release(SetUp {}) and attempt.verdict() != :solved
   }
 }
 
 test "a throw up the right line of the fourth sheet's box puts nothing in it" {
   var attempt = Attempt(puzzles[3].sheet)
-  expect attempt.release(Throw { place: -9, speed: 25, tumble: 17 })
+  expect attempt.release(SetUp { throw: Throw { place: -9, speed: 25, tumble: 17 } })
   expect attempt.sheet.boxes[0].right == -90
   expect attempt.sheet.boxes[0].total(attempt.prints()) == 0
 }

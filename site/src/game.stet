@@ -34,7 +34,7 @@ pub live is_aiming = @can_throw and not replay.is_showing
 pub live can_start_over = not (@attempt.trails.is_empty() and @attempt.is_unaided)
 
 // The pencil would only hide the fresh prints of a throw that hasn't been changed since.
-live shows_pencil = @is_aiming and @attempt.trails.last()?.throw != hand.throw
+live shows_pencil = @is_aiming and @attempt.trails.last()?.set_up.throw != hand.throw
 
 // The die is inked afresh once it's back in the hand.
 pub live ink = Text(marks.ink_color(@attempt.trails.size - (if replay.is_showing { 1 } else { 0 })))
@@ -51,7 +51,7 @@ pub live scene = Scene {
 
 // The next throw may be set up while the last is still rolling.
 fn shown_grip() -> Grip {
-  if replay.is_showing and @attempt.trails.last() is some(trail) { return trail.throw.grip }
+  if replay.is_showing and @attempt.trails.last() is some(trail) { return trail.set_up.throw.grip }
   hand.throw.grip
 }
 
@@ -69,7 +69,7 @@ pub fn take_back() {
   report.show(:taken_back(trail.prints))
   replay.stop()
   save()
-  hand.set_up(trail.set_up())
+  hand.set_up(trail.set_up)
 }
 
 pub fn start_over() {

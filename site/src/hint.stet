@@ -4,6 +4,7 @@ import ./candidates
 import ./ink { Print }
 import ./puzzle { Puzzle }
 import ./sheet { Sheet }
+import ./source { SetUp }
 import ./throw { Throw }
 import ./way
 
@@ -81,7 +82,7 @@ pub fn find_quickly(puzzle: Puzzle, missing: [Int]) -> Hint? {
   claim if result is some(hint) {
     any choice in 1..(1 << solution.size) {
       way.is_first_to_solve(puzzle.sheet, solution, missing, choice)
-        and way.throws_in(solution, choice).first()?.throw == hint.throw
+        and way.throws_in(solution, choice).first()?.set_up.throw == hint.throw
     }
   }
 
@@ -92,12 +93,12 @@ pub fn find_quickly(puzzle: Puzzle, missing: [Int]) -> Hint? {
 }
 
 fn solution_of(puzzle: Puzzle) -> List<Trail> {
-  claim result.map(trail => trail.throw) == puzzle.solution
+  claim result.map(trail => trail.set_up.throw) == puzzle.solution
 
-  puzzle.solution.map(throw => Trail(throw))
+  puzzle.solution.map(throw => Trail(SetUp { throw }))
 }
 
 fn first_of(sheet: Sheet, trails: [Trail]) -> Hint? {
   first = try trails.first()
-  Hint { throw: first.throw, pips: sheet.totals(first.prints), count: trails.size }
+  Hint { throw: first.set_up.throw, pips: sheet.totals(first.prints), count: trails.size }
 }

@@ -7,13 +7,13 @@ import ./throw { Dial }
 
 // Plays the hints to the end, holding each to its word, and returns how many throws that took.
 fn follow(puzzle: Puzzle, own: [Throw]) -> Int {
-  var attempt = Attempt.resumed(puzzle.sheet, own, true), counts = List<Int>()
+  var attempt = Attempt.resumed(puzzle.sheet, source.by_hand(own), true), counts = List<Int>()
   while attempt.verdict() == :unfinished {
     missing = puzzle.sheet.missing(attempt.prints())
     hint = find(puzzle, missing) else panic("the hints ran out")
     expect (find_quickly(puzzle, missing) else hint) == hint
     expect hint.pips == puzzle.sheet.boxes.map(box => box.total(ink.prints_of(hint.throw)))
-    expect hint.pips.sum() > 0 and attempt.release(hint.throw)
+    expect hint.pips.sum() > 0 and attempt.release(SetUp { throw: hint.throw })
     counts.push(hint.count)
   }
 
@@ -85,12 +85,12 @@ test "a hint follows a throw of the player's own that had the same effect as the
 test "after any throw, the setter's hints lead all the way or aren't offered" (own: Throw) {
   set_time_limit(2m)
   puzzle = setter.numbered(each(4, 9, 12))
-  var attempt = Attempt.resumed(puzzle.sheet, [own], true)
+  var attempt = Attempt.resumed(puzzle.sheet, [SetUp { throw: own }], true)
   if first_of_setters_throws(puzzle, attempt.prints()) is none { return }
   while attempt.verdict() == :unfinished {
     expect attempt.trails.size <= puzzle.par()
     hint = find_quickly(puzzle, puzzle.sheet.missing(attempt.prints()))
-    expect attempt.release(hint?.throw else panic("the hints ran out"))
+    expect attempt.release(SetUp { throw: hint?.throw else panic("the hints ran out") })
   }
 
   expect attempt.verdict() == :solved
@@ -127,7 +127,9 @@ test "they go all the way after several throws" (number: EarlySheet, own: [Throw
   puzzle = setter.numbered(number)
   var attempt = Attempt(puzzle.sheet)
   for throw in own {
-    if attempt.release(throw) and attempt.verdict() != :unfinished { _ = attempt.take_back() }
+    if attempt.release(SetUp { throw }) and attempt.verdict() != :unfinished {
+      _ = attempt.take_back()
+    }
   }
 
   expect follow(puzzle, attempt.throws()) > 0

@@ -33,7 +33,7 @@ pub fn Play.shown_hint(self) -> Hint? {
 pub fn Play.release(edit self, set_up: SetUp) -> Bool {
   claim if result { @hint is none } else { identical(self, old self) }
 
-  if not @attempt.release(set_up.throw, source: set_up.source) { return false }
+  if not @attempt.release(set_up) { return false }
   @hint = none
   true
 }

@@ -3,7 +3,7 @@ import json { Json }
 import ./attempt { Attempt, Stars, resumes_as_it_was_left }
 import ./setter { SheetNumber }
 import ./sheet { Sheet }
-import ./source { Source }
+import ./source { SetUp, Source }
 import ./throw { Throw }
 
 // The attempt that was left on a sheet, and the most stars that any has earned there. The count of
@@ -18,6 +18,20 @@ data Record {
 }
 
 pub Record is Json
+
+// Throws and their sources are saved as two lists, and an older game has only the first.
+fn Record.set_ups(self) -> List<SetUp> {
+  claim result.size == @throws.size
+  claim every at, set_up in result {
+    set_up.throw == @throws[at]
+      and set_up.source == (@sources.get(at) else Source.assumed(@is_unaided))
+  }
+
+  List.filled_by(@throws.size, at => SetUp {
+    throw: @throws[at],
+    source: @sources.get(at) else Source.assumed(@is_unaided),
+  })
+}
 
 pub type Progress { pub readonly number: SheetNumber = 1, records: Map<Int, Record> = Map() }
   // A star that has been won is never lost.
@@ -80,7 +94,7 @@ pub fn Progress.attempt_at(self, number: Int, sheet: Sheet) -> Attempt {
   claim result.is_unaided == @is_unaided_at(number)
 
   record = @records.get(number) else return Attempt(sheet)
-  Attempt.resumed(sheet, record.throws, record.is_unaided, sources: record.sources)
+  Attempt.resumed(sheet, record.set_ups(), record.is_unaided)
 }
 
 pub fn Progress.keep_place(edit self, number: SheetNumber) {
@@ -105,7 +119,7 @@ pub fn Progress.keep_attempt(edit self, number: Int, attempt: Attempt, par: Int)
   moves = @moves_on(number) +% (if is_hint { 0 } else { 1 })
   @records[number] = Record {
     throws: attempt.throws(),
-    sources: attempt.sources(),
+    sources: attempt.set_ups().map(set_up => set_up.source),
     is_unaided: attempt.is_unaided,
     best,
     moves,

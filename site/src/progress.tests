@@ -40,3 +40,11 @@ test "JSON of any other shape is no progress" {
 test "two records of one sheet are damage, since one of them is lost" {
   expect is_damaged(`{"records": [[1, {"best": 3}], [1, {}]]}`)
 }
+
+test "a throw that was saved with no source is the player's, unless there may have been a hint" {
+  (is_unaided, assumed) = each((true, Source.player), (false, Source.unrecorded))
+  var progress = Progress()
+  progress.records[4] = Record { throws: [Throw {}], is_unaided }
+  attempt = progress.attempt_at(4, setter.numbered(4).sheet)
+  expect attempt.set_ups() == [SetUp { throw: Throw {}, source: assumed }]
+}

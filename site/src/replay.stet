@@ -34,7 +34,7 @@ pub fn pose(in_hand: Pose) -> Pose {
 }
 
 pub fn start(trail: Trail, is_winning: Bool) {
-  @trip = Trip { trail, path: physics.path(trail.throw), is_winning }
+  @trip = Trip { trail, path: physics.path(trail.set_up.throw), is_winning }
   @seconds_shown = 0.0
   sound.wake()
 }

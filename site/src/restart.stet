@@ -11,7 +11,7 @@ pub data Restart { throw: Throw, choice: Choice }
 pub fn Restart.new(cleared: Attempt, in_hand: SetUp, solution: [Throw]) -> Restart {
   spec has_throws = not cleared.trails.is_empty()
   spec throw = if has_throws { cleared.throws()[0] } else { in_hand.throw }
-  spec source = if has_throws { cleared.sources()[0] } else { in_hand.source }
+  spec source = if has_throws { cleared.set_ups()[0].source } else { in_hand.source }
 
   // It's the first throw, or with none the set-up that was there, unless that's a hint's.
   claim result
@@ -31,7 +31,7 @@ pub fn Restart.new(cleared: Attempt, in_hand: SetUp, solution: [Throw]) -> Resta
   }
 
   (wanted, choice) = if cleared.trails.first() is some(first) {
-    (first.set_up(), Choice.first_throw)
+    (first.set_up, Choice.first_throw)
   } else {
     (in_hand, Choice.as_it_was)
   }

@@ -7,6 +7,7 @@ import ./die { Grip, Turn }
 import ./ink { Print }
 import ./puzzle { Puzzle }
 import ./sheet { Box }
+import ./source { by_hand }
 import ./throw { Dial, Throw }
 
 pub type SheetNumber = Int where it >= 1
@@ -27,7 +28,7 @@ const places: List<Text> = [
 fn invent(number: Int) -> Puzzle {
   claim 2 <= result.par() <= 3
   claim any box in result.sheet.boxes { box.target > 0 }
-  claim Attempt.resumed(result.sheet, result.solution, true).stars(result.par()) == 3
+  claim Attempt.resumed(result.sheet, by_hand(result.solution), true).stars(result.par()) == 3
 
   var rng = random.new(number)
   solution = List.filled_by(2 + rng.below(2), _ => useful_throw(edit rng))

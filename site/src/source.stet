@@ -14,3 +14,6 @@ pub fn Source.assumed(is_unaided: Bool) -> Source {
 }
 
 pub data SetUp { throw: Throw = Throw {}, source: Source = :player }
+
+// These throws, as a player would set them up by hand.
+pub fn by_hand(throws: [Throw]) -> List<SetUp> { throws.map(throw => SetUp { throw }) }

@@ -6,6 +6,7 @@ import ./attempt { Trail }
 import ./candidates { Candidate }
 import ./search
 import ./sheet { Sheet }
+import ./source { SetUp }
 
 // Whether these throws add to every box just what's missing.
 pub spec fn would_solve(sheet: Sheet, missing: [Int], trails: [Trail]) -> Bool {
@@ -235,6 +236,6 @@ pub fn by_search(
   claim if by_setter(sheet, solution, missing) is some(way) { result == way }
 
   if by_setter(sheet, solution, missing) is some(way) { return way }
-  next = Trail(try search.first_throw(choices, missing))
+  next = Trail(SetUp { throw: try search.first_throw(choices, missing) })
   [next] + try by_search(sheet, solution, choices, try left_after(sheet, missing, next))
 }
