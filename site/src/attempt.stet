@@ -186,14 +186,28 @@ proof fn come_in_order(prints: [Print], frame: Int) {
   if prints.size > 0 { come_in_order(prints[..prints.size - 1], frame) }
 }
 
+// One star is for solving the sheet, one for doing it within par, and one for doing it unaided.
+pub type Star = solved | within_par | unaided
+
+pub fn Attempt.awards(self, par: Int) -> List<Star> {
+  spec is_solved = every box in @sheet.boxes { box.total(@prints()) == box.target }
+  claim result.has(:solved) == is_solved
+  claim result.has(:within_par) == (is_solved and @trails.size <= par)
+  claim result.has(:unaided) == (is_solved and @is_unaided)
+
+  if @verdict() != :solved { return [] }
+  var earned: List<Star> = [:solved]
+  if @trails.size <= par { earned.push(:within_par) }
+  if @is_unaided { earned.push(:unaided) }
+  earned
+}
+
 pub type Stars = Int where 0 <= it <= 3
 
-// One star is for solving the sheet, one for doing it within par, and one for doing it unaided.
 pub fn Attempt.stars(self, par: Int) -> Stars {
   claim (result > 0) == every box in @sheet.boxes { box.total(@prints()) == box.target }
   claim (result == 3) == (result > 0 and @trails.size <= par and @is_unaided)
   claim (result == 1) == (result > 0 and @trails.size > par and not @is_unaided)
 
-  if @verdict() != :solved { return 0 }
-  1 + [@trails.size <= par, @is_unaided].count(is_earned => is_earned)
+  @awards(par).size
 }

@@ -5,13 +5,14 @@ import ./game
 pub view Outcome() {
   live throws = game.attempt.trails.size
   live par = game.puzzle.par()
+  live earned = game.attempt.awards(@par)
 
   <section class="outcome" aria-label="Result">
     <h2>"Solved in {@throws.with_noun("throw", "throws")}"</h2>
     <ul>
-      <Award is_earned={true} reason="Every total exact"/>
-      <Award is_earned={@throws <= @par} reason="Within the par of {@par}"/>
-      <Award is_earned={game.attempt.is_unaided} reason="No hint, nothing taken back"/>
+      <Award is_earned={@earned.has(:solved)} reason="Every total exact"/>
+      <Award is_earned={@earned.has(:within_par)} reason="Within the par of {@par}"/>
+      <Award is_earned={@earned.has(:unaided)} reason="No hint, nothing taken back"/>
     </ul>
   </section>
 }

@@ -1,7 +1,7 @@
 // The throw that Start over sets up.
 import ./attempt { Attempt }
 import ./source { SetUp }
-import ./throw { Dial, Throw }
+import ./throw { Throw }
 
 pub type Choice = first_throw | as_it_was | usual
 pub data Restart { throw: Throw, choice: Choice }
@@ -44,13 +44,7 @@ pub fn Restart.new(cleared: Attempt, in_hand: SetUp, solution: [Throw]) -> Resta
 fn is_from_hint(set_up: SetUp, solution: [Throw]) -> Bool {
   match set_up.source {
     :player => false
-    :hint(given) => have_same_dials(set_up.throw, given)
-    :unrecorded => solution.any(given => have_same_dials(set_up.throw, given))
+    :hint(given) => set_up.throw.has_dials_of(given)
+    :unrecorded => solution.any(given => set_up.throw.has_dials_of(given))
   }
-}
-
-fn have_same_dials(one: Throw, other: Throw) -> Bool {
-  claim result == (Throw { ..one, grip: other.grip } == other)
-
-  Dial.all.all(dial => one.setting(dial) == other.setting(dial))
 }

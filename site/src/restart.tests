@@ -6,6 +6,7 @@ import ./helpers/page {
   says_first_throw, says_usual, set_dials, set_up, set_up_of, set_up_opening, store_game, tags,
   throw_die, undo_offer, usual_set_up,
 }
+import ./throw { Dial }
 
 with test_tabs
 

@@ -23,11 +23,10 @@ pub fn next(given: Throw, in_hand: SetUp) -> (Step, SetUp) {
     == if result.0 == :die { :ready } else { :dials_set }
   claim result.0 == :die or after.throw.grip == in_hand.throw.grip
 
-  dials_only = Throw { ..given, grip: in_hand.throw.grip }
-  (step, throw) = if in_hand.throw == dials_only {
+  (step, throw) = if in_hand.throw.has_dials_of(given) {
     (Step.die, given)
   } else {
-    (Step.dials, dials_only)
+    (Step.dials, Throw { ..given, grip: in_hand.throw.grip })
   }
 
   (step, if throw == in_hand.throw { in_hand } else { SetUp { throw, source: :hint(given) } })
@@ -45,7 +44,7 @@ pub fn readiness(step: Step, given: Throw, in_hand: Throw) -> Readiness {
   claim (result == :dial_moved) == (step != :words and not has_dials)
 
   if step == :words { return :not_set_up }
-  if in_hand != (Throw { ..given, grip: in_hand.grip }) { return :dial_moved }
+  if not in_hand.has_dials_of(given) { return :dial_moved }
   if step == :dials { :dials_set } else if in_hand == given { :ready } else { :die_turned }
 }
 

@@ -34,6 +34,13 @@ pub fn Throw.setting(self, dial: Dial) -> Int {
   }
 }
 
+// Whether all five dials are the same, however the die is held.
+pub fn Throw.has_dials_of(self, other: Throw) -> Bool {
+  claim result == (Throw { ..self, grip: other.grip } == other)
+
+  Dial.all.all(dial => @setting(dial) == other.setting(dial))
+}
+
 // A dial that's pushed past one of its ends stops there.
 pub fn Throw.set(edit self, dial: Dial, wanted: Int) {
   claim @setting(dial) == wanted.clamp(dial.low, dial.high)

@@ -55,7 +55,7 @@ fn draw_trails(pen: Pen, attempt: Attempt, frame: Int) {
     }
 
     for print in trail.prints {
-      is_counted = attempt.sheet.boxes.any(box => box.contains(print.center))
+      is_counted = attempt.sheet.box_at(print.center) is not none
       if has_finished or print.frame <= frame { marks.draw_print(pen, print, ink, is_counted) }
     }
   }
