@@ -76,7 +76,7 @@ fn draw_letters(pen: Pen, placed: [Letter]) {
   shapes.stroke(pen, dark_graphite, 5.0)
   for letter in placed {
     middle = on_paper(letter.middle)
-    disc = shapes.Plane.flat(middle).disc(F64(letters.radius) / ink.spots_per_edge)
+    disc = shapes.Plane.flat(middle).disc(letters.radius / ink.spots_per_edge)
     shapes.fill(pen, over_table, disc, "white")
     shapes.stroke(pen, graphite, 2.0)
     shapes.write(pen, over_table, words.letter(letter.box), middle, :mark)
