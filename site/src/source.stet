@@ -16,4 +16,8 @@ pub fn Source.assumed(is_unaided: Bool) -> Source {
 pub data SetUp { throw: Throw = Throw {}, source: Source = :player }
 
 // These throws, as a player would set them up by hand.
-pub fn by_hand(throws: [Throw]) -> List<SetUp> { throws.map(throw => SetUp { throw }) }
+pub fn by_hand(throws: [Throw]) -> List<SetUp> {
+  claim result.map(set_up => set_up.throw) == throws
+
+  throws.map(throw => SetUp { throw })
+}
