@@ -1,6 +1,6 @@
 import test_tabs { BrowserTab, role, wait }
 import ./helpers/page {
-  heading, held, open_game, open_sheet, readings, report, sheet_canvas, wait_for_rest,
+  awards, heading, held, open_game, open_sheet, readings, report, sheet_canvas, wait_for_rest,
 }
 
 with test_tabs
@@ -24,6 +24,13 @@ test "a sheet can be played from the keyboard, even with a slider in focus" {
   expect report(tab).ends_with("just right.")
   tab.press("n")
   expect heading(tab)[0] == "2. Two in a row"
+}
+
+test "E and then T solve the first sheet, as README.md shows" {
+  tab = open_game()
+  for key in ["e", "t"] { tab.press(key) }
+  wait_for_rest(tab)
+  expect report(tab) == "Printed 4, 1, 3, 6. Box A has 4, just right." and awards(tab).size == 3
 }
 
 test "T and H do nothing while the die is rolling, and H gives a hint once it has stopped" {
